@@ -1,0 +1,26 @@
+import ./samples { list_of, spaced }
+
+// Compares both orders of the pair with the slow and obvious answer.
+fn check_pair(first: Postings, second: Postings) {
+  in_second = Set.of(second.ids)
+  expected = first.ids.filter(id => in_second.has(id))
+  expect intersect(first, second) == expected
+  expect intersect(second, first) == expected
+}
+
+test "the common ids are found" {
+  expect intersect(list_of([1, 3, 5, 7]), list_of([3, 4, 7, 8, 9])) == [3, 7]
+}
+
+test "an empty list has nothing in common with any other" {
+  check_pair(list_of([]), spaced(each(0, 1, 100), 3))
+}
+
+test "the lowest and highest ids are ordinary ones" {
+  check_pair(list_of([0, 4_294_967_295]), list_of([0, 1, 4_294_967_294, 4_294_967_295]))
+  check_pair(spaced(100, 1, 4_294_967_196), spaced(50, 2, 4_294_967_197))
+}
+
+test "any two lists" (first: List<u32>, second: List<u32>, shared: List<u32>) {
+  check_pair(list_of(first + shared), list_of(second + shared))
+}

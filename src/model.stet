@@ -1,0 +1,24 @@
+// What it means to intersect two lists. The claims of every method are stated in these terms.
+
+// Sorted, with no duplicates.
+pub spec fn is_ascending(ids: [u32]) -> Bool {
+  every later in 0..ids.size {
+    every earlier in 0..later { ids[earlier] < ids[later] }
+  }
+}
+
+pub spec fn is_intersection(answer: [u32], first: [u32], second: [u32]) -> Bool {
+  is_ascending(answer) and every id: u32 { answer.has(id) == (first.has(id) and second.has(id)) }
+}
+
+// An ascending list stays so if it's extended by an id above all that it has.
+pub proof fn extend_ascending(ids: [u32], next: u32) {
+  require is_ascending(ids),
+    every id: u32 {
+      if ids.has(id) { id < next }
+    }
+
+  claim is_ascending(ids + [next])
+
+  prove every at in 0..ids.size { ids.has(ids[at]) }
+}

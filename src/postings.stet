@@ -1,0 +1,49 @@
+// A posting list, and how it's read from text.
+import ./model { is_ascending }
+
+pub type Postings { pub readonly ids: List<u32> }
+  claim is_ascending(@ids)
+
+pub fn Postings.new() -> Postings {
+  claim result.ids.is_empty()
+
+  Postings { ids: [] }
+}
+
+pub fn Postings.size(self) -> Size { @ids.size }
+
+// Adds an id at the end. It must be above all the others.
+pub fn Postings.push(edit self, id: u32) {
+  require @ids.is_empty() or @ids[@ids.size - 1] < id
+  claim @ids == old @ids + [id]
+
+  @ids.push(id)
+}
+
+pub table Problem | message: LogLine {
+  not_an_id       | "expected an id from 0 to 4294967295"
+  out_of_order    | "the ids aren't in ascending order"
+}
+
+pub data InvalidList { line_number: Int, problem: Problem }
+
+// Reads decimal ids with whitespace between them. A repeated id counts once.
+pub fn parse(text: [u8]) -> Postings {
+  var list = Postings(), line_number = 0
+  for line in text.split('\n') {
+    line_number += 1
+    for word in line.words() {
+      id = parse_id(word) else fail InvalidList { line_number, problem: :not_an_id }
+      if list.ids.last() is some(last) {
+        if id < last { fail InvalidList { line_number, problem: :out_of_order } }
+        if id == last { continue }
+      }
+
+      list.push(id)
+    }
+  }
+
+  list
+}
+
+fn parse_id(word: [u8]) -> u32? { u32.of(try word.to_u64()) }
