@@ -1,6 +1,6 @@
 // Intersects two posting lists, whichever of them is shorter.
 import ./model { is_intersection }
-import ./plain
+import ./search
 import ./postings { Postings }
 
 // Writes the ids that are in both lists to the start of `out`, and returns how many there are.
@@ -15,9 +15,9 @@ pub fn intersect_into(first: Postings, second: Postings, edit out: [u32]) -> Siz
   claim terminates
 
   if first.size() <= second.size() {
-    plain.merge(first.ids, second.ids, edit out)
+    search.merge(first.ids, second.ids, edit out)
   } else {
-    plain.merge(second.ids, first.ids, edit out)
+    search.merge(second.ids, first.ids, edit out)
   }
 }
 

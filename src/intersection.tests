@@ -1,3 +1,4 @@
+import random
 import ./samples { list_of, spaced }
 
 // Compares both orders of the pair with the slow and obvious answer.
@@ -23,4 +24,20 @@ test "the lowest and highest ids are ordinary ones" {
 
 test "any two lists" (first: List<u32>, second: List<u32>, shared: List<u32>) {
   check_pair(list_of(first + shared), list_of(second + shared))
+}
+
+test "lists that end on either side of a block's edge" {
+  long = spaced(each(31, 32, 33, 63, 64, 65, 97), 2, 1)
+  check_pair(spaced(each(1, 16, 31), each(1, 7)), long)
+  for id in 0..200 { check_pair(list_of([u32(id)]), long) }
+}
+
+// Generated lists are too short to fill many blocks, so this makes its own.
+test "long lists of any density and size ratio" (seed: u32) {
+  var rng = random.new(seed)
+  range = 1 << rng.between(4, 20)
+  first_id = rng.below(2) * ((1 << 32) - range)
+  long = List.filled_by(rng.below(1000), _ => u32(first_id + rng.below(range)))
+  others = List.filled_by(rng.below(1 << rng.below(9)), _ => u32(first_id + rng.below(range)))
+  check_pair(list_of(others + rng.sample(long, others.size)), list_of(long))
 }

@@ -11,6 +11,11 @@ pub spec fn is_intersection(answer: [u32], first: [u32], second: [u32]) -> Bool 
   is_ascending(answer) and every id: u32 { answer.has(id) == (first.has(id) and second.has(id)) }
 }
 
+// Whether every id before position `at` is below `id`.
+pub spec fn has_passed_only_lower(ids: [u32], at: Int, id: u32) -> Bool {
+  0 <= at <= ids.size and every before in 0..at { ids[before] < id }
+}
+
 // An ascending list stays so if it's extended by an id above all that it has.
 pub proof fn extend_ascending(ids: [u32], next: u32) {
   require is_ascending(ids),

@@ -1,7 +1,8 @@
-import ./model { is_ascending, is_intersection }
+// The merge that looks at one id at a time. The faster searches are defined by what it does.
+import ./model { has_passed_only_lower, is_ascending, is_intersection }
 
-// The merge that looks at one id at a time. It writes the common ids to the start of `out`, and
-// returns how many there are. What it leaves in the rest of `out` means nothing.
+// Writes the common ids to the start of `out`, and returns how many there are. What it leaves in
+// the rest of `out` means nothing.
 pub fn merge(short: [u32], long: [u32], edit out: [u32]) -> Size {
   require out.size >= short.size
   proved require is_ascending(short), is_ascending(long)
@@ -10,10 +11,9 @@ pub fn merge(short: [u32], long: [u32], edit out: [u32]) -> Size {
   var at: Size = 0, count: Size = 0
   for done, id in short {
     invariant count <= done and is_intersection(out[..count], short[..done], long)
-    invariant at <= long.size
-      and (done == short.size or long[..at].all(passed => passed < short[done]))
+    invariant done == short.size or has_passed_only_lower(long, at, short[done])
 
-    while at < long.size and long[at] < id { at += 1 }
+    at = step_to(long, at, id)
 
     spec found = out[..count]
     proof model.extend_ascending(found, id)
@@ -27,4 +27,14 @@ pub fn merge(short: [u32], long: [u32], edit out: [u32]) -> Size {
   }
 
   count
+}
+
+// Returns the first position from `from` on whose id isn't below `id`, or else the list's size.
+fn step_to(ids: [u32], from: Size, id: u32) -> Size {
+  claim if has_passed_only_lower(ids, from, id) { has_passed_only_lower(ids, result, id) }
+  claim result >= ids.size or ids[result] >= id
+
+  var at = from
+  while at < ids.size and ids[at] < id { at += 1 }
+  at
 }
