@@ -1,16 +1,18 @@
 import random
 import ./samples { list_of, spaced }
 
-// Compares both orders of the pair with the slow and obvious answer.
+// Compares each method, on both orders of the pair, with the slow and obvious answer.
 fn check_pair(first: Postings, second: Postings) {
   in_second = Set.of(second.ids)
   expected = first.ids.filter(id => in_second.has(id))
-  expect intersect(first, second) == expected
-  expect intersect(second, first) == expected
+  for method in Method.all {
+    expect intersect(method, first, second) == expected
+    expect intersect(method, second, first) == expected
+  }
 }
 
 test "the common ids are found" {
-  expect intersect(list_of([1, 3, 5, 7]), list_of([3, 4, 7, 8, 9])) == [3, 7]
+  expect intersect(each(Method.all), list_of([1, 3, 5, 7]), list_of([3, 4, 7, 8, 9])) == [3, 7]
 }
 
 test "an empty list has nothing in common with any other" {
@@ -30,6 +32,12 @@ test "lists that end on either side of a block's edge" {
   long = spaced(each(31, 32, 33, 63, 64, 65, 97), 2, 1)
   check_pair(spaced(each(1, 16, 31), each(1, 7)), long)
   for id in 0..200 { check_pair(list_of([u32(id)]), long) }
+}
+
+test "a search that lands on, just before or past the end of a long list" {
+  size = each(95, 96, 97, 223, 224, 225, 480, 1000)
+  long = spaced(size, 2)
+  for id in 2 * size - 70..2 * size + 3 { check_pair(list_of([u32(id)]), long) }
 }
 
 // Generated lists are too short to fill many blocks, so this makes its own.

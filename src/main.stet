@@ -2,14 +2,19 @@
 import cli
 import io
 import system
-import ./intersection
+import ./intersection { Method }
 import ./postings { Postings }
 
 // Intersects sorted lists of document ids.
 type Command =
-  | query(first: cli.File, second: cli.File)  // print the ids that are in both lists
+  | query(first: cli.File, second: cli.File, QueryOptions)  // print the ids that are in both lists
+
+data QueryOptions {
+  method: Method = :merge,  // how to intersect them
+}
 
 Command is cli.Cli
+QueryOptions is cli.Cli { method as "--method" }
 
 // The ways that a run can fail. Each one holds the message for the user.
 type Failure = bad_input(Text) | write_failed(Text)
@@ -31,15 +36,15 @@ fn print_ids(ids: [u32]) {
   }
 }
 
-fn query(first_file: cli.File, second_file: cli.File) {
+fn query(first_file: cli.File, second_file: cli.File, options: QueryOptions) {
   first = load_list(first_file)
   second = load_list(second_file)
-  print_ids(intersection.intersect(first, second))
+  print_ids(intersection.intersect(options.method, first, second))
 }
 
 fn run(command: Command) {
   match command {
-    :query(first, second) => query(first, second)
+    :query(first, second, options) => query(first, second, options)
   }
 }
 

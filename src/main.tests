@@ -22,6 +22,15 @@ test "a query prints the common ids" with scenarios {
   })
 }
 
+test "a query can name its method" with scenarios {
+  with_tool(
+    () => for method in Method.all {
+      expect run_command("query odd primes --method {method.name}")
+        == CommandResult { stdout: "3\n5\n7\n" }
+    }
+  )
+}
+
 test "a list that's missing or damaged is refused" with scenarios {
   with_tool(() => {
     write_file("unsorted", "2\n1\n")

@@ -20,6 +20,11 @@ pub fn Postings.push(edit self, id: u32) {
   @ids.push(id)
 }
 
+// Returns the shorter list and then the longer one. If they tie, they keep their order.
+pub fn by_size(first: Postings, second: Postings) -> (read Postings, read Postings) {
+  if first.size() <= second.size() { (first, second) } else { (second, first) }
+}
+
 pub table Problem | message: LogLine {
   not_an_id       | "expected an id from 0 to 4294967295"
   out_of_order    | "the ids aren't in ascending order"

@@ -6,5 +6,7 @@ seq 0 2 6000000 > twos
 seq 0 3 6000000 > threes
 seq 0 6 6000000 > sixes
 
-"$PROGRAM" query twos threes > found
-cmp sixes found
+for method in merge gallop; do
+  "$PROGRAM" query twos threes --method $method > found
+  cmp sixes found
+done
