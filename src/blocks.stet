@@ -60,3 +60,13 @@ pub inline fn has(ids: [u32], at: Size, id: u32) -> Bool {
   if at + block_size > ids.size { return ids[at..].has(id) }
   masks.bitmask_x32(lane => ids[at + lane] == id) != 0
 }
+
+// Returns the position of `id` in the list, given the start of the block for it.
+pub inline fn find(ids: [u32], at: Size, id: u32) -> Size? {
+  proved require is_block_for(ids, at, id)
+  claim if result is some(found) { found < ids.size and ids[found] == id } else { not ids.has(id) }
+
+  if at + block_size > ids.size { return at + try ids[at..].find(id) }
+  matches = masks.bitmask_x32(lane => ids[at + lane] == id)
+  if matches == 0 { none } else { at + masks.first_set_bit(matches) }
+}

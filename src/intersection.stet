@@ -1,9 +1,10 @@
 // Intersects two posting lists, by the method that the caller chooses.
+import ./bitset_and
 import ./model { is_intersection }
 import ./search
 import ./postings { Postings, by_size }
 
-pub type Method = merge | gallop
+pub type Method = merge | gallop | bitset
 
 // Writes the ids that are in both lists to the start of `out`, and returns how many there are.
 // What it leaves in the rest of `out` means nothing.
@@ -17,10 +18,14 @@ pub fn intersect_into(method: Method, first: Postings, second: Postings, edit ou
   claim terminates
 
   (short, long) = by_size(first, second)
-  match method {
+  count = match method {
     :merge => search.merge(short.ids, long.ids, edit out)
     :gallop => search.gallop(short.ids, long.ids, edit out)
+    :bitset => bitset_and.intersect(short, long, edit out)
   }
+
+  prove count == 0 or out[..count].has(out[0])
+  count
 }
 
 // The same, into a new list.
@@ -31,4 +36,14 @@ pub fn intersect(method: Method, first: Postings, second: Postings) -> List<u32>
   count = intersect_into(method, first, second, edit out)
   out.truncate(count)
   out
+}
+
+// Any two methods return the same list, whichever way round they're given the pair.
+pub proof fn methods_agree(one: Method, other: Method, first: Postings, second: Postings) {
+  claim intersect(one, first, second) == intersect(other, first, second)
+  claim intersect(one, first, second) == intersect(other, second, first)
+
+  answer = intersect(one, first, second)
+  model.same_ids_are_equal(answer, intersect(other, first, second))
+  model.same_ids_are_equal(answer, intersect(other, second, first))
 }

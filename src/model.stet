@@ -27,3 +27,20 @@ pub proof fn extend_ascending(ids: [u32], next: u32) {
 
   prove every at in 0..ids.size { ids.has(ids[at]) }
 }
+
+pub proof fn subset_is_no_longer(part: [u32], whole: [u32]) {
+  require is_ascending(part), is_ascending(whole), every id in part { whole.has(id) }
+  claim part.size <= whole.size
+  decreases part.size
+
+  if part.last() is some(last) and whole.find(last) is some(at) {
+    subset_is_no_longer(part[..part.size - 1], whole[..at])
+  }
+}
+
+pub proof fn same_ids_are_equal(one: [u32], other: [u32]) {
+  require is_ascending(one), is_ascending(other), every id: u32 { one.has(id) == other.has(id) }
+  claim one == other
+
+  same_members_sorted(one, other, (a, b) => a < b)
+}

@@ -1,13 +1,18 @@
 // A posting list, and how it's read from text.
+import ./bitset { Bitset, word_bits }
 import ./model { is_ascending }
 
-pub type Postings { pub readonly ids: List<u32> }
+// The same ids in two forms. As in a search index, the bitset is built once, and not for each
+// query.
+pub type Postings { pub readonly ids: List<u32>, pub readonly bits: Bitset }
   claim is_ascending(@ids)
+  claim every id: u32 { @bits.holds(id) == @ids.has(id) }
+  claim @bits.last_number() == (@ids.last() else 0) / word_bits
 
 pub fn Postings.new() -> Postings {
   claim result.ids.is_empty()
 
-  Postings { ids: [] }
+  Postings { ids: [], bits: Bitset() }
 }
 
 pub fn Postings.size(self) -> Size { @ids.size }
@@ -18,6 +23,7 @@ pub fn Postings.push(edit self, id: u32) {
   claim @ids == old @ids + [id]
 
   @ids.push(id)
+  @bits.add(id)
 }
 
 // Returns the shorter list and then the longer one. If they tie, they keep their order.
