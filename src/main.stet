@@ -2,6 +2,7 @@
 import cli
 import io
 import system
+import ./dispatch { Table }
 import ./intersection { Method }
 import ./postings { Postings }
 
@@ -10,11 +11,13 @@ type Command =
   | query(first: cli.File, second: cli.File, QueryOptions)  // print the ids that are in both lists
 
 data QueryOptions {
-  method: Method = :merge,  // how to intersect them
-}
+  table_file: cli.File?,  // the dispatch table that chooses the method
+  method: Method?,        // the method to use, in place of a table
+  explain: Bool,          // name the method on standard error
+} where (table_file is none) != (method is none), "give either --table or --method"
 
 Command is cli.Cli
-QueryOptions is cli.Cli { method as "--method" }
+QueryOptions is cli.Cli { table_file as "--table", method as "--method" }
 
 // The ways that a run can fail. Each one holds the message for the user.
 type Failure = bad_input(Text) | write_failed(Text)
@@ -30,6 +33,11 @@ fn load_list(file: cli.File) -> Postings {
   }
 }
 
+fn load_table(file: cli.File) -> Table {
+  text = read_file(file)
+  dispatch.parse(text) catch e { fail Failure.bad_input("{file.text()}: {e}") }
+}
+
 fn print_ids(ids: [u32]) {
   io.with_stdout(add => for id in ids { add("{id}\n") }) catch e {
     fail Failure.write_failed("the output is incomplete: {e.unquoted()}")
@@ -39,7 +47,14 @@ fn print_ids(ids: [u32]) {
 fn query(first_file: cli.File, second_file: cli.File, options: QueryOptions) {
   first = load_list(first_file)
   second = load_list(second_file)
-  print_ids(intersection.intersect(options.method, first, second))
+  method = if options.table_file is some(file) {
+    load_table(file).choose(first, second)
+  } else {
+    options.method else panic("a query with no table names a method")
+  }
+
+  if options.explain { io.print_error("method: {method.name}") }
+  print_ids(intersection.intersect(method, first, second))
 }
 
 fn run(command: Command) {

@@ -1,12 +1,23 @@
 // These tests run the real main on a simulated machine.
 import server/scenarios { CommandResult, run_command, write_file }
 
+const table_text = `
+  {"bands": [{"from_spacing": 1, "ranges": [
+    {"from_ratio": 1, "method": "bitset"}, {"from_ratio": 5, "method": "gallop"}]}]}
+  `
+
 // Runs a test's commands on a machine that starts with these files.
 fn with_tool(scene: fn()) {
   scenarios.run(
     main,
     autostart: false,
-    files: [("odd", "1 3 5 7 9\n"), ("primes", "2\n3\n5\n7\n"), ("empty", "")],
+    files: [
+      ("odd", "1 3 5 7 9\n"),
+      ("primes", "2\n3\n5\n7\n"),
+      ("seven", "7"),
+      ("empty", ""),
+      ("table", table_text),
+    ],
     scene,
   )
 }
@@ -17,8 +28,33 @@ fn refusal(message: Str) -> CommandResult {
 
 test "a query prints the common ids" with scenarios {
   with_tool(() => {
-    expect run_command("query odd primes") == CommandResult { stdout: "3\n5\n7\n" }
-    expect run_command("query odd empty") == CommandResult {}
+    expect run_command("query odd primes --table table") == CommandResult { stdout: "3\n5\n7\n" }
+    expect run_command("query odd empty --table table") == CommandResult {}
+  })
+}
+
+test "a query uses the method that the table gives" with scenarios {
+  with_tool(() => {
+    expect run_command("query odd primes --table table --explain").stderr == "method: bitset\n"
+    expect run_command("query odd seven --table table --explain")
+      == CommandResult { stdout: "7\n", stderr: "method: gallop\n" }
+  })
+}
+
+test "a query needs a table or a method, but not both" with scenarios {
+  with_tool(
+    () => for options in ["", " --table table --method merge"] {
+      result = run_command("query odd primes{options}")
+      expect result.exit_code == 2 and result.stderr.contains("give either --table or --method")
+    }
+  )
+}
+
+test "a table with a gap is refused" with scenarios {
+  with_tool(() => {
+    write_file("gap", table_text.replace(`"from_ratio": 1`, `"from_ratio": 2`))
+    expect run_command("query odd primes --table gap")
+      == refusal(`gap: "bands[0]": the first from_ratio must be 1`)
   })
 }
 
@@ -34,8 +70,8 @@ test "a query can name its method" with scenarios {
 test "a list that's missing or damaged is refused" with scenarios {
   with_tool(() => {
     write_file("unsorted", "2\n1\n")
-    expect run_command("query odd x") == refusal("x: no such file or folder")
-    expect run_command("query odd unsorted")
+    expect run_command("query odd x --table table") == refusal("x: no such file or folder")
+    expect run_command("query odd unsorted --table table")
       == refusal("unsorted: line 2: the ids aren't in ascending order")
   })
 }
