@@ -78,3 +78,5 @@ pub fn Table.choose(self, first: Postings, second: Postings) -> Method {
 }
 
 pub fn parse(text: [u8]) -> Table { json.decode_saved<Table>(text) }
+
+pub fn Table.file_text(self) -> Text { json.pretty(json.encode(self)) + "\n" }

@@ -41,3 +41,5 @@ test "a table with a gap or an overlap is refused" {
   expect parse(table_text([1], starts)) fails json.Error { .. }
   expect parse(table_text(starts, [1])) fails json.Error { .. }
 }
+
+test "a saved table reads back" { expect parse(sample_table().file_text()) == sample_table() }

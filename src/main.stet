@@ -5,10 +5,21 @@ import system
 import ./dispatch { Table }
 import ./intersection { Method }
 import ./postings { Postings }
+import ./timings { Row, Timings }
+import ./tuning { Pair }
 
 // Intersects sorted lists of document ids.
 type Command =
+  | tune_on(lists: PairedFiles, TuneOnOptions)  // time pairs of your own lists, and write a table
   | query(first: cli.File, second: cli.File, QueryOptions)  // print the ids that are in both lists
+
+type PairedFiles = List<cli.File> where it.size > 0 and it.size % 2 == 0, "must come in pairs"
+type TimePerMethod = Duration where it > 0s, "must be more than 0s"
+
+data TuneOnOptions {
+  out: cli.File,               // where to write the dispatch table
+  time: TimePerMethod = 15ms,  // how long to time each method, for each ratio and density
+}
 
 data QueryOptions {
   table_file: cli.File?,  // the dispatch table that chooses the method
@@ -20,28 +31,66 @@ Command is cli.Cli
 QueryOptions is cli.Cli { table_file as "--table", method as "--method" }
 
 // The ways that a run can fail. Each one holds the message for the user.
-type Failure = bad_input(Text) | write_failed(Text)
+type Failure = methods_disagree(Text) | bad_input(Text) | write_failed(Text)
 
-fn read_file(file: cli.File) -> List<u8> {
+fn read_input(file: cli.File) -> List<u8> {
   io.read(file.path()) catch e { fail Failure.bad_input("{e.unquoted()}") }
 }
 
 fn load_list(file: cli.File) -> Postings {
-  text = read_file(file)
+  text = read_input(file)
   postings.parse(text) catch e {
     fail Failure.bad_input("{file.text()}: line {e.line_number}: {e.problem.message}")
   }
 }
 
 fn load_table(file: cli.File) -> Table {
-  text = read_file(file)
+  text = read_input(file)
   dispatch.parse(text) catch e { fail Failure.bad_input("{file.text()}: {e}") }
 }
 
+fn incomplete_output(error: io.Error) -> Failure {
+  :write_failed("the output is incomplete: {error.unquoted()}")
+}
+
 fn print_ids(ids: [u32]) {
-  io.with_stdout(add => for id in ids { add("{id}\n") }) catch e {
-    fail Failure.write_failed("the output is incomplete: {e.unquoted()}")
+  io.with_stdout(add => for id in ids { add("{id}\n") }) catch e { fail incomplete_output(e) }
+}
+
+fn measure(pairs: [Pair], time: Duration) -> List<Row> {
+  tuning.measure(pairs, time) catch e {
+    fail Failure.methods_disagree(
+      "{e.method.name} and merge disagree on lists of {e.first_size} and {e.second_size} ids"
+    )
   }
+}
+
+// Saves the table first, so that it isn't lost if nobody reads the report.
+fn save_and_report(measured: Timings, out: Path) {
+  io.save(out, measured.dispatch_table().file_text()) catch e {
+    fail Failure.write_failed("{e.unquoted()}")
+  }
+
+  io.write_stdout(measured.report()) catch e { fail incomplete_output(e) }
+}
+
+fn tune_on(files: [cli.File], options: TuneOnOptions) {
+  var lists = List<Frozen<Postings>>()
+  for file in files {
+    lists.push(Frozen.of(load_list(file)))
+    is_out = io.is_same_file(file.path(), options.out.path()) catch e {
+      fail Failure.bad_input("{e.unquoted()}")
+    }
+
+    if is_out { fail Failure.bad_input("--out is one of the lists") }
+  }
+
+  rows = measure(lists.chunks(2).map(two => Pair { first: two[0], second: two[1] }), options.time)
+  if rows.is_empty() {
+    fail Failure.bad_input("every pair has an empty list, so there's nothing to time")
+  }
+
+  save_and_report(Timings { rows }, options.out.path())
 }
 
 fn query(first_file: cli.File, second_file: cli.File, options: QueryOptions) {
@@ -59,6 +108,7 @@ fn query(first_file: cli.File, second_file: cli.File, options: QueryOptions) {
 
 fn run(command: Command) {
   match command {
+    :tune_on(files, options) => tune_on(files, options)
     :query(first, second, options) => query(first, second, options)
   }
 }
@@ -72,6 +122,7 @@ fn main() -> u8 {
   command = cli.read<Command>("postings") catch e { return cli.report(e) }
   run(command) catch failure {
     return match failure {
+      :methods_disagree(message) => report_error(1, message)
       :bad_input(message) => report_error(2, message)
       :write_failed(message) => report_error(3, message)
     }

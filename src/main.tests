@@ -1,5 +1,5 @@
 // These tests run the real main on a simulated machine.
-import server/scenarios { CommandResult, run_command, write_file }
+import server/scenarios { CommandResult, check_all_or_nothing, read_file, run_command, write_file }
 
 const table_text = `
   {"bands": [{"from_spacing": 1, "ranges": [
@@ -74,4 +74,41 @@ test "a list that's missing or damaged is refused" with scenarios {
     expect run_command("query odd unsorted --table table")
       == refusal("unsorted: line 2: the ids aren't in ascending order")
   })
+}
+
+// No time passes on the simulated machine, so the methods tie, and the merge wins.
+test "tuning on loaded pairs writes a table that a query can use" with scenarios {
+  with_tool(() => {
+    expect run_command("tune-on odd primes seven odd odd empty --out table").stdout.lines() == [
+      "density  ratio  merge us  gallop us  bitset us  fastest",
+      "    1/1      1     0.000      0.000      0.000  merge",
+      "    1/1      4     0.000      0.000      0.000  merge",
+    ]
+    expect run_command("query odd primes --table table --explain")
+      == CommandResult { stdout: "3\n5\n7\n", stderr: "method: merge\n" }
+  })
+}
+
+test "a tuning that's refused changes no file" with scenarios {
+  with_tool(() => {
+    unpaired = run_command("tune-on odd primes seven --out table")
+    expect unpaired.exit_code == 2 and unpaired.stderr.contains("must come in pairs")
+    expect run_command("tune-on odd empty --out table")
+      == refusal("every pair has an empty list, so there's nothing to time")
+    expect run_command("tune-on odd seven --out ./seven") == refusal("--out is one of the lists")
+    expect read_file("table") == table_text and read_file("seven") == "7"
+  })
+}
+
+test "a table that can't be saved is reported" with scenarios {
+  with_tool(() => {
+    expect run_command("tune-on odd primes --out nowhere/table")
+      == CommandResult { exit_code: 3, stderr: "postings: nowhere/table: no such file or folder\n" }
+  })
+}
+
+test "whatever fails, the table is the old one or the new one" with scenarios {
+  with_tool(() => check_all_or_nothing("tune-on odd primes --out table", reads: [
+    "query odd primes --table table --explain",
+  ]))
 }

@@ -1,4 +1,5 @@
 // How long each method took, and the dispatch table that follows from that.
+import unicode
 import ./dispatch { Band, Range, Table }
 import ./intersection { Method }
 import ./shape { Positive, Shape }
@@ -83,3 +84,26 @@ pub fn Timings.dispatch_table(self) -> Table {
 
   Table { bands }
 }
+
+// One line for each cell, with the microseconds that each method took for a pair.
+pub fn Timings.report(self) -> Text {
+  var lines: List<List<Text>> = [
+    ["density", "ratio", "merge us", "gallop us", "bitset us", "fastest"],
+  ]
+  for row in @rows {
+    for cell in row.cells {
+      lines.push([
+        "1/{row.spacing}",
+        "{cell.ratio}",
+        microseconds(cell.merge_ns),
+        microseconds(cell.gallop_ns),
+        microseconds(cell.bitset_ns),
+        cell.fastest().name,
+      ])
+    }
+  }
+
+  unicode.format_table(lines, [:right, :right, :right, :right, :right, :left])
+}
+
+fn microseconds(nanoseconds: Int) -> Text { (F64(nanoseconds) / 1000.0).to_fixed(3) }

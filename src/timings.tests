@@ -36,3 +36,11 @@ test "any run of winners makes a valid table that names each of them" (
     expect built.method_for(Shape { ratio: at + 1, spacing: 9 }) == winners[at / 3]
   }
 }
+
+test "the report has a line for each cell" {
+  cell = Cell { ratio: 64, merge_ns: 12_345, gallop_ns: 7, bitset_ns: 1_000_000 }
+  expect Timings { rows: [Row { spacing: 8, cells: [cell] }] }.report().lines() == [
+    "density  ratio  merge us  gallop us  bitset us  fastest",
+    "    1/8     64    12.345      0.007   1000.000  gallop",
+  ]
+}
