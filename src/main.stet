@@ -1,20 +1,32 @@
 // The command line: it reads the files, and prints what the other modules work out.
 import cli
 import io
+import random
 import system
 import ./dispatch { Table }
+import ./generate { LongSize }
 import ./intersection { Method }
 import ./postings { Postings }
+import ./shape { Positive }
 import ./timings { Row, Timings }
 import ./tuning { Pair }
 
 // Intersects sorted lists of document ids.
 type Command =
-  | tune_on(lists: PairedFiles, TuneOnOptions)  // time pairs of your own lists, and write a table
+  | tune(TuneOptions)  // time generated pairs, and write a dispatch table
+  | tune_on(lists: PairedFiles, TuneOnOptions)  // the same, on pairs of your own lists
   | query(first: cli.File, second: cli.File, QueryOptions)  // print the ids that are in both lists
 
 type PairedFiles = List<cli.File> where it.size > 0 and it.size % 2 == 0, "must come in pairs"
 type TimePerMethod = Duration where it > 0s, "must be more than 0s"
+
+data TuneOptions {
+  out: cli.File,                 // where to write the dispatch table
+  time: TimePerMethod = 15ms,    // how long to time each method, for each ratio and density
+  size: LongSize = 100_000,      // how many ids the longer list has
+  max_spacing: Positive = 1024,  // go down to a density of one id in this many
+  seed: Int = 1,                 // the same seed makes the same lists
+} where generate.fits(size, max_spacing), "--size times --max-spacing is too large for 32-bit ids"
 
 data TuneOnOptions {
   out: cli.File,               // where to write the dispatch table
@@ -74,6 +86,16 @@ fn save_and_report(measured: Timings, out: Path) {
   io.write_stdout(measured.report()) catch e { fail incomplete_output(e) }
 }
 
+// Only one density's lists are in memory at a time.
+fn tune(options: TuneOptions) {
+  var rng = random.new(options.seed), rows = List<Row>()
+  for spacing in generate.powers_of_two(options.max_spacing) {
+    rows.append(measure(generate.pairs(edit rng, options.size, spacing), options.time))
+  }
+
+  save_and_report(Timings { rows }, options.out.path())
+}
+
 fn tune_on(files: [cli.File], options: TuneOnOptions) {
   var lists = List<Frozen<Postings>>()
   for file in files {
@@ -108,6 +130,7 @@ fn query(first_file: cli.File, second_file: cli.File, options: QueryOptions) {
 
 fn run(command: Command) {
   match command {
+    :tune(options) => tune(options)
     :tune_on(files, options) => tune_on(files, options)
     :query(first, second, options) => query(first, second, options)
   }

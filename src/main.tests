@@ -89,6 +89,28 @@ test "tuning on loaded pairs writes a table that a query can use" with scenarios
   })
 }
 
+test "tuning on generated pairs covers each ratio and density" with scenarios {
+  with_tool(() => {
+    expect run_command("tune --size 3 --max-spacing 2 --out new").stdout.lines() == [
+      "density  ratio  merge us  gallop us  bitset us  fastest",
+      "    1/1      1     0.000      0.000      0.000  merge",
+      "    1/1      2     0.000      0.000      0.000  merge",
+      "    1/2      1     0.000      0.000      0.000  merge",
+      "    1/2      2     0.000      0.000      0.000  merge",
+    ]
+    expect run_command("query odd primes --table new") == CommandResult { stdout: "3\n5\n7\n" }
+  })
+}
+
+test "options that can't be met are refused" with scenarios {
+  with_tool(
+    () => for options in ["--size 1", "--max-spacing 0", "--time 0s", "--size 3000000"] {
+      expect run_command("tune --out new {options}").exit_code == 2
+      expect read_file("new") is none
+    }
+  )
+}
+
 test "a tuning that's refused changes no file" with scenarios {
   with_tool(() => {
     unpaired = run_command("tune-on odd primes seven --out table")

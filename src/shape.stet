@@ -17,8 +17,21 @@ pub fn of_pair(first: Postings, second: Postings) -> Shape? {
   (short, long) = by_size(first, second)
   if short.ids.is_empty() { return none }
 
-  last = long.size() - 1
-  prove every at in 0..=last { Int(long.ids[at]) - long.ids[0] >= at }
-  range = Int(long.ids[last]) - long.ids[0] + 1
-  Shape { ratio: long.size() / short.size(), spacing: range / long.size() }
+  // If neither is longer, the sparser one counts, so that the pair's order makes no difference.
+  spacing = if short.size() == long.size() {
+    max(spacing_of(short), spacing_of(long))
+  } else {
+    spacing_of(long)
+  }
+
+  Shape { ratio: long.size() / short.size(), spacing }
+}
+
+fn spacing_of(list: Postings) -> Positive {
+  require list.size() > 0
+  claim never panics
+
+  last = list.size() - 1
+  prove every at in 0..=last { Int(list.ids[at]) - list.ids[0] >= at }
+  (Int(list.ids[last]) - list.ids[0] + 1) / list.size()
 }

@@ -15,3 +15,8 @@ test "the extremes of density" {
 test "a pair with an empty list has no shape" {
   expect of_pair(list_of([]), spaced(each(0, 5), 1)) is none
 }
+
+test "of two lists of one size, the sparser gives the spacing" {
+  expect of_pair(list_of([0, 1]), list_of([0, 5])) == Shape { ratio: 1, spacing: 3 }
+  expect of_pair(list_of([0, 5]), list_of([0, 1])) == Shape { ratio: 1, spacing: 3 }
+}
