@@ -36,7 +36,10 @@ pub inline fn gallop(ids: [u32], from: Size, id: u32) -> Size {
   // No probe is past the end of the list, since such a read would panic.
   claim never panics
 
-  var at = from, step: Size = block_size
+  // In lists of like sizes, most ids are in the same block as the one before.
+  if not can_pass(ids, from, block_size, id) { return from }
+
+  var at = from + block_size, step: Size = 2 * block_size
   while can_pass(ids, at, step, id) {
     at += step
     step *= 2
