@@ -6,9 +6,9 @@ import ./tuning { Pair }
 
 const id_count = 1 << 32
 
-// A processor learns the branches of a small input that's repeated, which flatters galloping. So
-// each ratio gets enough short lists to hold about this many ids, up to the limit below.
+// These decide how many pairs each ratio gets, in `pair_count`.
 const short_ids_per_ratio = 200_000
+const long_ids_per_ratio = 25_600_000
 const max_pairs_per_ratio = 256
 
 // A list needs two ids to have any spacing but 1.
@@ -25,6 +25,14 @@ pub fn powers_of_two(limit: Positive) -> List<Int> {
   List.filled_by(u64(limit).bit_width(), exponent => 1 << exponent)
 }
 
+// A processor learns the branches of a small input that's repeated, which flatters galloping, so a
+// ratio needs many short lists. But the merge walks the whole long list for each, so a very long
+// list can afford only a few.
+fn pair_count(short_size: Int, long_size: LongSize) -> Int {
+  wanted = min(short_ids_per_ratio.ceil_div(short_size), max_pairs_per_ratio)
+  min(wanted, long_ids_per_ratio.ceil_div(long_size))
+}
+
 // Pairs one long list of `size` ids with short lists, from its own size down to a single id.
 pub fn pairs(edit rng: Rng, size: LongSize, spacing: Positive) -> List<Pair> {
   require fits(size, spacing)
@@ -34,7 +42,7 @@ pub fn pairs(edit rng: Rng, size: LongSize, spacing: Positive) -> List<Pair> {
   var made = List<Pair>()
   for ratio in powers_of_two(size) {
     largest = size / ratio
-    for _ in 0..min(short_ids_per_ratio.ceil_div(largest), max_pairs_per_ratio) {
+    for _ in 0..pair_count(largest, size) {
       // Any of these sizes gives a ratio that rounds down to this one.
       short_size = rng.between(largest / 2 + 1, largest)
       short = short_list(edit rng, short_size, long.value.ids, range)

@@ -38,3 +38,10 @@ test "a seed repeats its lists" {
   expect pairs(edit one, 10, 4).map(pair => pair.second.value.ids)
     == pairs(edit other, 10, 4).map(pair => pair.second.value.ids)
 }
+
+test "a short list comes in many pairs, unless the long one is very long" {
+  expect pair_count(100_000, 100_000) == 2
+  expect pair_count(1, 100_000) == 256
+  expect pair_count(1, 10_000_000) == 3
+  expect pair_count(1, 1 << 32) == 1
+}
