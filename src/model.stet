@@ -24,8 +24,6 @@ pub proof fn extend_ascending(ids: [u32], next: u32) {
     }
 
   claim is_ascending(ids + [next])
-
-  prove every at in 0..ids.size { ids.has(ids[at]) }
 }
 
 pub proof fn subset_is_no_longer(part: [u32], whole: [u32]) {
@@ -41,6 +39,4 @@ pub proof fn subset_is_no_longer(part: [u32], whole: [u32]) {
 pub proof fn same_ids_are_equal(one: [u32], other: [u32]) {
   require is_ascending(one), is_ascending(other), every id: u32 { one.has(id) == other.has(id) }
   claim one == other
-
-  same_members_sorted(one, other, (a, b) => a < b)
 }

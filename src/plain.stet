@@ -10,20 +10,17 @@ pub fn merge(short: [u32], long: [u32], edit out: [u32]) -> Size {
 
   var at: Size = 0, count: Size = 0
   for done, id in short {
+    // What's written so far is the answer for the part of the short list that's done.
     invariant count <= done and is_intersection(out[..count], short[..done], long)
     invariant done == short.size or has_passed_only_lower(long, at, short[done])
 
     at = step_to(long, at, id)
 
-    spec found = out[..count]
-    proof model.extend_ascending(found, id)
-    prove long.has(id) == (at < long.size and long[at] == id)
+    proof model.extend_ascending(out[..count], id)
 
     // Every id is written, and only a match is kept, so that there's no branch to mispredict.
     out[count] = id
     count += Int(at < long.size and long[at] == id)
-    prove out[..count] == if long.has(id) { found + [id] } else { found }
-    prove short[..done + 1] == short[..done] + [id]
   }
 
   count

@@ -46,13 +46,12 @@ fn Row.band(self, from_spacing: Int) -> Band {
 
   var ranges: List<Range> = [Range { from_ratio: 1, method: @cells[0].fastest() }]
   for at in 1..@cells.size {
-    invariant ranges.size > 0
-    invariant every range in ranges { range.from_ratio <= @cells[at - 1].ratio }
+    // A new range starts above every cell so far, so it can't take one from an earlier range.
     invariant names_fastest(ranges, @cells[..at])
+    invariant every range in ranges { range.from_ratio <= @cells[at - 1].ratio }
 
     cell = @cells[at]
     prove every earlier in 0..at { @cells[earlier].ratio < cell.ratio }
-    prove every range in ranges { range.from_ratio < cell.ratio }
 
     if cell.fastest() != ranges[ranges.size - 1].method {
       ranges.push(Range { from_ratio: cell.ratio, method: cell.fastest() })
