@@ -16,3 +16,21 @@
 5. The dispatch table has exactly one method for every size ratio from 1 upward, at every density.
 6. For each size ratio and density that was timed, the table names the method that was fastest.
 7. Intersecting into my own buffer never allocates or frees memory.
+
+## Other rules
+- If two lists have the same size, the sparser one gives the pair's density.
+- Pairs are timed together if their ratios and their spacings round down to the same powers of two.
+  So the report's line for 1/8 and 64 stands for spacings 8 to 15 and ratios 64 to 127.
+- A time is the mean for one pair, in the median round. The lists are used again and again, so those
+  that fit in the processor's cache are timed from there.
+- The lowest time wins, however narrowly, so two runs may differ where methods are close. An exact
+  tie goes to the merge, and then to galloping.
+- A ratio or a spacing that wasn't timed gets the method of the nearest one below it that was. The
+  lowest that was timed also stands for all those down to 1.
+- A pair with an empty list has no ratio. Tuning checks it and doesn't time it, and a query with a
+  table uses the merge. If every pair is like that, `tune-on` writes no table.
+- Generated ids are spread evenly at random, and about a quarter of a short list is drawn from the
+  long one. To tune for ids that cluster, use `tune-on`.
+- `tune` refuses a `--size` and `--max-spacing` whose product is above two thirds of 2^32.
+- The table is replaced whole or not at all, and `--out` can't be one of the lists.
+- A list takes 4 bytes for each id, and its bitset 12 bytes for each 64-id word that has any.
