@@ -96,10 +96,25 @@ fn tune(options: TuneOptions) {
   save_and_report(Timings { rows }, options.out.path())
 }
 
+// Returns what identifies a regular file by any of its names. Anything else, such as a pipe, may
+// give another list each time that it's read.
+fn identity_of(file: cli.File) -> (Int, Int)? {
+  stat = try (io.stat(file.path()) catch e { fail Failure.bad_input("{e.unquoted()}") })
+  if stat.kind is :file { (stat.device, stat.inode) } else { none }
+}
+
+// A file that's in several pairs is read once.
 fn tune_on(files: [cli.File], options: TuneOnOptions) {
-  var lists = List<Frozen<Postings>>()
+  var lists = List<Frozen<Postings>>(), loaded = Map<(Int, Int), Frozen<Postings>>()
   for file in files {
-    lists.push(Frozen.of(load_list(file)))
+    lists.push(
+      if identity_of(file) is some(identity) {
+        loaded.get_or_insert_by(identity, () => Frozen.of(load_list(file)))
+      } else {
+        Frozen.of(load_list(file))
+      }
+    )
+
     is_out = io.is_same_file(file.path(), options.out.path()) catch e {
       fail Failure.bad_input("{e.unquoted()}")
     }

@@ -89,6 +89,17 @@ test "tuning on loaded pairs writes a table that a query can use" with scenarios
   })
 }
 
+test "a file may be in several pairs, by any name" with scenarios {
+  with_tool(() => {
+    expect run_command("tune-on odd ./odd seven odd ./seven seven --out table").stdout.lines() == [
+      "density  ratio  merge us  gallop us  bitset us  fastest",
+      "    1/1      1     0.000      0.000      0.000  merge",
+      "    1/1      4     0.000      0.000      0.000  merge",
+    ]
+    expect run_command("tune-on odd odd odd x --out table") == refusal("x: no such file or folder")
+  })
+}
+
 test "tuning on generated pairs covers each ratio and density" with scenarios {
   with_tool(() => {
     expect run_command("tune --size 3 --max-spacing 2 --out new").stdout.lines() == [
