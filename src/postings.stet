@@ -1,5 +1,6 @@
 // A posting list, and how it's read from text.
 import ./bitset { Bitset, word_bits }
+import ./list_text
 import ./model { is_ascending }
 
 // The same ids in two forms. As in a search index, the bitset is built once, and not for each
@@ -31,30 +32,10 @@ pub fn by_size(first: Postings, second: Postings) -> (read Postings, read Postin
   if first.size() <= second.size() { (first, second) } else { (second, first) }
 }
 
-pub table Problem | message: LogLine {
-  not_an_id       | "expected an id from 0 to 4294967295"
-  out_of_order    | "the ids aren't in ascending order"
-}
-
-pub data InvalidList { line_number: Int, problem: Problem }
-
 // Reads decimal ids with whitespace between them. A repeated id counts once.
 pub fn parse(text: [u8]) -> Postings {
-  var list = Postings(), line_number = 0
-  for line in text.split('\n') {
-    line_number += 1
-    for word in line.words() {
-      id = parse_id(word) else fail InvalidList { line_number, problem: :not_an_id }
-      if list.ids.last() is some(last) {
-        if id < last { fail InvalidList { line_number, problem: :out_of_order } }
-        if id == last { continue }
-      }
-
-      list.push(id)
-    }
-  }
-
+  var ids = List<u32>(), list = Postings()
+  if not list_text.scan(text, edit ids) { ids = list_text.plain_parse(text) }
+  for id in ids { list.push(id) }
   list
 }
-
-fn parse_id(word: [u8]) -> u32? { u32.of(try word.to_u64()) }

@@ -1,4 +1,5 @@
 // Lists for the tests of several modules.
+import random { Rng }
 import ./postings { Postings }
 
 // The ids may be in any order, and may repeat.
@@ -11,4 +12,36 @@ pub fn list_of(ids: [u32]) -> Postings {
 // `size` ids that start at `first` and are `step` apart.
 pub fn spaced(size: Size, step: Int, first: Int = 0) -> Postings {
   list_of(List.filled_by(size, index => u32(first + index * step)))
+}
+
+// Up to `max_size` ascending ids, and at least one. They come in stretches of different densities,
+// and often pass a power of ten or end at the highest id.
+pub fn random_ids(edit rng: Rng, max_size: Size) -> List<u32> {
+  size = rng.between(1, max_size)
+  landmark = if rng.below(4) == 0 { 1 << 32 } else { 10.pow(rng.below(10)) }
+  var ids = List<u32>(), next = max(landmark - rng.between(1, 1 << rng.below(20)), 0), max_gap = 1
+  while ids.size < size and next < 1 << 32 {
+    if ids.is_empty() or rng.below(100) == 0 { max_gap = 1 << rng.below(rng.between(1, 24)) }
+    ids.push(u32(next))
+    next += rng.between(1, max_gap)
+  }
+
+  ids
+}
+
+// Such ids, and a valid text for them. Its layout changes now and then, and it may repeat ids.
+pub fn random_text(edit rng: Rng, max_size: Size) -> (List<u32>, List<u8>) {
+  ids = random_ids(edit rng, max_size)
+  gaps = ["\n", " ", "\r\n", "\t ", "\n\n     ", "                 "]
+  var text = "", gap = 0, width = 1
+  for at, id in ids {
+    if at == 0 or rng.below(150) == 0 {
+      gap = rng.below(gaps.size)
+      width = if rng.below(3) == 0 { rng.between(1, 24) } else { 1 }
+    }
+
+    for _ in 0..=Int(rng.below(200) == 0) { text.add("{id.zero_pad(width)}{gaps[gap]}") }
+  }
+
+  (ids, concat([if rng.below(2) == 0 { text.trim_end() } else { text[..] }]))
 }

@@ -1,0 +1,62 @@
+// Reads the text of a list: decimal ids in ascending order, with whitespace between them.
+import ./number_runs
+
+pub table Problem | message: LogLine {
+  not_an_id       | "expected an id from 0 to 4294967295"
+  out_of_order    | "the ids aren't in ascending order"
+}
+
+pub data InvalidList { line_number: Int, problem: Problem }
+
+// Reads a word at a time. This defines the format, and finds the line that a mistake is on. A
+// repeated id counts once.
+pub fn plain_parse(text: [u8]) -> List<u32> {
+  var ids = List<u32>(), line_number = 0
+  for line in text.split('\n') {
+    line_number += 1
+    for word in line.words() {
+      id = parse_id(word) else fail InvalidList { line_number, problem: :not_an_id }
+      if ids.last() is some(last) {
+        if id < last { fail InvalidList { line_number, problem: :out_of_order } }
+        if id == last { continue }
+      }
+
+      ids.push(id)
+    }
+  }
+
+  ids
+}
+
+fn parse_id(word: [u8]) -> u32? { u32.of(try word.to_u64()) }
+
+// Replaces `ids` with what `plain_parse` would return. Where that would fail, it returns false.
+pub fn scan(text: [u8], edit ids: List<u32>) -> Bool {
+  ids.clear()
+  var at: Size = 0
+  while at < text.size {
+    at = number_runs.read(text, at, edit ids)
+
+    // The layout changes here, so take enough words singly to get past the change.
+    for _ in 0..number_runs.batch_size {
+      while at < text.size and text[at].is_space() { at += 1 }
+      start = at
+      while at < text.size and not text[at].is_space() { at += 1 }
+      if at == start { break }
+      ids.push(parse_id(text[start..at]) else return false)
+    }
+  }
+
+  if is_strictly_rising(ids) { return true }
+  ids.dedup()
+  is_strictly_rising(ids)
+}
+
+simd fn is_strictly_rising(ids: [u32]) -> Bool {
+  var falls: u32 = 0
+  for at in 1..ids.size {
+    falls |= if ids[at - 1] >= ids[at] { 1 } else { 0 }
+  }
+
+  falls == 0
+}
