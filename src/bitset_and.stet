@@ -1,9 +1,9 @@
 // The method that ANDs two lists' bitsets, and so compares 64 ids at once.
 import masks
-import ./bitset { word_bits }
 import ./blocks
 import ./model { has_passed_only_lower, is_ascending, is_intersection }
 import ./postings { Postings }
+import ./words { word_bits }
 
 // Whether `found` is the part of the intersection that's below `limit`.
 spec fn is_done_below(found: [u32], short: [u32], long: [u32], limit: Int) -> Bool {

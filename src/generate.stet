@@ -61,9 +61,7 @@ fn long_list(edit rng: Rng, size: LongSize, range: Int) -> Postings {
   skipped[1] = range - size
   skipped.sort_by_int(count => count)
 
-  var list = Postings()
-  for at, count in skipped { list.push(u32(at + count)) }
-  list
+  Postings.of(List.filled_by(size, at => u32(at + skipped[at])))
 }
 
 // About a quarter of its ids are drawn from the long list, so that even sparse pairs have matches.
@@ -73,8 +71,7 @@ fn short_list(edit rng: Rng, size: Size, long: [u32], range: Int) -> Postings {
     chosen.add(if rng.below(4) == 0 { long[rng.below(long.size)] } else { u32(rng.below(range)) })
   }
 
-  var ids = chosen.keys(), list = Postings()
+  var ids = chosen.keys()
   ids.sort_by_int(id => id)
-  for id in ids { list.push(id) }
-  list
+  Postings.of(ids)
 }

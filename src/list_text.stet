@@ -1,5 +1,6 @@
 // Reads the text of a list: decimal ids in ascending order, with whitespace between them.
 import ./number_runs
+import ./order
 
 pub table Problem | message: LogLine {
   not_an_id       | "expected an id from 0 to 4294967295"
@@ -47,16 +48,7 @@ pub fn scan(text: [u8], edit ids: List<u32>) -> Bool {
     }
   }
 
-  if is_strictly_rising(ids) { return true }
+  if order.ascends(ids) { return true }
   ids.dedup()
-  is_strictly_rising(ids)
-}
-
-simd fn is_strictly_rising(ids: [u32]) -> Bool {
-  var falls: u32 = 0
-  for at in 1..ids.size {
-    falls |= if ids[at - 1] >= ids[at] { 1 } else { 0 }
-  }
-
-  falls == 0
+  order.ascends(ids)
 }

@@ -3,11 +3,7 @@ import random { Rng }
 import ./postings { Postings }
 
 // The ids may be in any order, and may repeat.
-pub fn list_of(ids: [u32]) -> Postings {
-  var list = Postings()
-  for id in Set.of(ids).keys().sorted() { list.push(id) }
-  list
-}
+pub fn list_of(ids: [u32]) -> Postings { Postings.of(Set.of(ids).keys().sorted()) }
 
 // `size` ids that start at `first` and are `step` apart.
 pub fn spaced(size: Size, step: Int, first: Int = 0) -> Postings {
