@@ -6,6 +6,8 @@ import system
 import ./dispatch { Table }
 import ./generate { LongSize }
 import ./intersection { Method }
+import ./list_file
+import ./list_text { InvalidList }
 import ./postings { Postings }
 import ./shape { Positive }
 import ./timings { Row, Timings }
@@ -45,19 +47,19 @@ QueryOptions is cli.Cli { table_file as "--table", method as "--method" }
 // The ways that a run can fail. Each one holds the message for the user.
 type Failure = methods_disagree(Text) | bad_input(Text) | write_failed(Text)
 
-fn read_input(file: cli.File) -> List<u8> {
-  io.read(file.path()) catch e { fail Failure.bad_input("{e.unquoted()}") }
-}
-
 fn load_list(file: cli.File) -> Postings {
-  text = read_input(file)
-  postings.parse(text) catch e {
-    fail Failure.bad_input("{file.text()}: line {e.line_number}: {e.problem.message}")
+  list = list_file.read(file.path()) catch e {
+    fail Failure.bad_input(match e {
+      io.Error(error) => "{error.unquoted()}"
+      InvalidList(invalid) => "{file.text()}: line {invalid.line_number}: {invalid.problem.message}"
+    })
   }
+
+  Postings.of_pieces(list)
 }
 
 fn load_table(file: cli.File) -> Table {
-  text = read_input(file)
+  text = io.read(file.path()) catch e { fail Failure.bad_input("{e.unquoted()}") }
   dispatch.parse(text) catch e { fail Failure.bad_input("{file.text()}: {e}") }
 }
 

@@ -1,8 +1,10 @@
-// A posting list, and how it's read from text.
+// A posting list that's ready for any of the methods.
+import parallel
 import ./bitset { Bitset }
-import ./list_text
 import ./model { is_ascending }
 import ./order
+import ./pieces { Pieces }
+import ./words
 
 // The same ids in two forms. As in a search index, the bitset is built once, and not for each
 // query.
@@ -17,16 +19,21 @@ pub fn Postings.of(take ids: List<u32>) -> Postings {
   Postings { bits: Bitset.of(ids), ids }
 }
 
+pub fn Postings.of_pieces(list: Pieces) -> Postings {
+  var bounds: List<Int> = [0]
+  for at, piece in list.all { bounds.push(bounds[at] + piece.size) }
+
+  var ids = List.filled(bounds[list.all.size], u32(0))
+  parallel.parts(edit ids, bounds, (at, edit part) => {
+    _ = words.unpack(list.all[at].numbers, list.all[at].words, edit part)
+  })
+
+  Postings { ids, bits: Bitset.joined(list.all) }
+}
+
 pub fn Postings.size(self) -> Size { @ids.size }
 
 // Returns the shorter list and then the longer one. If they tie, they keep their order.
 pub fn by_size(first: Postings, second: Postings) -> (read Postings, read Postings) {
   if first.size() <= second.size() { (first, second) } else { (second, first) }
-}
-
-// Reads decimal ids with whitespace between them. A repeated id counts once.
-pub fn parse(text: [u8]) -> Postings {
-  var ids = List<u32>()
-  if not list_text.scan(text, edit ids) { ids = list_text.plain_parse(text) }
-  Postings.of(ids)
 }

@@ -10,3 +10,16 @@ for method in merge gallop bitset; do
   "$PROGRAM" query twos threes --method $method > found
   cmp sixes found
 done
+
+# A pipe is read in order, and a file with a very long word is read whole.
+cat twos | "$PROGRAM" query /dev/stdin threes --method bitset | cmp sixes -
+{ printf '%0300000d\n' 0; cat twos; } > padded
+"$PROGRAM" query padded threes --method bitset | cmp sixes -
+
+# A mistake far into a long file is reported on its line, and nothing is printed.
+sed '2000000s/.*/5/' twos > unsorted
+status=0
+"$PROGRAM" query threes unsorted --method merge > found 2> message || status=$?
+test $status -eq 2
+test ! -s found
+echo "postings: unsorted: line 2000000: the ids aren't in ascending order" | diff - message

@@ -1,0 +1,29 @@
+import random
+import system { FakeDisk }
+import ./postings { Postings }
+import ./samples { random_text }
+
+with Fs, Disk, FileInfo, FileControl = FakeDisk.new()
+
+fn ids_in_pieces(text: [u8], piece_size: Size) -> List<u32> {
+  Fs.files["list"] = copy text
+  Postings.of_pieces(read_in_pieces("list", piece_size)).ids
+}
+
+test "a file may be cut anywhere" {
+  expect ids_in_pieces("1 22 22\n\n333  333 333 4444", each(1..30)) == [1, 22, 333, 4444]
+}
+
+test "generated files read back, in pieces of any size" (seed: u32) {
+  var rng = random.new(seed)
+  (ids, text) = random_text(edit rng, 300)
+  expect ids_in_pieces(text, rng.between(20, 1000)) == ids
+}
+
+test "a mistake is noticed wherever the file is cut" {
+  expect ids_in_pieces(each("10 30 20 40", "10 20 3x 40"), each(1..12)) fails Unusual {}
+}
+
+test "a word that's longer than the margin isn't cut in two" {
+  expect ids_in_pieces("0".repeat(100) + "7 8", 10) fails Unusual {}
+}

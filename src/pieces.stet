@@ -1,0 +1,51 @@
+// A list in the form that it's loaded in: a bitset for each piece of its text. The pieces can be
+// read side by side, and a dense list takes a small fraction of the memory that its ids would.
+import ./bitset { Bitset }
+import ./list_text
+
+// A piece's text and ids stay in a core's own cache while it's read.
+pub const piece_bytes = 256 * 1024
+
+// No piece is empty, and the ids of each are above those of the one before.
+pub type Pieces { pub readonly all: List<Bitset> }
+  tested claim every piece in @all { piece.size > 0 }
+  tested claim every at in 1..@all.size { @all[at - 1].last() < @all[at].first() }
+
+pub fn Pieces.new() -> Pieces { Pieces { all: [] } }
+
+// Adds a piece at the end, or returns false if its ids are out of order there. If it starts by
+// repeating the last id so far, that counts once.
+pub fn Pieces.add(edit self, take piece: Bitset) -> Bool {
+  if piece.size == 0 { return true }
+  if @all.last()?.last() is some(last) {
+    if piece.first() < last { return false }
+    if piece.first() == last { return @add(Bitset.of(piece.ids()[1..])) }
+  }
+
+  @all.push(piece)
+  true
+}
+
+// Returns the first position from `from` on that isn't in a word. Text can be cut there.
+pub fn word_end(text: [u8], from: Size) -> Size {
+  if from >= text.size { return text.size }
+  from + (text[from..].find_where(byte => byte.is_space()) else text.size - from)
+}
+
+// Reads a list's whole text, about `piece_size` bytes at a time.
+pub fn parse(text: [u8], piece_size: Size = piece_bytes) -> Pieces {
+  require piece_size > 0
+
+  var list = Pieces(), ids = List<u32>(), rest = text
+  while rest.size > 0 {
+    end = word_end(rest, piece_size)
+    if not (list_text.scan(rest[..end], edit ids) and list.add(Bitset.of(ids))) {
+      _ = list_text.plain_parse(text)
+      panic("the plain parser refuses what the scan does")
+    }
+
+    rest = rest[end..]
+  }
+
+  list
+}
