@@ -1,94 +1,127 @@
 // The method that ANDs two lists' bitsets, and so compares 64 ids at once.
-import masks
+import hint
+import ./bitset { Bitset }
 import ./blocks
-import ./model { has_passed_only_lower, is_ascending, is_intersection }
-import ./postings { Postings }
-import ./words { word_bits }
+import ./directory { Directory }
+import ./model { is_intersection }
 
-// Whether `found` is the part of the intersection that's below `limit`.
-spec fn is_done_below(found: [u32], short: [u32], long: [u32], limit: Int) -> Bool {
-  is_ascending(found) and every id: u32 {
-    found.has(id) == (id < limit and short.has(id) and long.has(id))
+// This many words are ANDed before any is unpacked, so that their reads from memory overlap.
+const batch_size = 256
+
+// With a directory, this many words are passed at once if none of them can have a partner.
+const stretch_size = 32
+
+// Writes the common ids to the start of `out`, and returns how many there are.
+pub fn intersect(first: Bitset, second: Bitset, edit out: [u32]) -> Size {
+  require out.size >= min(first.size, second.size)
+  tested claim result <= out.size and is_intersection(out[..result], first.ids(), second.ids())
+
+  if first.words.size <= second.words.size {
+    intersect_in_order(first, second, edit out)
+  } else {
+    intersect_in_order(second, first, edit out)
   }
 }
 
-// Whether `word` has the bits of just those common ids that are in word `number`.
-spec fn is_common_word(word: u64, number: u32, short: [u32], long: [u32]) -> Bool {
-  (number < 1 << 26 or word == 0) and every id: u32 {
-    if id / word_bits == number {
-      has_bit(word, id % word_bits) == (short.has(id) and long.has(id))
+// Goes through the words of `few` that are in the range of `many`, and finds the partner of each.
+simd fn intersect_in_order(few: Bitset, many: Bitset, edit out: [u32]) -> Size {
+  (from, to) = few.words_within(many)
+  var batch = [u64(0); batch_size], counted = [u32(0); batch_size]
+  var count: Size = 0, walked: Size = 0
+  for at in from..to by batch_size {
+    own = few.words[at..min(at + batch_size, to)]
+    edit common = batch[..own.size]
+    numbers = match few.numbering {
+      :listed(listed, _) => listed[at..at + own.size]
+      :consecutive(first) => {
+        for k in 0..batch_size { counted[k] = u32(first + at) + u32(k) }
+        counted[..own.size]
+      }
+    }
+
+    match many.numbering {
+      :consecutive(first) if few.numbering is :consecutive(_) => {
+        start = Int(numbers[0]) - first
+        and_in_line(few.words[at..], many.words[start..], edit common)
+      }
+      :consecutive(first) => and_by_number(numbers, own, first, many.words, edit common)
+      :listed(_, some(directory)) =>
+        and_by_directory(numbers, own, directory, many.words, edit common)
+      :listed(others, none) =>
+        and_by_walking(numbers, own, others, many.words, edit walked, edit common)
+    }
+
+    count += few.unpack(at, common, edit out[count..])
+  }
+
+  count
+}
+
+// Each of these sets `common[k]` to `own[k]` AND the other bitset's word with the same number.
+inline fn and_in_line(own: [u64], others: [u64], edit common: [u64]) {
+  require own.size >= common.size, others.size >= common.size
+
+  for k in 0..common.size { common[k] = own[k] & others[k] }
+
+  // The next batch is fetched while this one is unpacked.
+  for ahead in batch_size..2 * batch_size by 8 {
+    own.prefetch(ahead)
+    others.prefetch(ahead)
+  }
+}
+
+inline fn and_by_number(numbers: [u32], own: [u64], first: u32, others: [u64], edit common: [u64]) {
+  require numbers.size == own.size, common.size == own.size
+
+  for k in 0..own.size { common[k] = own[k] & others[Int(numbers[k]) - first] }
+}
+
+inline fn and_by_directory(
+  numbers: [u32],
+  own: [u64],
+  directory: Directory,
+  others: [u64],
+  edit common: [u64],
+) {
+  require numbers.size == own.size, common.size == own.size
+
+  for start in 0..own.size by stretch_size {
+    end = min(start + stretch_size, own.size)
+    if directory.locate(numbers[end - 1]) == (directory.locate(numbers[start]).0, false) {
+      common[start..end].fill(0)
+      continue
+    }
+
+    for k in start..end {
+      (partner, is_present) = directory.locate(numbers[k])
+      common[k] = own[k] & others[partner] & (0 -% u64(is_present))
     }
   }
 }
 
-// Writes the common ids to the start of `out`, and returns how many there are.
-pub simd fn intersect(short: Postings, long: Postings, edit out: [u32]) -> Size {
-  require out.size >= short.size()
-  claim result <= out.size and is_intersection(out[..result], short.ids, long.ids)
+// `walked` is how many of the other bitset's words have been passed.
+simd fn and_by_walking(
+  numbers: [u32],
+  own: [u64],
+  other_numbers: [u32],
+  others: [u64],
+  edit walked: Size,
+  edit common: [u64],
+) {
+  require numbers.size == own.size, common.size == own.size
 
-  numbers = short.bits.numbers
-  var at: Size = 0, count: Size = 0
-  for done, number in numbers {
-    invariant count <= out.size
-    invariant is_done_below(
-      out[..count],
-      short.ids,
-      long.ids,
-      if done < numbers.size { Int(numbers[done]) * word_bits } else { 1 << 32 },
-    )
-    invariant done == numbers.size or has_passed_only_lower(long.bits.numbers, at, numbers[done])
+  // Inlined, this would lose its version for AVX-512.
+  hint.no_inline()
 
-    at = blocks.walk(long.bits.numbers, at, number)
-    common = if blocks.find(long.bits.numbers, at, number) is some(partner) {
-      short.bits.words[done] & long.bits.words[partner]
+  var at = walked
+  for k, number in numbers {
+    at = blocks.walk(other_numbers, at, number)
+    common[k] = if blocks.find(other_numbers, at, number) is some(partner) {
+      own[k] & others[partner]
     } else {
       0
     }
-
-    count = write_ids(common, number, edit out, count, proof_only(short.ids), proof_only(long.ids))
   }
 
-  count
-}
-
-// Writes the id of each bit in `word` after the first `written` ids, and returns the new count.
-inline fn write_ids(
-  word: u64,
-  number: u32,
-  edit out: [u32],
-  written: Size,
-  short: ProofOnly<List<u32>>,
-  long: ProofOnly<List<u32>>,
-) -> Size {
-  proved require is_ascending(short), short.size <= out.size, written <= out.size
-  proved require is_common_word(word, number, short, long)
-  proved require is_done_below(out[..written], short, long, Int(number) * word_bits)
-  claim result <= out.size
-    and is_done_below(out[..result], short, long, (Int(number) + 1) * word_bits)
-
-  first_id = Int(number) * word_bits
-  var left = word, count = written
-  spec var from = 0
-  while left != 0 {
-    invariant 0 <= from <= word_bits and count <= out.size
-    invariant every bit in 0..word_bits {
-      has_bit(left, bit) == (bit >= from and has_bit(word, bit))
-    }
-
-    invariant is_done_below(out[..count], short, long, first_id + from)
-
-    bit = masks.first_set_bit(left)
-    id = u32(first_id + bit)
-    spec found = out[..count]
-    proof model.extend_ascending(found, id)
-    proof model.subset_is_no_longer(found + [id], short)
-
-    out[count] = id
-    count += 1
-    prove out[..count] == found + [id]
-    left = masks.clear_first_set_bit(left)
-    spec from = bit + 1
-  }
-
-  count
+  walked = at
 }

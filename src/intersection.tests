@@ -1,5 +1,5 @@
 import random
-import ./samples { list_of, spaced }
+import ./samples { list_of, random_pair, spaced }
 
 // Compares each method, on both orders of the pair, with the slow and obvious answer.
 fn check_pair(first: Postings, second: Postings) {
@@ -48,4 +48,15 @@ test "long lists of any density and size ratio" (seed: u32) {
   long = List.filled_by(rng.below(1000), _ => u32(first_id + rng.below(range)))
   others = List.filled_by(rng.below(1 << rng.below(9)), _ => u32(first_id + rng.below(range)))
   check_pair(list_of(others + rng.sample(long, others.size)), list_of(long))
+}
+
+test "lists with dense and sparse stretches" (seed: u32) {
+  var rng = random.new(seed)
+  (first, second) = random_pair(edit rng, 1500)
+  check_pair(Postings.of(first), Postings.of(second))
+}
+
+// The steps give each form of bitset: with every word, with a directory, and with neither.
+test "evenly spaced lists that only partly overlap" {
+  check_pair(spaced(700, each(1, 40, 400, 4000), 3000), spaced(600, each(3, 60, 600, 6000)))
 }

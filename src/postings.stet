@@ -4,7 +4,6 @@ import ./bitset { Bitset }
 import ./model { is_ascending }
 import ./order
 import ./pieces { Pieces }
-import ./words
 
 // The same ids in two forms. As in a search index, the bitset is built once, and not for each
 // query.
@@ -25,7 +24,7 @@ pub fn Postings.of_pieces(list: Pieces) -> Postings {
 
   var ids = List.filled(bounds[list.all.size], u32(0))
   parallel.parts(edit ids, bounds, (at, edit part) => {
-    _ = words.unpack(list.all[at].numbers, list.all[at].words, edit part)
+    _ = list.all[at].unpack(0, list.all[at].words, edit part)
   })
 
   Postings { ids, bits: Bitset.joined(list.all) }

@@ -25,7 +25,22 @@ pub fn random_ids(edit rng: Rng, max_size: Size) -> List<u32> {
   ids
 }
 
-// Such ids, and a valid text for them. Its layout changes now and then, and it may repeat ids.
+// Two such lists in the same part of the range. Stretches of ids go to one of them, or to both.
+pub fn random_pair(edit rng: Rng, max_size: Size) -> (List<u32>, List<u32>) {
+  var first = List<u32>(), second = List<u32>(), first_odds = 1, second_odds = 1
+  for at, id in random_ids(edit rng, max_size) {
+    if at == 0 or rng.below(300) == 0 {
+      (first_odds, second_odds) = (1 << (2 * rng.below(5)), 1 << rng.below(rng.between(1, 10)))
+    }
+
+    if rng.below(first_odds) == 0 { first.push(id) }
+    if rng.below(second_odds) == 0 { second.push(id) }
+  }
+
+  (first, second)
+}
+
+// Random ids, and a valid text for them. Its layout changes now and then, and it may repeat ids.
 pub fn random_text(edit rng: Rng, max_size: Size) -> (List<u32>, List<u8>) {
   ids = random_ids(edit rng, max_size)
   gaps = ["\n", " ", "\r\n", "\t ", "\n\n     ", "                 "]

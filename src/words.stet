@@ -1,5 +1,5 @@
 // Converts between ascending ids and the words of a bitset. Bit b of a word stands for the id
-// `number * word_bits + b`, and only words that have a bit set are kept.
+// `number * word_bits + b`. The words' numbers are either consecutive or listed.
 import masks
 
 pub const word_bits = 64
@@ -8,8 +8,12 @@ pub const word_bits = 64
 const window_words = 256
 const window_ids = window_words * word_bits
 
-// Words are unpacked in batches, each in the way that suits its density.
-pub const batch_size = 256
+// Words are unpacked a row at a time, each in the way that suits its density.
+const row_size = 64
+
+// In a row, this many ids are quickest written singly, and this many words can be left for later.
+const few_ids = 20
+const few_words = 4
 
 // The positions of each byte's set bits, lowest first.
 const bit_positions: List<[u8; 8]> = List.filled_by(256, byte => positions_in(u64(byte)))
@@ -24,32 +28,57 @@ fn positions_in(byte: u64) -> [u8; 8] {
   positions
 }
 
-// Returns the numbers of the words that have any of these ascending ids, and those words.
-pub simd fn pack(ids: [u32]) -> (List<u32>, List<u64>) {
-  var word_count = u32(ids.size > 0)
+// How many words have any of these ids.
+pub simd fn count_words(ids: [u32]) -> Size {
+  var count = u32(ids.size > 0)
   for at in 1..ids.size {
-    word_count +%= if ids[at - 1] ^ ids[at] >= word_bits { 1 } else { 0 }
+    count += if ids[at - 1] ^ ids[at] >= word_bits { 1 } else { 0 }
   }
 
-  // `pack_dense` may write one word too many.
-  var numbers = List.filled(Int(word_count) + 1, u32(0)), words = List.filled(numbers.size, u64(0))
+  count
+}
+
+// Returns every word from the first id's to the last id's.
+pub simd fn pack_consecutive(ids: [u32]) -> List<u64> {
+  require ids.size > 0
+
+  first = ids[0] / word_bits
+  var words = List.filled(Int(ids[ids.size - 1] / word_bits - first) + 1, u64(0))
+  var marks = [u8(0); window_ids], rest = ids
+  while rest.size > 0 {
+    size = window_size(rest)
+    pack_window(rest[..size], edit marks, (number, word) => { words[number - first] = word })
+    rest = rest[size..]
+  }
+
+  words
+}
+
+// Returns the numbers of the `word_count` words that have any of these ids, and those words.
+pub simd fn pack_listed(ids: [u32], word_count: Size) -> (List<u32>, List<u64>) {
+  var numbers = List.filled(word_count, u32(0)), words = List.filled(word_count, u64(0))
   var marks = [u8(0); window_ids], rest = ids, count: Size = 0
   while rest.size > 0 {
-    window = rest[0] / window_ids
-    size = rest.first_items(window_ids).partition_point(id => id / window_ids == window)
-    taken = if size >= 2 * window_words { size } else { end_of_word(rest, 2 * window_words) }
-    count += if size >= 2 * window_words {
-      pack_dense(rest[..taken], edit marks, edit numbers[count..], edit words[count..])
+    var size = window_size(rest)
+    if size >= 2 * window_words {
+      pack_window(rest[..size], edit marks, (number, word) => {
+        (numbers[count], words[count]) = (number, word)
+        count += Int(word != 0)
+      })
     } else {
-      pack_sparse(rest[..taken], edit numbers[count..], edit words[count..])
+      size = end_of_word(rest, 2 * window_words)
+      count += pack_singly(rest[..size], edit numbers[count..], edit words[count..])
     }
 
-    rest = rest[taken..]
+    rest = rest[size..]
   }
 
-  numbers.truncate(count)
-  words.truncate(count)
   (numbers, words)
+}
+
+// How many of the ids are in the first one's window.
+inline fn window_size(ids: [u32]) -> Size {
+  ids.first_items(window_ids).partition_point(id => id / window_ids == ids[0] / window_ids)
 }
 
 // Returns the first position from `from` on that starts a word, or else the list's size.
@@ -61,33 +90,25 @@ inline fn end_of_word(ids: [u32], from: Size) -> Size {
   at
 }
 
-// Marks a byte for each id of one window, and then gathers 64 marks at once. It clears them again.
-inline fn pack_dense(
-  ids: [u32],
-  edit marks: [u8; window_ids],
-  edit numbers: [u32],
-  edit words: [u64],
-) -> Size {
-  first_number = ids[0] / window_ids * window_words
-  var at: Size = 0, count: Size = 0
+// Marks a byte for each id of one window, and then gathers 64 marks at once, which it clears again.
+inline fn pack_window(ids: [u32], edit marks: [u8; window_ids], add_word: fn(u32, u64)) {
+  var at: Size = 0
   while at + 8 <= ids.size {
     for k in 0..8 { marks[ids[at + k] % window_ids] = 1 }
     at += 8
   }
 
   for id in ids[at..] { marks[id % window_ids] = 1 }
-  for place in 0..window_words {
-    word = masks.bitmask_x64(bit => marks[place * word_bits + bit] != 0)
-    for bit in 0..word_bits { marks[place * word_bits + bit] = 0 }
-    (numbers[count], words[count]) = (first_number + u32(place), word)
-    count += Int(word != 0)
+  for number in ids[0] / word_bits..=ids[ids.size - 1] / word_bits {
+    start = Int(number % window_words) * word_bits
+    word = masks.bitmask_x64(bit => marks[start + bit] != 0)
+    for bit in 0..word_bits { marks[start + bit] = 0 }
+    add_word(u32(number), word)
   }
-
-  count
 }
 
 // Writes the word so far after every id, so that there's no branch to mispredict.
-inline fn pack_sparse(ids: [u32], edit numbers: [u32], edit words: [u64]) -> Size {
+inline fn pack_singly(ids: [u32], edit numbers: [u32], edit words: [u64]) -> Size {
   var at: Size = 0, number = ids[0] / word_bits, word: u64 = 0
   for id in ids {
     is_new = id / word_bits != number
@@ -100,78 +121,149 @@ inline fn pack_sparse(ids: [u32], edit numbers: [u32], edit words: [u64]) -> Siz
   at + 1
 }
 
-// Writes the words' ids to the start of `out`, and returns how many there are. What it leaves in
-// the rest of `out` means nothing.
-pub simd fn unpack(numbers: [u32], words: [u64], edit out: [u32]) -> Size {
+// These write the words' ids to the start of `out`, and return how many there are. What they leave
+// in the rest of `out` means nothing.
+pub simd fn unpack_consecutive(first: u32, words: [u64], edit out: [u32]) -> Size {
+  unpack(words, edit out, at => u32(first + at))
+}
+
+pub simd fn unpack_listed(numbers: [u32], words: [u64], edit out: [u32]) -> Size {
   require numbers.size == words.size
 
-  var count: Size = 0
-  for at in 0..words.size by batch_size {
-    end = min(at + batch_size, words.size)
-    count += unpack_batch(numbers[at..end], words[at..end], edit out[count..])
+  unpack(words, edit out, at => numbers[at])
+}
+
+inline fn unpack(words: [u64], edit out: [u32], number_at: fn(Int) -> u32) -> Size {
+  var count: Size = 0, start: Size = 0
+  while start + row_size <= words.size {
+    count += unpack_row(
+      words[start..start + row_size],
+      edit out[count..],
+      k => number_at(start + k) * word_bits,
+    )
+    start += row_size
+  }
+
+  for at in start..words.size {
+    count += write_singly(words[at], number_at(at) * word_bits, edit out[count..])
   }
 
   count
 }
 
-inline fn unpack_batch(numbers: [u32], words: [u64], edit out: [u32]) -> Size {
-  require numbers.size == words.size
+inline fn unpack_row(row: [u64], edit out: [u32], first_id_at: fn(Int) -> u32) -> Size {
+  require row.size == row_size
 
-  total = count_ids(words)
-  if total + 8 > out.size {
-    // There's no room to write more than the ids themselves.
-    unpack_by_bits<1>(numbers, words, edit out)
-  } else if 8 * total <= 9 * words.size {
-    unpack_by_bits<1>(numbers, words, edit out)
-  } else if total <= 3 * words.size {
-    unpack_by_bits<4>(numbers, words, edit out)
+  var sizes = [u8(0); row_size], total: u16 = 0, count: Size = 0
+  for k in 0..row_size { sizes[k] = u8(row[k].count_ones()) }
+  used = words_above(sizes, 0)
+  if used == 0 { return 0 }
+  for k in 0..row_size { total +%= sizes[k] }
+
+  // The next row is likely to fill about as much of `out` again.
+  for ahead in 0..Int(total) by 16 { out.prefetch(Int(total) + 64 + ahead) }
+
+  // The other ways write up to 16 ids more than there are.
+  if total <= few_ids or Int(total) + 16 > out.size {
+    visit(used, k => {
+      count += write_singly(row[k], first_id_at(k), edit out[count..])
+    })
+  } else if words_above(sizes, 4).count_ones() <= few_words {
+    write_side_by_side<1, 4>(row, sizes, edit out, first_id_at)
+  } else if words_above(sizes, 8).count_ones() <= few_words {
+    write_side_by_side<1, 8>(row, sizes, edit out, first_id_at)
+  } else if words_above(sizes, 16).count_ones() <= few_words {
+    write_side_by_side<2, 8>(row, sizes, edit out, first_id_at)
   } else {
-    unpack_by_bytes(numbers, words, edit out)
+    visit(used, k => {
+      write_by_bytes(row[k], first_id_at(k), edit out[count..count + sizes[k] + 8])
+      count += sizes[k]
+    })
   }
 
   total
 }
 
-pub inline fn count_ids(words: [u64]) -> Size { words.sum(word => word.count_ones()) }
+// Returns a bit for each word that has more than `limit` ids.
+inline fn words_above(sizes: [u8; row_size], limit: u8) -> u64 {
+  masks.bitmask_x64(k => sizes[k] > limit)
+}
 
-// Writes `n` ids at a time, whether or not the word has that many left. That saves branches.
-inline fn unpack_by_bits<n>(numbers: [u32], words: [u64], edit out: [u32]) {
-  require numbers.size == words.size
-
-  var count: Size = 0
-  for at, word in words {
-    first_id = numbers[at] * word_bits
-    var left = word, next = count
-    loop {
-      edit room = out[next..next + n]
-      for k in 0..n {
-        room[k] = first_id | u32(masks.first_set_bit(left))
-        left = masks.clear_first_set_bit(left)
-      }
-
-      if left == 0 { break }
-      next += n
-    }
-
-    count += word.count_ones()
+inline fn visit(mask: u64, f: fn(Int)) {
+  var left = mask
+  while left != 0 {
+    f(masks.first_set_bit(left))
+    left = masks.clear_first_set_bit(left)
   }
 }
 
-// Writes 8 ids for each byte, and keeps as many as the byte has.
-inline fn unpack_by_bytes(numbers: [u32], words: [u64], edit out: [u32]) {
-  require numbers.size == words.size
-
+inline fn write_singly(word: u64, first_id: u32, edit out: [u32]) -> Size {
   var count: Size = 0
-  for at, word in words {
-    var first_ids = [numbers[at] * word_bits; 8]
-    for place in 0..8 {
-      byte = u8.wrap(word >> (8 * place))
-      var ids = [u32(0); 8]
-      for k in 0..8 { ids[k] = first_ids[k] | u32(bit_positions[byte][k]) }
-      for k in 0..8 { first_ids[k] +%= 8 }
-      edit room = out[count..count + 8]
-      for k in 0..8 { room[k] = ids[k] }
-      count += byte.count_ones()
+  visit(word, bit => {
+    out[count] = first_id | u32(bit)
+    count += 1
+  })
+
+  count
+}
+
+// Finds the lowest `sets * n` bits of all the words at once. It writes that many ids for each word,
+// and keeps as many as the word has. Any that a word has beyond those are filled in afterward.
+inline fn write_side_by_side<sets, n>(
+  row: [u64],
+  sizes: [u8; row_size],
+  edit out: [u32],
+  first_id_at: fn(Int) -> u32,
+) {
+  require row.size == row_size
+
+  // In each set, a word has 8 bytes, for the positions of `n` of its bits.
+  var positions = [[u8(0); 8 * row_size]; sets], rest = [u64(0); row_size]
+  for start in 0..row_size by 8 {
+    var left = [u64(0); 8]
+    for k in 0..8 { left[k] = row[start + k] }
+    for set in 0..sets {
+      var found = [u64(0); 8]
+      for round in 0..n {
+        for k in 0..8 { found[k] |= u64(left[k].trailing_zeros()) <<% (8 * round) }
+        for k in 0..8 { left[k] &= left[k] -% 1 }
+      }
+
+      for k in 0..8 { positions[set].store_le64(8 * (start + k), found[k]) }
     }
+
+    for k in 0..8 { rest[start + k] = left[k] }
+  }
+
+  var count: Size = 0, starts = [u32(0); row_size]
+  for at in 0..row_size {
+    first_id = first_id_at(at)
+    edit room = out[count..count + sets * n]
+    for set in 0..sets {
+      var ids = [u32(0); n]
+      for k in 0..n { ids[k] = first_id | u32(positions[set][8 * at + k]) }
+      for k in 0..n { room[set * n + k] = ids[k] }
+    }
+
+    starts[at] = u32(count)
+    count += sizes[at]
+  }
+
+  visit(words_above(sizes, u8(sets * n)), at => {
+    _ = write_singly(rest[at], first_id_at(at), edit out[Int(starts[at]) + sets * n..])
+  })
+}
+
+// Writes eight ids for each byte, and keeps as many as the byte has.
+inline fn write_by_bytes(word: u64, first_id: u32, edit out: [u32]) {
+  var first_ids = [first_id; 8], count: Size = 0
+  for place in 0..8 {
+    byte = u8.wrap(word >> (8 * place))
+    var ids = [u32(0); 8]
+    for k in 0..8 { ids[k] = first_ids[k] | u32(bit_positions[byte][k]) }
+    for k in 0..8 { first_ids[k] +%= 8 }
+    edit room = out[count..count + 8]
+    for k in 0..8 { room[k] = ids[k] }
+    count += byte.count_ones()
   }
 }
