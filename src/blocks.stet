@@ -27,43 +27,6 @@ pub inline fn walk(ids: [u32], from: Size, id: u32) -> Size {
   at
 }
 
-// Returns the start of the block for `id`. It doubles its step from `from` until that would go too
-// far, and then halves it again.
-pub inline fn gallop(ids: [u32], from: Size, id: u32) -> Size {
-  proved require is_ascending(ids), has_passed_only_lower(ids, from, id)
-  claim is_block_for(ids, result, id)
-
-  // No probe is past the end of the list, since such a read would panic.
-  claim never panics
-
-  // In lists of like sizes, most ids are in the same block as the one before.
-  if not can_pass(ids, from, block_size, id) { return from }
-
-  var at = from + block_size, step: Size = 2 * block_size
-  while can_pass(ids, at, step, id) {
-    at += step
-    step *= 2
-  }
-
-  while step > block_size {
-    invariant has_passed_only_lower(ids, at, id) and not can_pass(ids, at, step, id)
-
-    step -= step / 2
-    if can_pass(ids, at, step, id) { at += step }
-  }
-
-  at
-}
-
-// Whether the list has `id`, given the start of the block for it.
-pub inline fn has(ids: [u32], at: Size, id: u32) -> Bool {
-  proved require is_block_for(ids, at, id)
-  claim result == ids.has(id)
-
-  if at + block_size > ids.size { return ids[at..].has(id) }
-  masks.bitmask_x32(lane => ids[at + lane] == id) != 0
-}
-
 // Returns the position of `id` in the list, given the start of the block for it.
 pub inline fn find(ids: [u32], at: Size, id: u32) -> Size? {
   proved require is_block_for(ids, at, id)

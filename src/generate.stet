@@ -45,7 +45,7 @@ pub fn pairs(edit rng: Rng, size: LongSize, spacing: Positive) -> List<Pair> {
     for _ in 0..pair_count(largest, size) {
       // Any of these sizes gives a ratio that rounds down to this one.
       short_size = rng.between(largest / 2 + 1, largest)
-      short = short_list(edit rng, short_size, long.value.ids, range)
+      short = short_list(edit rng, short_size, long.value.ids(), range)
       made.push(Pair { first: long, second: Frozen.of(short) })
     }
   }

@@ -30,13 +30,13 @@ test "a long list may reach the highest id, and no further" {
   expect not fits(1 << 32, Int.max_value())
 
   var rng = random.new(1)
-  expect long_list(edit rng, 2, 1 << 32).ids == [0, 4_294_967_295]
+  expect long_list(edit rng, 2, 1 << 32).ids() == [0, 4_294_967_295]
 }
 
 test "a seed repeats its lists" {
   var one = random.new(7), other = random.new(7)
-  expect pairs(edit one, 10, 4).map(pair => pair.second.value.ids)
-    == pairs(edit other, 10, 4).map(pair => pair.second.value.ids)
+  expect pairs(edit one, 10, 4).map(pair => pair.second.value.ids().list())
+    == pairs(edit other, 10, 4).map(pair => pair.second.value.ids().list())
 }
 
 test "a short list comes in many pairs, unless the long one is very long" {

@@ -10,8 +10,8 @@ pub type Method = merge | gallop | bitset
 // What it leaves in the rest of `out` means nothing.
 pub fn intersect_into(method: Method, first: Postings, second: Postings, edit out: [u32]) -> Size {
   require out.size >= min(first.size(), second.size())
-  tested claim result <= out.size and is_intersection(out[..result], first.ids, second.ids)
-  tested claim if first.ids.is_empty() or second.ids.is_empty() { result == 0 }
+  tested claim result <= out.size and is_intersection(out[..result], first.ids(), second.ids())
+  tested claim if first.ids().is_empty() or second.ids().is_empty() { result == 0 }
   claim never allocates
   claim never frees
   tested claim never panics
@@ -19,8 +19,8 @@ pub fn intersect_into(method: Method, first: Postings, second: Postings, edit ou
 
   (short, long) = by_size(first, second)
   count = match method {
-    :merge => search.merge(short.ids, long.ids, edit out)
-    :gallop => search.gallop(short.ids, long.ids, edit out)
+    :merge => search.merge(short.ids(), long.list, edit out)
+    :gallop => search.gallop(short.ids(), long.list, edit out)
     :bitset => bitset_and.intersect(short.bits, long.bits, edit out)
   }
 
@@ -30,7 +30,7 @@ pub fn intersect_into(method: Method, first: Postings, second: Postings, edit ou
 
 // The same, into a new list.
 pub fn intersect(method: Method, first: Postings, second: Postings) -> List<u32> {
-  tested claim is_intersection(result, first.ids, second.ids)
+  tested claim is_intersection(result, first.ids(), second.ids())
 
   var out = List.filled(min(first.size(), second.size()), u32(0))
   count = intersect_into(method, first, second, edit out)

@@ -3,8 +3,8 @@ import ./samples { list_of, random_pair, spaced }
 
 // Compares each method, on both orders of the pair, with the slow and obvious answer.
 fn check_pair(first: Postings, second: Postings) {
-  in_second = Set.of(second.ids)
-  expected = first.ids.filter(id => in_second.has(id))
+  in_first = Set.of(first.ids())
+  expected = second.ids().filter(id => in_first.has(id))
   for method in Method.all {
     expect intersect(method, first, second) == expected
     expect intersect(method, second, first) == expected
@@ -59,4 +59,20 @@ test "lists with dense and sparse stretches" (seed: u32) {
 // The steps give each form of bitset: with every word, with a directory, and with neither.
 test "evenly spaced lists that only partly overlap" {
   check_pair(spaced(700, each(1, 40, 400, 4000), 3000), spaced(600, each(3, 60, 600, 6000)))
+}
+
+test "a match isn't repeated when the longer list ends in the middle of a row" {
+  check_pair(spaced(33, 3), spaced(each(33..70), 1))
+}
+
+test "a few ids, at any distance apart, in a list of many windows" {
+  long = spaced(20_000, 2)
+  for step in [17, 333, 1025, 9999, 39_998] {
+    check_pair(spaced(min(70, 45_000 / step + 1), step), long)
+  }
+
+  // The gallop stops just before, on or just past the end of each span that it tries.
+  for size in [512, 1024, 2048, 16_384, 20_000] {
+    for id in [2 * size - 4, 2 * size - 2, 2 * size] { check_pair(list_of([6, u32(id)]), long) }
+  }
 }

@@ -7,7 +7,7 @@ test "generated text reads back, in pieces of any size" (seed: u32) {
   var rng = random.new(seed)
   (ids, text) = random_text(edit rng, 300)
   list = Postings.of_pieces(parse(text, rng.between(1, 1000)))
-  expect list.ids == ids and list.bits.ids() == ids
+  expect list.ids() == ids and list.bits.ids() == ids
 }
 
 test "a mistake is reported on its own line, wherever the text is cut" {

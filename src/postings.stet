@@ -1,21 +1,20 @@
 // A posting list that's ready for any of the methods.
 import parallel
 import ./bitset { Bitset }
-import ./model { is_ascending }
+import ./id_list { IdList }
 import ./order
 import ./pieces { Pieces }
 
 // The same ids in two forms. As in a search index, the bitset is built once, and not for each
 // query.
-pub type Postings { pub readonly ids: List<u32>, pub readonly bits: Bitset }
-  tested claim is_ascending(@ids)
-  tested claim every id: u32 { @bits.holds(id) == @ids.has(id) }
+pub type Postings { pub readonly list: IdList, pub readonly bits: Bitset }
+  tested claim every id: u32 { @bits.holds(id) == @ids().has(id) }
 
 pub fn Postings.of(take ids: List<u32>) -> Postings {
   require order.ascends(ids)
-  claim result.ids == ids
+  claim result.ids() == ids
 
-  Postings { bits: Bitset.of(ids), ids }
+  Postings { bits: Bitset.of(ids), list: IdList.of(ids) }
 }
 
 pub fn Postings.of_pieces(list: Pieces) -> Postings {
@@ -27,10 +26,12 @@ pub fn Postings.of_pieces(list: Pieces) -> Postings {
     _ = list.all[at].unpack(0, list.all[at].words, edit part)
   })
 
-  Postings { ids, bits: Bitset.joined(list.all) }
+  Postings { list: IdList.of(ids), bits: Bitset.joined(list.all) }
 }
 
-pub fn Postings.size(self) -> Size { @ids.size }
+pub fn Postings.ids(self) -> [u32] { @list.ids }
+
+pub fn Postings.size(self) -> Size { @list.ids.size }
 
 // Returns the shorter list and then the longer one. If they tie, they keep their order.
 pub fn by_size(first: Postings, second: Postings) -> (read Postings, read Postings) {

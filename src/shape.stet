@@ -9,13 +9,13 @@ pub data Shape { ratio: Positive, spacing: Positive }
 
 // Returns none if either list is empty, since there's no size ratio then.
 pub fn of_pair(first: Postings, second: Postings) -> Shape? {
-  claim (result is none) == (first.ids.is_empty() or second.ids.is_empty())
+  claim (result is none) == (first.ids().is_empty() or second.ids().is_empty())
   claim if result is some(shape) {
     shape.ratio == max(first.size(), second.size()) / min(first.size(), second.size())
   }
 
   (short, long) = by_size(first, second)
-  if short.ids.is_empty() { return none }
+  if short.ids().is_empty() { return none }
 
   // If neither is longer, the sparser one counts, so that the pair's order makes no difference.
   spacing = if short.size() == long.size() {
@@ -32,6 +32,6 @@ fn spacing_of(list: Postings) -> Positive {
   claim never panics
 
   last = list.size() - 1
-  prove every at in 0..=last { Int(list.ids[at]) - list.ids[0] >= at }
-  (Int(list.ids[last]) - list.ids[0] + 1) / list.size()
+  prove every at in 0..=last { Int(list.ids()[at]) - list.ids()[0] >= at }
+  (Int(list.ids()[last]) - list.ids()[0] + 1) / list.size()
 }

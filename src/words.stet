@@ -18,7 +18,7 @@ const few_words = 4
 // The positions of each byte's set bits, lowest first.
 const bit_positions: List<[u8; 8]> = List.filled_by(256, byte => positions_in(u64(byte)))
 
-fn positions_in(byte: u64) -> [u8; 8] {
+pub fn positions_in(byte: u64) -> [u8; 8] {
   var positions = [u8(0); 8], left = byte
   for k in 0..byte.count_ones() {
     positions[k] = u8(masks.first_set_bit(left))
