@@ -139,8 +139,16 @@ pub fn Bitset.unpack(self, from: Size, bits: [u64], edit out: [u32]) -> Size {
   }
 }
 
-pub fn Bitset.ids(self) -> List<u32> {
-  var ids = List.filled(@size, u32(0))
-  _ = @unpack(0, @words, edit ids)
+pub fn Bitset.ids(self) -> List<u32> { @ids_of_words(0, @words.size) }
+
+// Returns the ids of the words that lie between the other bitset's first word and its last.
+pub fn Bitset.ids_within(self, other: Bitset) -> List<u32> {
+  (from, to) = @words_within(other)
+  @ids_of_words(from, to)
+}
+
+fn Bitset.ids_of_words(self, from: Size, to: Size) -> List<u32> {
+  var ids = List.filled(words.count_ids(@words[from..to]), u32(0))
+  _ = @unpack(from, @words[from..to], edit ids)
   ids
 }

@@ -4,8 +4,7 @@
 // has no end. So a table that starts at 1 and ascends can't have a gap or an overlap.
 import json { Json }
 import ./intersection { Method }
-import ./postings { Postings }
-import ./shape { Shape }
+import ./shape { Extent, Shape }
 
 pub data Range { from_ratio: Int, method: Method }
 
@@ -68,7 +67,7 @@ pub fn Table.method_for(self, shape: Shape) -> Method {
   band.ranges[band.find_range(shape.ratio)].method
 }
 
-pub fn Table.choose(self, first: Postings, second: Postings) -> Method {
+pub fn Table.choose(self, first: Extent, second: Extent) -> Method {
   claim never allocates
   claim never frees
   claim never panics

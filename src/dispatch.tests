@@ -27,10 +27,10 @@ test "a range runs up to the next one, and the last has no end" {
 }
 
 test "a pair gets the method for its shape" {
-  expect sample_table().choose(spaced(200, 2), spaced(2, 1000)) == :bitset
-  expect sample_table().choose(spaced(3, 1), spaced(200, 20)) == :merge
-  expect sample_table().choose(spaced(2, 1), spaced(200, 20)) == :gallop
-  expect sample_table().choose(list_of([]), spaced(200, 2)) == :merge
+  expect sample_table().choose(spaced(200, 2).extent(), spaced(2, 1000).extent()) == :bitset
+  expect sample_table().choose(spaced(3, 1).extent(), spaced(200, 20).extent()) == :merge
+  expect sample_table().choose(spaced(2, 1).extent(), spaced(200, 20).extent()) == :gallop
+  expect sample_table().choose(list_of([]).extent(), spaced(200, 2).extent()) == :merge
 }
 
 test "a table with a gap or an overlap is refused" {

@@ -1,5 +1,7 @@
 // Intersects two posting lists, by the method that the caller chooses.
+import ./bitset { Bitset }
 import ./bitset_and
+import ./id_list { IdList }
 import ./model { is_intersection }
 import ./search
 import ./postings { Postings, by_size }
@@ -32,8 +34,37 @@ pub fn intersect_into(method: Method, first: Postings, second: Postings, edit ou
 pub fn intersect(method: Method, first: Postings, second: Postings) -> List<u32> {
   tested claim is_intersection(result, first.ids(), second.ids())
 
-  var out = List.filled(min(first.size(), second.size()), u32(0))
-  count = intersect_into(method, first, second, edit out)
+  collect(
+    min(first.size(), second.size()),
+    (edit out) => intersect_into(method, first, second, edit out),
+  )
+}
+
+// The same, for two pieces of lists as they're loaded. Only what the method needs is unpacked.
+pub fn intersect_pieces(method: Method, first: Bitset, second: Bitset) -> List<u32> {
+  tested claim is_intersection(result, first.ids(), second.ids())
+
+  if method is :bitset {
+    return collect(
+      min(first.size, second.size),
+      (edit out) => bitset_and.intersect(first, second, edit out),
+    )
+  }
+
+  var short = first.ids_within(second), long = second.ids_within(first)
+  if short.size > long.size { swap(edit short, edit long) }
+  searched = IdList.of(long)
+  collect(short.size, (edit out) => if method is :merge {
+    search.merge(short, searched, edit out)
+  } else {
+    search.gallop(short, searched, edit out)
+  })
+}
+
+// Returns the ids that `write` puts at the start of a buffer, and counts.
+inline fn collect(room: Size, write: fn(edit [u32]) -> Size) -> List<u32> {
+  var out = List.filled(room, u32(0))
+  count = write(edit out)
   out.truncate(count)
   out
 }

@@ -1,4 +1,5 @@
 import random
+import ./pieces
 import ./samples { list_of, random_pair, spaced }
 
 // Compares each method, on both orders of the pair, with the slow and obvious answer.
@@ -74,5 +75,20 @@ test "a few ids, at any distance apart, in a list of many windows" {
   // The gallop stops just before, on or just past the end of each span that it tries.
   for size in [512, 1024, 2048, 16_384, 20_000] {
     for id in [2 * size - 4, 2 * size - 2, 2 * size] { check_pair(list_of([6, u32(id)]), long) }
+  }
+}
+
+test "the overlapping pieces of two lists give the lists' common ids" (seed: u32) {
+  var rng = random.new(seed)
+  (first_ids, second_ids) = random_pair(edit rng, 600)
+  first = pieces.parse(first_ids.map(id => "{id}\n").join(""), rng.between(1, 2000))
+  second = pieces.parse(second_ids.map(id => "{id}\n").join(""), rng.between(1, 2000))
+  expect first.extent() == Postings.of(first_ids).extent()
+
+  in_second = Set.of(second_ids)
+  for method in Method.all {
+    found = pieces.overlaps(first, second)
+      .flat_map(((one, other)) => intersect_pieces(method, first.all[one], second.all[other]))
+    expect found == first_ids.filter(id => in_second.has(id))
   }
 }

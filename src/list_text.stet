@@ -1,4 +1,4 @@
-// Reads the text of a list: decimal ids in ascending order, with whitespace between them.
+// The text of a list: decimal ids in ascending order, with whitespace between them.
 import ./number_runs
 import ./order
 
@@ -51,4 +51,48 @@ pub fn scan(text: [u8], edit ids: List<u32>) -> Bool {
   if order.ascends(ids) { return true }
   ids.dedup()
   order.ascends(ids)
+}
+
+// The digits of each number below 10,000, with the first in the lowest byte.
+const four_digits: List<u32> =
+  List.filled_by(10_000, number => number.zero_pad(4).bytes.load_le32(0))
+
+// Writes ascending ids, one on each line.
+pub fn lines(ids: [u32]) -> List<u8> {
+  require order.ascends(ids)
+
+  // A line is written 8 bytes at a time, which may go past its end.
+  widest = "{ids.last() else 0}".size
+  var text = List.filled(ids.size * (widest + 1) + 8, u8(0)), size: Size = 0, rest = ids
+  for width in 1..=widest {
+    count = rest.partition_point(id => id < 10.pow(width))
+    write_lines(rest[..count], width, edit text[size..])
+    size += count * (width + 1)
+    rest = rest[count..]
+  }
+
+  text.truncate(size)
+  text
+}
+
+// Each of the ids has `width` digits.
+simd fn write_lines(ids: [u32], width: Int, edit text: [u8]) {
+  require 1 <= width <= 10
+
+  var at: Size = 0
+  for id in ids {
+    if width <= 8 {
+      text.store_le64(at, eight_digits(id) >> (8 * (8 - width)))
+    } else {
+      text.store_le32(at, four_digits[id / 100_000_000] >> (8 * (12 - width)))
+      text.store_le64(at + width - 8, eight_digits(id % 100_000_000))
+    }
+
+    text[at + width] = '\n'
+    at += width + 1
+  }
+}
+
+inline fn eight_digits(number: u32) -> u64 {
+  u64(four_digits[number / 10_000]) | (u64(four_digits[number % 10_000]) << 32)
 }

@@ -73,3 +73,11 @@ test "a run that passes the highest id is refused" {
   text = List.filled_by(200, at => "{4_294_967_200 + at}\n").join("")
   expect parse(text) fails InvalidList { line_number: 97, problem: :not_an_id }
 }
+
+test "ids are written as they'd be printed" (others: List<u32>) {
+  edges = List.filled_by(20, at => u32(10.pow(at / 2) - at % 2))
+  for chosen in [others, others + edges + [4_294_967_295]] {
+    ids = Set.of(chosen).keys().sorted()
+    expect lines(ids) == ids.map(id => "{id}\n").join("").bytes
+  }
+}

@@ -1,5 +1,6 @@
 // The command line: it reads the files, and prints what the other modules work out.
 import cli
+import cores
 import io
 import random
 import system
@@ -8,6 +9,7 @@ import ./generate { LongSize }
 import ./intersection { Method }
 import ./list_file
 import ./list_text { InvalidList }
+import ./pieces { Pieces }
 import ./postings { Postings }
 import ./shape { Positive }
 import ./timings { Row, Timings }
@@ -47,15 +49,13 @@ QueryOptions is cli.Cli { table_file as "--table", method as "--method" }
 // The ways that a run can fail. Each one holds the message for the user.
 type Failure = methods_disagree(Text) | bad_input(Text) | write_failed(Text)
 
-fn load_list(file: cli.File) -> Postings {
-  list = list_file.read(file.path()) catch e {
+fn load_list(file: cli.File) -> Pieces {
+  list_file.read(file.path()) catch e {
     fail Failure.bad_input(match e {
       io.Error(error) => "{error.unquoted()}"
       InvalidList(invalid) => "{file.text()}: line {invalid.line_number}: {invalid.problem.message}"
     })
   }
-
-  Postings.of_pieces(list)
 }
 
 fn load_table(file: cli.File) -> Table {
@@ -67,8 +67,22 @@ fn incomplete_output(error: io.Error) -> Failure {
   :write_failed("the output is incomplete: {error.unquoted()}")
 }
 
-fn print_ids(ids: [u32]) {
-  io.with_stdout(add => for id in ids { add("{id}\n") }) catch e { fail incomplete_output(e) }
+// All cores intersect pieces, and each piece's ids are printed as soon as those before them have
+// been.
+fn print_common_ids(method: Method, first: Pieces, second: Pieces) {
+  _ = cores.fold(
+    pieces.overlaps(first, second),
+    :in_order,
+    0,
+    ((one, other)) => list_text.lines(
+      intersection.intersect_pieces(method, first.all[one], second.all[other])
+    ),
+    (edit _, take text) => {
+      if text.size > 0 { io.with_stdout(add => add(text)) }
+    },
+  ) catch e {
+    fail incomplete_output(e)
+  }
 }
 
 fn measure(pairs: [Pair], time: Duration) -> List<Row> {
@@ -111,9 +125,9 @@ fn tune_on(files: [cli.File], options: TuneOnOptions) {
   for file in files {
     lists.push(
       if identity_of(file) is some(identity) {
-        loaded.get_or_insert_by(identity, () => Frozen.of(load_list(file)))
+        loaded.get_or_insert_by(identity, () => Frozen.of(Postings.of_pieces(load_list(file))))
       } else {
-        Frozen.of(load_list(file))
+        Frozen.of(Postings.of_pieces(load_list(file)))
       }
     )
 
@@ -136,13 +150,13 @@ fn query(first_file: cli.File, second_file: cli.File, options: QueryOptions) {
   first = load_list(first_file)
   second = load_list(second_file)
   method = if options.table_file is some(file) {
-    load_table(file).choose(first, second)
+    load_table(file).choose(first.extent(), second.extent())
   } else {
     options.method else panic("a query with no table names a method")
   }
 
   if options.explain { io.print_error("method: {method.name}") }
-  print_ids(intersection.intersect(method, first, second))
+  print_common_ids(method, first, second)
 }
 
 fn run(command: Command) {

@@ -2,6 +2,7 @@
 // read side by side, and a dense list takes a small fraction of the memory that its ids would.
 import ./bitset { Bitset }
 import ./list_text
+import ./shape { Extent }
 
 // A piece's text and ids stay in a core's own cache while it's read.
 pub const piece_bytes = 256 * 1024
@@ -24,6 +25,26 @@ pub fn Pieces.add(edit self, take piece: Bitset) -> Bool {
 
   @all.push(piece)
   true
+}
+
+pub fn Pieces.extent(self) -> Extent {
+  first = @all.first()?.first() else return Extent { size: 0, span: 0 }
+  Extent { size: @all.sum(piece => piece.size), span: Int(@all[@all.size - 1].last()) - first + 1 }
+}
+
+// Returns the positions of each two pieces whose ranges overlap, from the lowest ids to the
+// highest.
+pub fn overlaps(first: Pieces, second: Pieces) -> List<(Size, Size)> {
+  var found = List<(Size, Size)>(), first_at: Size = 0, second_at: Size = 0
+  while first.all.get(first_at) is some(one) and second.all.get(second_at) is some(other) {
+    if one.first() <= other.last() and other.first() <= one.last() {
+      found.push((first_at, second_at))
+    }
+
+    if one.last() <= other.last() { first_at += 1 } else { second_at += 1 }
+  }
+
+  found
 }
 
 // Returns the first position from `from` on that isn't in a word. Text can be cut there.

@@ -4,6 +4,7 @@ import ./bitset { Bitset }
 import ./id_list { IdList }
 import ./order
 import ./pieces { Pieces }
+import ./shape { Extent }
 
 // The same ids in two forms. As in a search index, the bitset is built once, and not for each
 // query.
@@ -32,6 +33,11 @@ pub fn Postings.of_pieces(list: Pieces) -> Postings {
 pub fn Postings.ids(self) -> [u32] { @list.ids }
 
 pub fn Postings.size(self) -> Size { @list.ids.size }
+
+pub fn Postings.extent(self) -> Extent {
+  first = @ids().first() else return Extent { size: 0, span: 0 }
+  Extent { size: @size(), span: Int(@ids()[@size() - 1]) - first + 1 }
+}
 
 // Returns the shorter list and then the longer one. If they tie, they keep their order.
 pub fn by_size(first: Postings, second: Postings) -> (read Postings, read Postings) {

@@ -30,7 +30,7 @@ fn check_agreement(pair: Pair, intersect: fn(Method) -> List<u32>) {
 // Pairs are timed together if their ratios and their spacings round down to the same powers of two.
 // Returns none for a pair with an empty list.
 pub fn Pair.group(self) -> Shape? {
-  exact = try shape.of_pair(@first.value, @second.value)
+  exact = try shape.of_pair(@first.value.extent(), @second.value.extent())
   Shape { ratio: power_of_two_at_most(exact.ratio), spacing: power_of_two_at_most(exact.spacing) }
 }
 

@@ -23,3 +23,14 @@ status=0
 test $status -eq 2
 test ! -s found
 echo "postings: unsorted: line 2000000: the ids aren't in ascending order" | diff - message
+
+# Output that can't be written is reported, and a reader that stops early ends the query quietly.
+if [ -w /dev/full ]; then
+  status=0
+  "$PROGRAM" query twos threes --method bitset > /dev/full 2> message || status=$?
+  test $status -eq 3
+  grep -q "the output is incomplete" message
+fi
+"$PROGRAM" query twos threes --method bitset 2> message | head -n 1 > found
+echo 0 | cmp - found
+test ! -s message
