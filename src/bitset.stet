@@ -41,7 +41,7 @@ fn listing(take numbers: List<u32>, id_count: Size) -> Numbering {
 }
 
 pub fn Bitset.of(ids: [u32]) -> Bitset {
-  require order.ascends(ids)
+  proved require is_ascending(ids)
   tested claim every id: u32 { result.holds(id) == ids.has(id) }
   tested claim result.ids() == ids
 
@@ -140,6 +140,12 @@ pub fn Bitset.unpack(self, from: Size, bits: [u64], edit out: [u32]) -> Size {
 }
 
 pub fn Bitset.ids(self) -> List<u32> { @ids_of_words(0, @words.size) }
+
+pub fn Bitset.without_first(self) -> Bitset {
+  rest = @ids()[1..]
+  if not order.ascends(rest) { panic("a bitset's ids come out in order") }
+  Bitset.of(rest)
+}
 
 // Returns the ids of the words that lie between the other bitset's first word and its last.
 pub fn Bitset.ids_within(self, other: Bitset) -> List<u32> {

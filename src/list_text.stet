@@ -1,4 +1,5 @@
 // The text of a list: decimal ids in ascending order, with whitespace between them.
+import ./model { is_ascending }
 import ./number_runs
 import ./order
 
@@ -33,6 +34,8 @@ fn parse_id(word: [u8]) -> u32? { u32.of(try word.to_u64()) }
 
 // Replaces `ids` with what `plain_parse` would return. Where that would fail, it returns false.
 pub fn scan(text: [u8], edit ids: List<u32>) -> Bool {
+  claim if result { is_ascending(ids) }
+
   ids.clear()
   var at: Size = 0
   while at < text.size {
@@ -53,10 +56,6 @@ pub fn scan(text: [u8], edit ids: List<u32>) -> Bool {
   order.ascends(ids)
 }
 
-// The digits of each number below 10,000, with the first in the lowest byte.
-const four_digits: List<u32> =
-  List.filled_by(10_000, number => number.zero_pad(4).bytes.load_le32(0))
-
 // Writes ascending ids, one on each line.
 pub fn lines(ids: [u32]) -> List<u8> {
   require order.ascends(ids)
@@ -75,24 +74,38 @@ pub fn lines(ids: [u32]) -> List<u8> {
   text
 }
 
-// Each of the ids has `width` digits.
+// Each of the ids has `width` digits. The digits of a batch are worked out side by side.
 simd fn write_lines(ids: [u32], width: Int, edit text: [u8]) {
   require 1 <= width <= 10
 
-  var at: Size = 0
-  for id in ids {
-    if width <= 8 {
-      text.store_le64(at, eight_digits(id) >> (8 * (8 - width)))
-    } else {
-      text.store_le32(at, four_digits[id / 100_000_000] >> (8 * (12 - width)))
-      text.store_le64(at + width - 8, eight_digits(id % 100_000_000))
+  var at: Size = 0, upper = [u32(0); 64], lower = [u32(0); 64]
+  for batch in ids.chunks(64) {
+    for k, id in batch {
+      upper[k] = four_digits(id / 10_000 % 10_000)
+      lower[k] = four_digits(id % 10_000)
     }
 
-    text[at + width] = '\n'
-    at += width + 1
+    for k, id in batch {
+      last_eight = u64(upper[k]) | (u64(lower[k]) << 32)
+      if width <= 8 {
+        text.store_le64(at, last_eight >> (8 * (8 - width)))
+      } else {
+        text.store_le32(at, four_digits(id / 100_000_000) >> (8 * (12 - width)))
+        text.store_le64(at + width - 8, last_eight)
+      }
+
+      text[at + width] = '\n'
+      at += width + 1
+    }
   }
 }
 
-inline fn eight_digits(number: u32) -> u64 {
-  u64(four_digits[number / 10_000]) | (u64(four_digits[number % 10_000]) << 32)
+// Returns the digits as text, with the first in the lowest byte.
+inline fn four_digits(number: u32) -> u32 {
+  require number < 10_000
+
+  // Each half holds a number below 100, for which multiplying by 103 / 1024 divides by 10.
+  halves = (number / 100) | ((number % 100) << 16)
+  tens = ((halves * 103) >> 10) & 0x000f_000f
+  tens | ((halves -% tens * 10) <<% 8) | 0x3030_3030
 }

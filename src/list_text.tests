@@ -81,3 +81,9 @@ test "ids are written as they'd be printed" (others: List<u32>) {
     expect lines(ids) == ids.map(id => "{id}\n").join("").bytes
   }
 }
+
+test "every four digits are written right" {
+  for number in 0..10_000 {
+    expect four_digits(u32(number)) == number.zero_pad(4).bytes.load_le32(0)
+  }
+}

@@ -15,6 +15,9 @@ import ./shape { Positive }
 import ./timings { Row, Timings }
 import ./tuning { Pair }
 
+// An answer that can't have more ids than this is printed all at once.
+const max_held_ids = 250_000
+
 // Intersects sorted lists of document ids.
 type Command =
   | tune(TuneOptions)  // time generated pairs, and write a dispatch table
@@ -67,22 +70,31 @@ fn incomplete_output(error: io.Error) -> Failure {
   :write_failed("the output is incomplete: {error.unquoted()}")
 }
 
-// All cores intersect pieces, and each piece's ids are printed as soon as those before them have
-// been.
-fn print_common_ids(method: Method, first: Pieces, second: Pieces) {
-  _ = cores.fold(
-    pieces.overlaps(first, second),
-    :in_order,
-    0,
-    ((one, other)) => list_text.lines(
-      intersection.intersect_pieces(method, first.all[one], second.all[other])
-    ),
-    (edit _, take text) => {
-      if text.size > 0 { io.with_stdout(add => add(text)) }
-    },
-  ) catch e {
-    fail incomplete_output(e)
+fn print(text: [u8]) {
+  if text.size > 0 {
+    io.with_stdout(add => add(text)) catch e { fail incomplete_output(e) }
   }
+}
+
+// All cores intersect pieces. A long answer is printed while later pieces are still being worked
+// on, but that takes a millisecond to set up.
+fn print_common_ids(method: Method, first: Pieces, second: Pieces) {
+  overlaps = pieces.overlaps(first, second)
+  if min(first.extent().size, second.extent().size) <= max_held_ids {
+    print(cores.map(overlaps, at => common_lines(method, first, second, at)).flatten())
+  } else {
+    _ = cores.fold(
+      overlaps,
+      :in_order,
+      0,
+      at => common_lines(method, first, second, at),
+      (edit _, take text) => print(text),
+    )
+  }
+}
+
+fn common_lines(method: Method, first: Pieces, second: Pieces, at: (Size, Size)) -> List<u8> {
+  list_text.lines(intersection.intersect_pieces(method, first.all[at.0], second.all[at.1]))
 }
 
 fn measure(pairs: [Pair], time: Duration) -> List<Row> {

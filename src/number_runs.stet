@@ -2,61 +2,50 @@
 //
 // In a sorted list, nearly every number has as many digits as the one before, and the same
 // whitespace in front. So there's no need to search for its end. A *record* is a number with that
-// whitespace. Its last 8 bytes are its *tail*, and any before those are its *head*. In a run, the
-// records differ only in the digits of their tails.
+// whitespace, and is read as the end of a *slot* of 16 bytes. In a run, the records differ only in
+// their last 8 digits.
 import masks
 
 pub const batch_size = 32
-const max_record_size = 16
+const slot_bytes = 16
 const row_bytes = 64
 
-type RecordSize = Int where 2 <= it <= max_record_size
+type RecordSize = Int where 2 <= it <= slot_bytes
 
 // What the first record of a run says about the others.
 type Layout {
   record_size: RecordSize,
 
-  // The 8 bytes before the tail, and which of their bits belong to the record.
-  head: u64,
-  head_mask: u64,
+  // What the digits before the last 8 add to a number.
+  base: u32,
 
-  // What the digits in the head add to a number.
-  head_value: u32,
-
-  // A byte of a tail XOR `zero`, AND `mask`, is a digit's value or 0. It can't be above `limit`.
-  zero: [u8; 8],
-  mask: [u8; 8],
-  limit: [u8; 8],
+  // A slot's byte XOR `zero`, AND `mask`, is a digit's value or 0. It can't be above `limit`.
+  zero: [u8; slot_bytes],
+  mask: [u8; slot_bytes],
+  limit: [u8; slot_bytes],
 }
 
 // Returns none unless the record at `at` is a valid one that a run can start with.
 inline fn layout_at(text: [u8], at: Size) -> Layout? {
-  if at < max_record_size or at + max_record_size > text.size { return none }
+  if at < slot_bytes or at + slot_bytes > text.size { return none }
 
-  record = text[at..at + max_record_size]
+  record = text[at..at + slot_bytes]
   gap = try record.find_where(byte => not byte.is_space())
   size = gap + (record[gap..].find_where(byte => not byte.is_digit()) else record.size - gap)
   if gap == 0 or size == gap { return none }
 
-  // A tail can add up to 99,999,999, so the highest ids are left to be read singly.
+  // The last 8 digits can add 99,999,999, so the highest ids are left to be read singly.
   number = try record[gap..size].to_u64()
   if number >= 4_200_000_000 { return none }
 
-  var zero = [u8(0); 8], mask = [u8(0); 8], limit = [u8(0); 8]
-  for k in max(8 - size, 0)..8 {
-    byte = record[size - 8 + k]
-    (zero[k], mask[k], limit[k]) = if byte.is_digit() { ('0', 0xff, 9) } else { (byte, 0xff, 0) }
+  var zero = [u8(0); slot_bytes], mask = [u8(0); slot_bytes], limit = [u8(0); slot_bytes]
+  for k in slot_bytes - size..slot_bytes {
+    byte = record[k - (slot_bytes - size)]
+    may_vary = k >= slot_bytes - 8 and byte.is_digit()
+    (zero[k], mask[k], limit[k]) = if may_vary { ('0', 0xff, 9) } else { (byte, 0xff, 0) }
   }
 
-  Layout {
-    record_size: size,
-    head: text.load_le64(at + size - 16),
-    head_mask: if size <= 8 { 0 } else { u64.max_value() <<% (8 * (16 - size)) },
-    head_value: u32(number - number % 100_000_000),
-    zero,
-    mask,
-    limit,
-  }
+  Layout { record_size: size, base: u32(number - number % 100_000_000), zero, mask, limit }
 }
 
 // Adds whole batches of numbers to `numbers`, for as long as they're laid out as the first is. That
@@ -67,34 +56,36 @@ pub simd fn read(text: [u8], from: Size, edit numbers: List<u32>) -> Size {
 
   var zero = [u8(0); row_bytes], mask = [u8(0); row_bytes], limit = [u8(0); row_bytes]
   for k in 0..row_bytes {
-    (zero[k], mask[k], limit[k]) = (layout.zero[k % 8], layout.mask[k % 8], layout.limit[k % 8])
+    place = k % slot_bytes
+    (zero[k], mask[k], limit[k]) = (layout.zero[place], layout.mask[place], layout.limit[place])
   }
 
-  var at = from, tails = [u8(0); 8 * batch_size]
+  var at = from
   while at + batch_size * step < text.size and text[at + batch_size * step].is_space() {
-    var head_changes: u64 = 0, end = at
-    for k in 0..batch_size {
-      end += step
-      tails.store_le64(8 * k, text.load_le64(end - 8))
-      head_changes |= text.load_le64(end - 16) ^ layout.head
-    }
-
-    var excess = [u8(0); row_bytes], batch = [u32(0); batch_size]
+    for line in 0..5 { text.prefetch(at + 1024 + line * row_bytes) }
+    var excess = [u8(0); row_bytes], batch = [u32(0); batch_size], end = at
     for half in 0..2 {
-      var digits = [u8(0); 2 * row_bytes]
-      for row in 0..2 {
-        for k in 0..row_bytes {
-          digit = (tails[(2 * half + row) * row_bytes + k] ^ zero[k]) & mask[k]
-          excess[k] |= digit.saturating_sub(limit[k])
-          digits[row * row_bytes + k] = digit
+      var digits = [u8(0); 16 * 8]
+      for row in 0..4 {
+        var slots = [u8(0); row_bytes]
+        for slot in 0..4 {
+          end += step
+          for k in 0..slot_bytes { slots[slot * slot_bytes + k] = text[end - slot_bytes + k] }
         }
+
+        for k in 0..row_bytes {
+          slots[k] = (slots[k] ^ zero[k]) & mask[k]
+          excess[k] |= slots[k].saturating_sub(limit[k])
+        }
+
+        for k in 0..32 { digits[32 * row + k] = slots[k / 8 * slot_bytes + 8 + k % 8] }
       }
 
       values = values_of(digits)
-      for k in 0..16 { batch[16 * half + k] = values[k] +% layout.head_value }
+      for k in 0..16 { batch[16 * half + k] = values[k] +% layout.base }
     }
 
-    if head_changes & layout.head_mask != 0 or masks.bitmask_x64(k => excess[k] != 0) != 0 { break }
+    if masks.bitmask_x64(k => excess[k] != 0) != 0 { break }
     numbers.extend(batch)
     at = end
   }
@@ -103,9 +94,20 @@ pub simd fn read(text: [u8], from: Size, edit numbers: List<u32>) -> Size {
 }
 
 // Turns each 8 digits into a number. Bytes above 9 give nonsense, which the caller throws away.
-inline fn values_of(digits: [u8; 128]) -> [u32; 16] {
-  var twos = [i16(0); 64], wide = [i32(0); 32], fours = [i16(0); 32], eights = [u32(0); 16]
-  for k in 0..64 { twos[k] = i16(digits[2 * k]) * 10 + i16(digits[2 * k + 1]) }
+inline fn values_of(digits: [u8; 16 * 8]) -> [u32; 16] {
+  var weights = [i8(0); 128], twos = [i16(0); 64]
+  for k in 0..128 {
+    weights[k] = if k % 2 == 0 { 10 } else { 1 }
+  }
+
+  // No sum is ever clamped, but in this form the line is a single instruction.
+  for k in 0..64 {
+    sum = i32(digits[2 * k]) * i32(weights[2 * k])
+      + i32(digits[2 * k + 1]) * i32(weights[2 * k + 1])
+    twos[k] = i16(sum.clamp(-32_768, 32_767))
+  }
+
+  var wide = [i32(0); 32], fours = [i16(0); 32], eights = [u32(0); 16]
   for k in 0..32 { wide[k] = i32(twos[2 * k]) * 100 + i32(twos[2 * k + 1]) }
   for k in 0..32 { fours[k] = i16.wrap(wide[k]) }
   for k in 0..16 {

@@ -1,11 +1,21 @@
-// The test of a list's order that runs, a vector of ids at a time.
+// Tests a list's order, a vector of ids at a time.
+import masks
+import ./model { is_ascending }
 
-// Whether each id is above the one before.
+const row_size = 32
+
 pub simd fn ascends(ids: [u32]) -> Bool {
-  var falls: u32 = 0
-  for at in 1..ids.size {
-    falls |= if ids[at - 1] >= ids[at] { 1 } else { 0 }
+  claim result == is_ascending(ids)
+
+  var at: Size = 0
+  while at + row_size < ids.size {
+    if masks.bitmask_x32(k => ids[at + k] >= ids[at + k + 1]) != 0 { return false }
+    at += row_size
   }
 
-  falls == 0
+  for last in at + 1..ids.size {
+    if ids[last - 1] >= ids[last] { return false }
+  }
+
+  true
 }

@@ -4,8 +4,9 @@ import ./bitset { Bitset }
 import ./list_text
 import ./shape { Extent }
 
-// A piece's text and ids stay in a core's own cache while it's read.
-pub const piece_bytes = 256 * 1024
+// A piece's text and ids stay in a core's own cache while it's read. The runtime reads up to 256 KB
+// in one system call, which leaves room to finish a word.
+pub const piece_bytes = 255 * 1024
 
 // No piece is empty, and the ids of each are above those of the one before.
 pub type Pieces { pub readonly all: List<Bitset> }
@@ -20,7 +21,7 @@ pub fn Pieces.add(edit self, take piece: Bitset) -> Bool {
   if piece.size == 0 { return true }
   if @all.last()?.last() is some(last) {
     if piece.first() < last { return false }
-    if piece.first() == last { return @add(Bitset.of(piece.ids()[1..])) }
+    if piece.first() == last { return @add(piece.without_first()) }
   }
 
   @all.push(piece)

@@ -30,11 +30,13 @@ pub fn positions_in(byte: u64) -> [u8; 8] {
 
 // How many words have any of these ids.
 pub simd fn count_words(ids: [u32]) -> Size {
-  var count = u32(ids.size > 0)
-  for at in 1..ids.size {
-    count += if ids[at - 1] ^ ids[at] >= word_bits { 1 } else { 0 }
+  var count: Size = Int(ids.size > 0), at: Size = 0
+  while at + 32 < ids.size {
+    count += masks.bitmask_x32(k => ids[at + k] ^ ids[at + k + 1] >= word_bits).count_ones()
+    at += 32
   }
 
+  for last in at + 1..ids.size { count += Int(ids[last - 1] ^ ids[last] >= word_bits) }
   count
 }
 
