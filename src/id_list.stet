@@ -1,7 +1,9 @@
 // Ascending ids, with the last of each block also kept in a list of its own. A search can then pass
 // a block without reading it from memory.
+import parallel
 import ./model { is_ascending }
 import ./order
+import ./pieces { Pieces }
 
 // A block is one line of the processor's cache.
 pub const block_size = 16
@@ -22,9 +24,27 @@ pub fn IdList.of(take ids: List<u32>) -> IdList {
   IdList { ends: ends_of(ids), ids }
 }
 
+// Unpacks the pieces on all cores.
+pub fn IdList.of_pieces(list: Pieces) -> IdList {
+  tested claim result.ids == list.all.flat_map(piece => piece.ids())
+
+  var bounds: List<Int> = [0]
+  for at, piece in list.all { bounds.push(bounds[at] + piece.size) }
+
+  var ids = List.filled(bounds[list.all.size], u32(0))
+  parallel.parts(edit ids, bounds, (at, edit part) => {
+    _ = list.all[at].unpack(0, list.all[at].words, edit part)
+  })
+
+  IdList { ends: ends_of(ids), ids }
+}
+
 fn ends_of(ids: [u32]) -> List<u32> {
   whole_blocks = ids.size / block_size
   var ends = List.filled(whole_blocks + window_size, u32.max_value())
-  for block in 0..whole_blocks { ends[block] = ids[(block + 1) * block_size - 1] }
+  ends[..whole_blocks].parallel_chunks(1 << 14, (first, edit part) => {
+    for at, edit end in part { end = ids[(first + at + 1) * block_size - 1] }
+  })
+
   ends
 }

@@ -10,10 +10,9 @@ import ./intersection { Method }
 import ./list_file
 import ./list_text { InvalidList }
 import ./pieces { Pieces }
-import ./postings { Postings }
 import ./shape { Positive }
 import ./timings { Row, Timings }
-import ./tuning { Pair }
+import ./tuning { Disagreement }
 
 // An answer that can't have more ids than this is printed all at once.
 const max_held_ids = 250_000
@@ -97,12 +96,10 @@ fn common_lines(method: Method, first: Pieces, second: Pieces, at: (Size, Size))
   list_text.lines(intersection.intersect_pieces(method, first.all[at.0], second.all[at.1]))
 }
 
-fn measure(pairs: [Pair], time: Duration) -> List<Row> {
-  tuning.measure(pairs, time) catch e {
-    fail Failure.methods_disagree(
-      "{e.method.name} and merge disagree on lists of {e.first_size} and {e.second_size} ids"
-    )
-  }
+fn disagreement(e: Disagreement) -> Failure {
+  :methods_disagree(
+    "{e.method.name} and merge disagree on lists of {e.first_size} and {e.second_size} ids"
+  )
 }
 
 // Saves the table first, so that it isn't lost if nobody reads the report.
@@ -118,7 +115,8 @@ fn save_and_report(measured: Timings, out: Path) {
 fn tune(options: TuneOptions) {
   var rng = random.new(options.seed), rows = List<Row>()
   for spacing in generate.powers_of_two(options.max_spacing) {
-    rows.append(measure(generate.pairs(edit rng, options.size, spacing), options.time))
+    pairs = generate.pairs(edit rng, options.size, spacing)
+    rows.append(tuning.measure(pairs, options.time) catch e { fail disagreement(e) })
   }
 
   save_and_report(Timings { rows }, options.out.path())
@@ -133,15 +131,16 @@ fn identity_of(file: cli.File) -> (Int, Int)? {
 
 // A file that's in several pairs is read once.
 fn tune_on(files: [cli.File], options: TuneOnOptions) {
-  var lists = List<Frozen<Postings>>(), loaded = Map<(Int, Int), Frozen<Postings>>()
+  var lists = List<Pieces>(), positions = List<Size>(), loaded = Map<(Int, Int), Size>()
   for file in files {
-    lists.push(
-      if identity_of(file) is some(identity) {
-        loaded.get_or_insert_by(identity, () => Frozen.of(Postings.of_pieces(load_list(file))))
-      } else {
-        Frozen.of(Postings.of_pieces(load_list(file)))
-      }
-    )
+    at = if identity_of(file) is some(identity) {
+      loaded.get_or_insert(identity, lists.size)
+    } else {
+      lists.size
+    }
+
+    if at == lists.size { lists.push(load_list(file)) }
+    positions.push(at)
 
     is_out = io.is_same_file(file.path(), options.out.path()) catch e {
       fail Failure.bad_input("{e.unquoted()}")
@@ -150,7 +149,8 @@ fn tune_on(files: [cli.File], options: TuneOnOptions) {
     if is_out { fail Failure.bad_input("--out is one of the lists") }
   }
 
-  rows = measure(lists.chunks(2).map(two => Pair { first: two[0], second: two[1] }), options.time)
+  pairs = positions.chunks(2).map(two => (two[0], two[1]))
+  rows = tuning.measure_pieces(lists, pairs, options.time) catch e { fail disagreement(e) }
   if rows.is_empty() {
     fail Failure.bad_input("every pair has an empty list, so there's nothing to time")
   }

@@ -1,5 +1,4 @@
 // A posting list that's ready for any of the methods.
-import parallel
 import ./bitset { Bitset }
 import ./id_list { IdList }
 import ./order
@@ -19,15 +18,7 @@ pub fn Postings.of(take ids: List<u32>) -> Postings {
 }
 
 pub fn Postings.of_pieces(list: Pieces) -> Postings {
-  var bounds: List<Int> = [0]
-  for at, piece in list.all { bounds.push(bounds[at] + piece.size) }
-
-  var ids = List.filled(bounds[list.all.size], u32(0))
-  parallel.parts(edit ids, bounds, (at, edit part) => {
-    _ = list.all[at].unpack(0, list.all[at].words, edit part)
-  })
-
-  Postings { list: IdList.of(ids), bits: Bitset.joined(list.all) }
+  Postings { list: IdList.of_pieces(list), bits: Bitset.joined(list.all) }
 }
 
 pub fn Postings.ids(self) -> [u32] { @list.ids }

@@ -1,8 +1,10 @@
 // Checks that the methods agree on pairs of lists, and then times them.
+import parallel
 import extra/timing
 import ./intersection { Method }
+import ./pieces { Pieces }
 import ./postings { Postings }
-import ./shape { Shape }
+import ./shape { Extent, Shape }
 import ./timings { Cell, Row }
 
 // The methods take turns, so that a busy moment slows them all, and the median round counts.
@@ -14,10 +16,10 @@ pub data Pair { first: Frozen<Postings>, second: Frozen<Postings> }
 // `method` returned another list than the merge did, for lists of these sizes.
 pub data Disagreement { method: Method, first_size: Size, second_size: Size }
 
-fn check_agreement(pair: Pair, intersect: fn(Method) -> List<u32>) {
-  merged = intersect(:merge)
-  for method in Method.all {
-    if method is not :merge and intersect(method) != merged {
+fn check_agreement(pair: Pair, intersect: pure fn(Method) -> List<u32>) {
+  answers = parallel.map(Method.all, intersect)
+  for at, method in Method.all {
+    if method is not :merge and answers[at] != answers[Int(Method.merge)] {
       fail Disagreement {
         method,
         first_size: pair.first.value.size(),
@@ -29,10 +31,12 @@ fn check_agreement(pair: Pair, intersect: fn(Method) -> List<u32>) {
 
 // Pairs are timed together if their ratios and their spacings round down to the same powers of two.
 // Returns none for a pair with an empty list.
-pub fn Pair.group(self) -> Shape? {
-  exact = try shape.of_pair(@first.value.extent(), @second.value.extent())
+fn group_of(first: Extent, second: Extent) -> Shape? {
+  exact = try shape.of_pair(first, second)
   Shape { ratio: power_of_two_at_most(exact.ratio), spacing: power_of_two_at_most(exact.spacing) }
 }
+
+pub fn Pair.group(self) -> Shape? { group_of(@first.value.extent(), @second.value.extent()) }
 
 fn power_of_two_at_most(number: Int) -> Int { 1 << (u64(number).bit_width() - 1) }
 
@@ -72,21 +76,81 @@ fn median_ns(report: timing.Report, method: Method) -> Int {
 
 // Checks every pair, and times those that have a size ratio. The rows are in order of spacing.
 pub fn measure(pairs: [Pair], time_per_method: Duration) -> List<Row> {
-  var groups = Map<(Int, Int), List<Pair>>()
-  for pair in pairs {
+  var cells = Map<(Int, Int), Cell>()
+  for group, members in pairs.group_by(pair => key_of(pair.group())) {
+    measure_group(group, members, time_per_method, edit cells)
+  }
+
+  rows_of(cells)
+}
+
+// The same, for pairs of positions in `lists`. A list's ids take many times the memory of its
+// pieces, so they're only kept while a group that needs them is timed.
+pub fn measure_pieces(
+  lists: [Pieces],
+  pairs: [(Size, Size)],
+  time_per_method: Duration,
+) -> List<Row> {
+  extents = lists.map(list => list.extent())
+  var groups = pairs
+    .group_by(((first, second)) => key_of(group_of(extents[first], extents[second])))
+    .entry_list()
+
+  // Groups that have the same longest list follow each other, so that it's unpacked once.
+  groups.sort_by(group => lists_in(group.value).map(at => (extents[at].size, at)).max() else (0, 0))
+
+  var cells = Map<(Int, Int), Cell>(), ready = Map<Size, Frozen<Postings>>()
+  for group in groups {
+    needed = lists_in(group.value)
+    ready.retain((at, _) => needed.has(at))
+    missing = needed.keys().filter(at => not ready.has(at))
+    for k, list in take parallel.map(missing, at => Postings.of_pieces(lists[at])) {
+      ready[missing[k]] = Frozen.of(list)
+    }
+
+    members = group.value.map(((first, second)) => Pair {
+      first: ready.get(first) else panic("it was just unpacked"),
+      second: ready.get(second) else panic("it was just unpacked"),
+    })
+
+    measure_group(group.key, members, time_per_method, edit cells)
+  }
+
+  rows_of(cells)
+}
+
+fn lists_in(pairs: [(Size, Size)]) -> Set<Size> {
+  var lists = Set<Size>()
+  for (first, second) in pairs { lists.extend([first, second]) }
+  lists
+}
+
+// A group's spacing and ratio, which is the order of the report.
+fn key_of(group: Shape?) -> (Int, Int)? { group.map(shape => (shape.spacing, shape.ratio)) }
+
+// Nothing else runs while a group is timed. Timing a group on each core made the methods take about
+// half as long again, and changed which of them won.
+fn measure_group(
+  key: (Int, Int)?,
+  members: [Pair],
+  time_per_method: Duration,
+  edit cells: Map<(Int, Int), Cell>,
+) {
+  for pair in members {
     check_agreement(
       pair,
       method => intersection.intersect(method, pair.first.value, pair.second.value),
     )
-    group = pair.group() else continue
-    groups.get_or_insert((group.spacing, group.ratio), []).push(pair)
   }
 
-  var cells_by_spacing = Map<Int, List<Cell>>()
-  for (spacing, ratio) in groups.keys().sorted() {
-    members = groups.get((spacing, ratio)) else panic("the key came from this map")
-    cells_by_spacing.get_or_insert(spacing, []).push(time_group(members, ratio, time_per_method))
+  if key is some((spacing, ratio)) {
+    cells[(spacing, ratio)] = time_group(members, ratio, time_per_method)
   }
+}
 
-  cells_by_spacing.map((spacing, cells) => Row { spacing, cells })
+fn rows_of(cells: Map<(Int, Int), Cell>) -> List<Row> {
+  cells.entry_list()
+    .sorted_by(entry => entry.key)
+    .chunks_by(entry => entry.key.0)
+    .map(row => Row { spacing: row[0].key.0, cells: row.map(entry => entry.value) })
 }

@@ -28,3 +28,12 @@ test "pairs are grouped by powers of two, in order, and empty ones aren't timed"
     measure(pairs, 1ms).map(row => (Int(row.spacing), row.cells.map(cell => Int(cell.ratio))))
   expect groups == [(1, [8]), (16, [1, 4])]
 }
+
+test "loaded lists are grouped in the same way, though they're timed in another order" {
+  lists = ["", "5", "1 2 3 4", "10 30 50 70 90 110 130 150 170", "0 100"].map(
+    text => pieces.parse(text, 4)
+  )
+  rows = measure_pieces(lists, [(3, 1), (0, 3), (2, 4), (1, 2), (2, 3), (4, 3), (2, 2)], 1ms)
+  expect rows.map(row => (Int(row.spacing), row.cells.map(cell => Int(cell.ratio))))
+    == [(1, [1, 2, 4]), (16, [2, 4, 8])]
+}
