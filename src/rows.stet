@@ -18,26 +18,27 @@ pub inline fn intersect(short: [u32], long: [u32], edit out: [u32]) -> Size {
   for k in 0..short_size { wanted[k] = short[k] }
   for k in 0..long_size { row[k] = long[k] }
 
-  // Each lane does a binary search for its own id.
+  // Each lane does a binary search for the only pair of ids that can have its own.
+  var firsts = [u32(0); 16], seconds = [u32(0); 16]
+  for k in 0..16 { (firsts[k], seconds[k]) = (row[2 * k], row[2 * k + 1]) }
   for k in 0..short_size {
-    at[k] = if long[15] < wanted[k] { 16 } else { 0 }
+    at[k] = if long[15] < wanted[k] { 8 } else { 0 }
   }
 
-  for halving in 0..4 {
-    step = u32(8) >> halving
+  for halving in 0..3 {
+    step = u32(4) >> halving
     for k in 0..short_size {
-      at[k] = if row[Int((at[k] | (step - 1)) % long_size)] < wanted[k] {
-        at[k] | step
-      } else {
-        at[k]
-      }
+      at[k] = if seconds[Int((at[k] | (step - 1)) % 16)] < wanted[k] { at[k] | step } else { at[k] }
     }
   }
 
-  var found = [u32(0); short_size]
-  for k in 0..short_size { found[k] = row[Int(at[k] % long_size)] }
-  matches = masks.bitmask_x16(k => found[k] == wanted[k])
+  var distance = [u32(0); short_size]
+  for k in 0..short_size {
+    pair = Int(at[k] % 16)
+    distance[k] = min(firsts[pair] ^ wanted[k], seconds[pair] ^ wanted[k])
+  }
 
+  matches = masks.bitmask_x16(k => distance[k] == 0)
   low = keep(short[..8], u8.wrap(matches), edit out[..8])
   low + keep(short[8..], u8.wrap(matches >> 8), edit out[low..low + 8])
 }
