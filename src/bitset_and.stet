@@ -1,5 +1,4 @@
 // The method that ANDs two lists' bitsets, and so compares 64 ids at once.
-import hint
 import ./bitset { Bitset }
 import ./blocks
 import ./directory { Directory }
@@ -24,7 +23,8 @@ pub fn intersect(first: Bitset, second: Bitset, edit out: [u32]) -> Size {
 }
 
 // Goes through the words of `few` that are in the range of `many`, and finds the partner of each.
-simd fn intersect_in_order(few: Bitset, many: Bitset, edit out: [u32]) -> Size {
+// It isn't `simd` itself, so that each of its loops gets the widest vectors that suit that loop.
+fn intersect_in_order(few: Bitset, many: Bitset, edit out: [u32]) -> Size {
   (from, to) = few.words_within(many)
   var batch = [u64(0); batch_size], counted = [u32(0); batch_size]
   var count: Size = 0, walked: Size = 0
@@ -58,7 +58,7 @@ simd fn intersect_in_order(few: Bitset, many: Bitset, edit out: [u32]) -> Size {
 }
 
 // Each of these sets `common[k]` to `own[k]` AND the other bitset's word with the same number.
-inline fn and_in_line(own: [u64], others: [u64], edit common: [u64]) {
+simd fn and_in_line(own: [u64], others: [u64], edit common: [u64]) {
   require own.size >= common.size, others.size >= common.size
 
   for k in 0..common.size { common[k] = own[k] & others[k] }
@@ -70,13 +70,13 @@ inline fn and_in_line(own: [u64], others: [u64], edit common: [u64]) {
   }
 }
 
-inline fn and_by_number(numbers: [u32], own: [u64], first: u32, others: [u64], edit common: [u64]) {
+simd fn and_by_number(numbers: [u32], own: [u64], first: u32, others: [u64], edit common: [u64]) {
   require numbers.size == own.size, common.size == own.size
 
   for k in 0..own.size { common[k] = own[k] & others[Int(numbers[k]) - first] }
 }
 
-inline fn and_by_directory(
+simd fn and_by_directory(
   numbers: [u32],
   own: [u64],
   directory: Directory,
@@ -109,9 +109,6 @@ simd fn and_by_walking(
   edit common: [u64],
 ) {
   require numbers.size == own.size, common.size == own.size
-
-  // Inlined, this would lose its version for AVX-512.
-  hint.no_inline()
 
   var at = walked
   for k, number in numbers {

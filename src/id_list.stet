@@ -15,7 +15,7 @@ pub const window_size = 32
 // which stops every search.
 pub type IdList { pub readonly ids: List<u32>, pub readonly ends: List<u32> }
   tested claim is_ascending(@ids)
-  tested claim @ends == ends_of(@ids)
+  claim @ends == ends_of(@ids)
 
 pub fn IdList.of(take ids: List<u32>) -> IdList {
   require order.ascends(ids)

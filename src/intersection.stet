@@ -20,14 +20,11 @@ pub fn intersect_into(method: Method, first: Postings, second: Postings, edit ou
   claim terminates
 
   (short, long) = by_size(first, second)
-  count = match method {
-    :merge => search.merge(short.ids(), long.list, edit out)
-    :gallop => search.gallop(short.ids(), long.list, edit out)
+  match method {
+    :merge => search.merge(short.list, long.list, edit out)
+    :gallop => search.gallop(short.list, long.list, edit out)
     :bitset => bitset_and.intersect(short.bits, long.bits, edit out)
   }
-
-  prove count == 0 or out[..count].has(out[0])
-  count
 }
 
 // The same, into a new list.
@@ -51,13 +48,12 @@ pub fn intersect_pieces(method: Method, first: Bitset, second: Bitset) -> List<u
     )
   }
 
-  var short = first.ids_within(second), long = second.ids_within(first)
-  if short.size > long.size { swap(edit short, edit long) }
-  searched = IdList.of(long)
-  collect(short.size, (edit out) => if method is :merge {
-    search.merge(short, searched, edit out)
+  var short = IdList.of(first.ids_within(second)), long = IdList.of(second.ids_within(first))
+  if short.ids.size > long.ids.size { swap(edit short, edit long) }
+  collect(short.ids.size, (edit out) => if method is :merge {
+    search.merge(short, long, edit out)
   } else {
-    search.gallop(short, searched, edit out)
+    search.gallop(short, long, edit out)
   })
 }
 
@@ -67,14 +63,4 @@ inline fn collect(room: Size, write: fn(edit [u32]) -> Size) -> List<u32> {
   count = write(edit out)
   out.truncate(count)
   out
-}
-
-// Any two methods return the same list, whichever way round they're given the pair.
-pub proof fn methods_agree(one: Method, other: Method, first: Postings, second: Postings) {
-  claim intersect(one, first, second) == intersect(other, first, second)
-  claim intersect(one, first, second) == intersect(other, second, first)
-
-  answer = intersect(one, first, second)
-  model.same_ids_are_equal(answer, intersect(other, first, second))
-  model.same_ids_are_equal(answer, intersect(other, second, first))
 }

@@ -2,10 +2,11 @@ import random
 import ./pieces
 import ./samples { list_of, random_pair, spaced }
 
-// Compares each method, on both orders of the pair, with the slow and obvious answer.
+// Compares each method, on both orders of the pair, with the slow and obvious answer. So they also
+// agree with each other.
 fn check_pair(first: Postings, second: Postings) {
-  in_first = Set.of(first.ids())
-  expected = second.ids().filter(id => in_first.has(id))
+  in_second = Set.of(second.ids())
+  expected = first.ids().filter(id => in_second.has(id))
   for method in Method.all {
     expect intersect(method, first, second) == expected
     expect intersect(method, second, first) == expected

@@ -10,8 +10,8 @@ pub const piece_bytes = 255 * 1024
 
 // No piece is empty, and the ids of each are above those of the one before.
 pub type Pieces { pub readonly all: List<Bitset> }
-  tested claim every piece in @all { piece.size > 0 }
-  tested claim every at in 1..@all.size { @all[at - 1].last() < @all[at].first() }
+  claim every piece in @all { piece.size > 0 }
+  claim every at in 1..@all.size { @all[at - 1].last() < @all[at].first() }
 
 pub fn Pieces.new() -> Pieces { Pieces { all: [] } }
 

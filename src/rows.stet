@@ -1,5 +1,4 @@
 // Intersects a row of the shorter list with a row of the longer one, in vector registers.
-import arrays
 import masks
 import ./words
 
@@ -7,8 +6,13 @@ pub const short_size = 16
 pub const long_size = 32
 
 // For each mask of 8 lanes, the lanes that it has, lowest first.
-const lanes_of: List<[u32; 8]> =
-  List.filled_by(256, mask => arrays.map(words.positions_in(u64(mask)), lane => u32(lane)))
+const lanes_of: List<[u32; 8]> = List.filled_by(256, mask => widened(words.positions_in(u64(mask))))
+
+fn widened(lanes: [u8; 8]) -> [u32; 8] {
+  var wide = [u32(0); 8]
+  for k in 0..8 { wide[k] = lanes[k] }
+  wide
+}
 
 // Writes the common ids to the start of `out`, and returns how many there are.
 pub inline fn intersect(short: [u32], long: [u32], edit out: [u32]) -> Size {

@@ -3,7 +3,6 @@
 // lists a row at a time.
 import masks
 import ./id_list { IdList, block_size, window_size }
-import ./model { is_ascending }
 import ./plain
 import ./rows
 
@@ -22,13 +21,12 @@ spec fn plain_answer(short: [u32], long: [u32]) -> List<u32> {
 }
 
 // A linear merge, which passes over the longer list a window of blocks at a time.
-pub simd fn merge(short: [u32], long: IdList, edit out: [u32]) -> Size {
-  require out.size >= short.size
-  proved require is_ascending(short)
-  tested claim result <= out.size and out[..result] == plain_answer(short, long.ids)
+pub simd fn merge(short: IdList, long: IdList, edit out: [u32]) -> Size {
+  require out.size >= short.ids.size
+  tested claim result <= out.size and out[..result] == plain_answer(short.ids, long.ids)
 
   intersect(
-    short,
+    short.ids,
     long,
     edit out,
     (batch, from, edit blocks) => walk(long, batch, from, edit blocks),
@@ -37,12 +35,11 @@ pub simd fn merge(short: [u32], long: IdList, edit out: [u32]) -> Size {
 
 // A galloping search, whose probes grow with the logarithm of the gap between the shorter list's
 // ids. It gallops to the last id of a batch, and then searches that stretch for all of its ids.
-pub simd fn gallop(short: [u32], long: IdList, edit out: [u32]) -> Size {
-  require out.size >= short.size
-  proved require is_ascending(short)
-  tested claim result <= out.size and out[..result] == plain_answer(short, long.ids)
+pub simd fn gallop(short: IdList, long: IdList, edit out: [u32]) -> Size {
+  require out.size >= short.ids.size
+  tested claim result <= out.size and out[..result] == plain_answer(short.ids, long.ids)
 
-  intersect(short, long, edit out, (batch, from, edit blocks) => {
+  intersect(short.ids, long, edit out, (batch, from, edit blocks) => {
     span = gallop_span(long.ends[from..], batch[batch.size - 1])
     if span <= batch.size * window_size {
       // That's at most one step for each id.
@@ -87,6 +84,12 @@ inline fn bisect(long: IdList, batch: [u32], from: Size, span: Size, edit blocks
 
 // Returns a number of blocks that reaches `id`, by doubling it until it does.
 inline fn gallop_span(ends: [u32], id: u32) -> Size {
+  require ends.size >= window_size
+
+  // None of these probes is past the end, since such a read would panic.
+  claim never panics
+  claim 0 < result <= ends.size - window_size + 1
+
   // The last window's ends are only there to stop a search, so one of them is enough.
   limit = ends.size - window_size + 1
   var span: Size = window_size
@@ -114,10 +117,9 @@ inline fn intersect(
   find_blocks: fn([u32], Size, edit [Size]),
 ) -> Size {
   require out.size >= short.size
-  proved require is_ascending(short)
 
   ids = long.ids[..]
-  if ids.size < block_size { return plain.merge(short, ids, edit out) }
+  if ids.size < block_size { return intersect_tiny(short, ids, edit out) }
 
   var blocks: [Size; batch_size] = [0; batch_size]
   var done: Size = 0, block: Size = 0, count: Size = 0
@@ -138,6 +140,19 @@ inline fn intersect(
 
     done += batch.size
     block = blocks[batch.size - 1]
+  }
+
+  count
+}
+
+// The longer list doesn't fill a block.
+inline fn intersect_tiny(short: [u32], long: [u32], edit out: [u32]) -> Size {
+  require out.size >= short.size
+
+  var count: Size = 0
+  for id in short {
+    out[count] = id
+    count += Int(long.has(id))
   }
 
   count
