@@ -2,8 +2,9 @@
 
 ## Open questions
 - **Does the time to build a bitset count?** The spec doesn't say. Here it doesn't: each list keeps
-  its bitset from when it's loaded, as an index would. In a trial, bitsets that were built for each
-  query lost to the merge at every size ratio and density.
+  its bitset from when it's loaded, as an index would. Nor does the time to unpack a list's ids,
+  which the merge and galloping need. The `query` command loads its lists as bitsets, so it does
+  that unpacking each time that it uses one of those two.
 - **May an input repeat an id, or be out of order?** The spec only calls the inputs sorted. A
   repeated id counts once. A list that's out of order is refused, since it's probably damaged.
 - **How large is a document id?** Here it's from 0 to 4,294,967,295.
@@ -33,4 +34,8 @@
   long one. To tune for ids that cluster, use `tune-on`.
 - `tune` refuses a `--size` and `--max-spacing` whose product is above two thirds of 2^32.
 - The table is replaced whole or not at all, and `--out` can't be one of the lists.
-- A list takes 4 bytes for each id, and its bitset 12 bytes for each 64-id word that has any.
+- `tune-on` reads a file once, however many pairs it's in. A pipe is read each time that it's named.
+- A query prints nothing unless both lists are valid.
+- A loaded list takes 8 bytes for each 64-id word of its range, or if most of those are empty, 12
+  for each that isn't and up to 4 for each id. While its group is timed, it takes that again, and a
+  little over 4 bytes for each id. A list from a pipe, or with a mistake in it, is first read whole.
