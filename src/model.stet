@@ -40,3 +40,14 @@ pub proof fn same_ids_are_equal(one: [u32], other: [u32]) {
   require is_ascending(one), is_ascending(other), every id: u32 { one.has(id) == other.has(id) }
   claim one == other
 }
+
+// Two ascending lists make a third, if the ids of one are below those of the other.
+pub proof fn join_ascending(lower: [u32], upper: [u32]) {
+  require is_ascending(lower), is_ascending(upper)
+  require every one in lower {
+    every other in upper { one < other }
+  }
+
+  claim is_ascending(lower + upper)
+  claim every id: u32 { (lower + upper).has(id) == (lower.has(id) or upper.has(id)) }
+}

@@ -1,6 +1,12 @@
 // Converts between ascending ids and the words of a bitset. Bit b of a word stands for the id
 // `number * word_bits + b`. The words' numbers are either consecutive or listed.
 import masks
+import ./bit_model {
+  counting, first_id_of, ids_before, nth_bit, number_limit, unpacked, without_lowest, word_ids,
+}
+import ./model
+
+part proofs/words
 
 pub const word_bits = 64
 
@@ -16,11 +22,26 @@ const few_ids = 20
 const few_words = 4
 
 // The positions of each byte's set bits, lowest first.
-const bit_positions: List<[u8; 8]> = List.filled_by(256, byte => positions_in(u64(byte)))
+type BitPositions { of: List<[u8; 8]> }
+  claim @of.size == 256
+  claim every byte: u8 {
+    every k in 0..byte.count_ones() { @of[byte][k] == nth_bit(byte, k) }
+  }
+
+fn BitPositions.new() -> BitPositions {
+  BitPositions { of: List.filled_by(256, byte => positions_in(u64(byte))) }
+}
+
+const bit_positions: BitPositions = BitPositions()
 
 pub fn positions_in(byte: u64) -> [u8; 8] {
+  claim every k in 0..min(byte.count_ones(), 8) { result[k] == nth_bit(byte, k) }
+
   var positions = [u8(0); 8], left = byte
   for k in 0..byte.count_ones() {
+    invariant left == without_lowest(byte, k)
+    invariant every done in 0..min(k, 8) { positions[done] == nth_bit(byte, done) }
+
     positions[k] = u8(masks.first_set_bit(left))
     left = masks.clear_first_set_bit(left)
   }
@@ -128,19 +149,47 @@ inline fn pack_singly(ids: [u32], edit numbers: [u32], edit words: [u64]) -> Siz
 // These write the words' ids to the start of `out`, and return how many there are. What they leave
 // in the rest of `out` means nothing.
 pub simd fn unpack_consecutive(first: u32, words: [u64], edit out: [u32]) -> Size {
-  unpack(words, edit out, at => u32(first + at))
+  spec numbers = counting(first, words.size)
+  proved require first + words.size <= number_limit, out.size >= unpacked(numbers, words).size
+  claim result <= out.size and out[..result] == unpacked(numbers, words)
+  claim never panics
+
+  unpack(proof_only(numbers), words, edit out, at => u32(first + at))
 }
 
 pub simd fn unpack_listed(numbers: [u32], words: [u64], edit out: [u32]) -> Size {
   require numbers.size == words.size
+  proved require every number in numbers { number < number_limit }
+  proved require out.size >= unpacked(numbers, words).size
+  claim result <= out.size and out[..result] == unpacked(numbers, words)
+  claim never panics
 
-  unpack(words, edit out, at => numbers[at])
+  unpack(proof_only(numbers), words, edit out, at => numbers[at])
 }
 
-inline fn unpack(words: [u64], edit out: [u32], number_at: fn(Int) -> u32) -> Size {
+// `number_at` gives the items of `numbers`, which needn't be in memory.
+inline fn unpack(
+  numbers: ProofOnly<List<u32>>,
+  words: [u64],
+  edit out: [u32],
+  number_at: fn(Int) -> u32,
+) -> Size {
+  proved require numbers.size == words.size, out.size >= unpacked(numbers, words).size
+  proved require every at in 0..words.size {
+    number_at(at) == numbers[at] and numbers[at] < number_limit
+  }
+
+  claim result <= out.size and out[..result] == unpacked(numbers, words)
+
   var count: Size = 0, start: Size = 0
   while start + row_size <= words.size {
+    invariant start <= words.size and count <= out.size
+    invariant out[..count] == unpacked(numbers[..start], words[..start])
+
+    proof bit_model.unpack_more(numbers, words, start, start + row_size)
+    proof bit_model.unpacked_prefix(numbers, words, start + row_size)
     count += unpack_row(
+      proof_only(numbers[start..start + row_size]),
       words[start..start + row_size],
       edit out[count..],
       k => number_at(start + k) * word_bits,
@@ -149,40 +198,85 @@ inline fn unpack(words: [u64], edit out: [u32], number_at: fn(Int) -> u32) -> Si
   }
 
   for at in start..words.size {
+    invariant count <= out.size and out[..count] == unpacked(numbers[..at], words[..at])
+
+    proof bit_model.unpack_one_more(numbers, words, at)
+    proof bit_model.unpacked_prefix(numbers, words, at + 1)
     count += write_singly(words[at], number_at(at) * word_bits, edit out[count..])
   }
 
   count
 }
 
-inline fn unpack_row(row: [u64], edit out: [u32], first_id_at: fn(Int) -> u32) -> Size {
+inline fn unpack_row(
+  numbers: ProofOnly<List<u32>>,
+  row: [u64],
+  edit out: [u32],
+  first_id_at: fn(Int) -> u32,
+) -> Size {
   require row.size == row_size
+  proved require numbers.size == row_size, out.size >= unpacked(numbers, row).size
+  proved require every k in 0..row_size { first_id_at(k) == first_id_of(numbers[k]) }
+  claim result <= out.size and out[..result] == unpacked(numbers, row)
 
   var sizes = [u8(0); row_size], total: u16 = 0, count: Size = 0
   for k in 0..row_size { sizes[k] = u8(row[k].count_ones()) }
+  prove are_sizes(sizes, row)
   used = words_above(sizes, 0)
+  proof bit_model.unpacked_prefix(numbers, row, row_size)
+  proof if used == 0 { bit_model.skip_empty_words(numbers, row, 0, row_size) }
   if used == 0 { return 0 }
-  for k in 0..row_size { total +%= sizes[k] }
+  for k in 0..row_size {
+    invariant total == ids_before(row, k) and total <= word_bits * k
+
+    total +%= sizes[k]
+  }
 
   // The next row is likely to fill about as much of `out` again.
   for ahead in 0..Int(total) by 16 { out.prefetch(Int(total) + 64 + ahead) }
 
   // The other ways write up to 16 ids more than there are.
   if total <= few_ids or Int(total) + 16 > out.size {
-    visit(used, k => {
+    var left = used
+    spec var done = 0
+    while left != 0 {
+      invariant are_left(left, used, done)
+      invariant count <= out.size and out[..count] == unpacked(numbers[..done], row[..done])
+
+      k = masks.first_set_bit(left)
+      proof bit_model.skip_empty_words(numbers, row, done, k)
+      proof bit_model.unpack_one_more(numbers, row, k)
+      proof bit_model.unpacked_prefix(numbers, row, k + 1)
       count += write_singly(row[k], first_id_at(k), edit out[count..])
-    })
+      left = masks.clear_first_set_bit(left)
+      spec done = k + 1
+    }
+
+    proof bit_model.skip_empty_words(numbers, row, done, row_size)
   } else if words_above(sizes, 4).count_ones() <= few_words {
-    write_side_by_side<1, 4>(row, sizes, edit out, first_id_at)
+    write_side_by_side<1, 4>(numbers, row, sizes, edit out, first_id_at)
   } else if words_above(sizes, 8).count_ones() <= few_words {
-    write_side_by_side<1, 8>(row, sizes, edit out, first_id_at)
+    write_side_by_side<1, 8>(numbers, row, sizes, edit out, first_id_at)
   } else if words_above(sizes, 16).count_ones() <= few_words {
-    write_side_by_side<2, 8>(row, sizes, edit out, first_id_at)
+    write_side_by_side<2, 8>(numbers, row, sizes, edit out, first_id_at)
   } else {
-    visit(used, k => {
+    var left = used
+    spec var done = 0
+    while left != 0 {
+      invariant are_left(left, used, done)
+      invariant count <= out.size and out[..count] == unpacked(numbers[..done], row[..done])
+
+      k = masks.first_set_bit(left)
+      proof bit_model.skip_empty_words(numbers, row, done, k)
+      proof bit_model.unpack_one_more(numbers, row, k)
+      proof bit_model.unpacked_prefix(numbers, row, k + 1)
       write_by_bytes(row[k], first_id_at(k), edit out[count..count + sizes[k] + 8])
       count += sizes[k]
-    })
+      left = masks.clear_first_set_bit(left)
+      spec done = k + 1
+    }
+
+    proof bit_model.skip_empty_words(numbers, row, done, row_size)
   }
 
   total
@@ -190,84 +284,212 @@ inline fn unpack_row(row: [u64], edit out: [u32], first_id_at: fn(Int) -> u32) -
 
 // Returns a bit for each word that has more than `limit` ids.
 inline fn words_above(sizes: [u8; row_size], limit: u8) -> u64 {
+  claim every k in 0..row_size { has_bit(result, k) == (sizes[k] > limit) }
+
   masks.bitmask_x64(k => sizes[k] > limit)
 }
 
-inline fn visit(mask: u64, f: fn(Int)) {
-  var left = mask
+inline fn write_singly(word: u64, first_id: u32, edit out: [u32]) -> Size {
+  proved require out.size >= word.count_ones()
+  claim result == word.count_ones() and out[..result] == word_ids(first_id, word)
+  claim out[result..] == (old out)[result..]
+  claim never panics
+
+  var count: Size = 0, left = word
   while left != 0 {
-    f(masks.first_set_bit(left))
+    invariant left == without_lowest(word, count) and count + left.count_ones() == word.count_ones()
+    invariant every n in 0..count { out[n] == first_id | u32(nth_bit(word, n)) }
+    invariant out[count..] == (old out)[count..]
+
+    proof bit_model.clearing_lowest(left)
+    out[count] = first_id | u32(masks.first_set_bit(left))
+    count += 1
     left = masks.clear_first_set_bit(left)
   }
-}
-
-inline fn write_singly(word: u64, first_id: u32, edit out: [u32]) -> Size {
-  var count: Size = 0
-  visit(word, bit => {
-    out[count] = first_id | u32(bit)
-    count += 1
-  })
 
   count
 }
 
-// Finds the lowest `sets * n` bits of all the words at once. It writes that many ids for each word,
-// and keeps as many as the word has. Any that a word has beyond those are filled in afterward.
+// Returns the positions of each word's lowest `n` bits, a byte for each, and clears those bits.
+inline fn take_lowest<n>(edit left: [u64; 8]) -> [u64; 8] {
+  proved require 0 <= n <= 8
+  claim every k in 0..8 { left[k] == without_lowest((old left)[k], n) }
+  claim every k in 0..8 {
+    every round in 0..n { byte_of(result[k], round) == nth_bit((old left)[k], round) }
+  }
+
+  claim never panics
+
+  var found = [u64(0); 8]
+  for round in 0..n {
+    invariant every k in 0..8 { left[k] == without_lowest((old left)[k], round) }
+    invariant every k in 0..8 { has_lowest(found[k], (old left)[k], round) }
+
+    spec found_before = found
+    spec left_before = left
+    for k in 0..8 { found[k] |= u64(left[k].trailing_zeros()) <<% (8 * round) }
+    prove every k in 0..8 { has_lowest(found[k], (old left)[k], round + 1) } by {
+      one_more_lowest(found_before[k], (old left)[k], round)
+    }
+
+    for k in 0..8 { left[k] &= left[k] -% 1 }
+  }
+
+  found
+}
+
+// Finds the lowest `sets * n` bits of all the words at once, and leaves the other bits in `rest`.
+// In each set, a word has 8 bytes, for the positions of `n` of its bits.
+inline fn find_lowest<sets, n>(
+  row: [u64],
+  edit positions: [[u8; 8 * row_size]; sets],
+  edit rest: [u64; row_size],
+) {
+  require row.size == row_size
+  proved require 0 <= n <= 8
+  claim every at in 0..row_size { rest[at] == without_lowest(row[at], sets * n) }
+  claim every set in 0..sets { has_positions(positions[set], row, row_size, set * n, n) }
+  claim never panics
+
+  for start in 0..row_size by 8 {
+    invariant every at in 0..start { rest[at] == without_lowest(row[at], sets * n) }
+    invariant every set in 0..sets { has_positions(positions[set], row, start, set * n, n) }
+
+    var left = [u64(0); 8]
+    for k in 0..8 { left[k] = row[start + k] }
+    for set in 0..sets {
+      invariant every k in 0..8 { left[k] == without_lowest(row[start + k], set * n) }
+      invariant every other in 0..sets {
+        has_positions(
+          positions[other],
+          row,
+          if other < set { start + 8 } else { start },
+          other * n,
+          n,
+        )
+      }
+
+      found = take_lowest<n>(edit left)
+      prove every k in 0..8 { left[k] == without_lowest(row[start + k], set * n + n) } by {
+        bit_model.clearing_twice(row[start + k], set * n, n)
+      }
+
+      prove every k in 0..8 {
+        every round in 0..n {
+          byte_of(found[k], round) == nth_bit(row[start + k], set * n + round)
+        }
+      } by {
+        bit_model.clearing_twice(row[start + k], set * n, round)
+      }
+
+      for k in 0..8 {
+        invariant has_positions(positions[set], row, start + k, set * n, n)
+        invariant every other in 0..sets {
+          other == set
+            or has_positions(
+              positions[other],
+              row,
+              if other < set { start + 8 } else { start },
+              other * n,
+              n,
+            )
+        }
+
+        positions[set].store_le64(8 * (start + k), found[k])
+      }
+    }
+
+    for k in 0..8 { rest[start + k] = left[k] }
+  }
+}
+
+// Writes `sets * n` ids for each word, and keeps as many as the word has. Any that a word has
+// beyond those are filled in afterward.
 inline fn write_side_by_side<sets, n>(
+  numbers: ProofOnly<List<u32>>,
   row: [u64],
   sizes: [u8; row_size],
   edit out: [u32],
   first_id_at: fn(Int) -> u32,
 ) {
   require row.size == row_size
+  spec answer = unpacked(numbers, row)
+  proved require 0 <= n <= 8, 0 <= sets <= 2
+  proved require numbers.size == row_size, are_sizes(sizes, row), out.size >= answer.size + 16
+  proved require every k in 0..row_size { first_id_at(k) == first_id_of(numbers[k]) }
+  claim out[..answer.size] == answer
 
-  // In each set, a word has 8 bytes, for the positions of `n` of its bits.
   var positions = [[u8(0); 8 * row_size]; sets], rest = [u64(0); row_size]
-  for start in 0..row_size by 8 {
-    var left = [u64(0); 8]
-    for k in 0..8 { left[k] = row[start + k] }
-    for set in 0..sets {
-      var found = [u64(0); 8]
-      for round in 0..n {
-        for k in 0..8 { found[k] |= u64(left[k].trailing_zeros()) <<% (8 * round) }
-        for k in 0..8 { left[k] &= left[k] -% 1 }
-      }
-
-      for k in 0..8 { positions[set].store_le64(8 * (start + k), found[k]) }
-    }
-
-    for k in 0..8 { rest[start + k] = left[k] }
-  }
+  find_lowest<sets, n>(row, edit positions, edit rest)
 
   var count: Size = 0, starts = [u32(0); row_size]
   for at in 0..row_size {
+    invariant count == ids_before(row, at) and count <= word_bits * at
+    invariant every done in 0..at { starts[done] == ids_before(row, done) }
+    invariant are_placed(out, numbers, row, at, sets * n, 0)
+
+    proof bit_model.place_of_word(numbers, row, at)
+    spec before = out
     first_id = first_id_at(at)
     edit room = out[count..count + sets * n]
     for set in 0..sets {
+      invariant every k in 0..set * n { room[k] == first_id | u32(nth_bit(row[at], k)) }
+
       var ids = [u32(0); n]
       for k in 0..n { ids[k] = first_id | u32(positions[set][8 * at + k]) }
+      prove every k in 0..n { ids[k] == first_id | u32(nth_bit(row[at], set * n + k)) }
       for k in 0..n { room[set * n + k] = ids[k] }
     }
 
+    proof place_lowest(before, out, numbers, row, at, sets * n)
     starts[at] = u32(count)
     count += sizes[at]
   }
 
-  visit(words_above(sizes, u8(sets * n)), at => {
+  crowded = words_above(sizes, u8(sets * n))
+  var left = crowded
+  spec var done = 0
+  while left != 0 {
+    invariant are_left(left, crowded, done)
+    invariant are_placed(out, numbers, row, row_size, sets * n, done)
+
+    at = masks.first_set_bit(left)
+    proof bit_model.place_of_word(numbers, row, at)
+    proof bit_model.bits_left(row[at], sets * n)
+    spec before = out
     _ = write_singly(rest[at], first_id_at(at), edit out[Int(starts[at]) + sets * n..])
-  })
+    proof place_rest(before, out, numbers, row, done, at, sets * n)
+    left = masks.clear_first_set_bit(left)
+    spec done = at + 1
+  }
+
+  proof all_placed(out, numbers, row, done, sets * n)
 }
 
 // Writes eight ids for each byte, and keeps as many as the byte has.
 inline fn write_by_bytes(word: u64, first_id: u32, edit out: [u32]) {
+  proved require first_id % word_bits == 0, out.size >= word.count_ones() + 8
+  claim out[..word.count_ones()] == word_ids(first_id, word)
+  claim never panics
+
   var first_ids = [first_id; 8], count: Size = 0
   for place in 0..8 {
+    invariant every k in 0..8 { first_ids[k] == first_id +% u32(8 * place) }
+    invariant count == low_bytes(word, place).count_ones() and count <= word.count_ones()
+    invariant out[..count] == word_ids(first_id, low_bytes(word, place))
+
     byte = u8.wrap(word >> (8 * place))
+    proof one_more_byte(word, first_id, place)
+    spec own = word_ids(first_id + u32(8 * place), byte)
+    prove every k in 0..byte.count_ones() { bit_positions.of[byte][k] == nth_bit(byte, k) }
     var ids = [u32(0); 8]
-    for k in 0..8 { ids[k] = first_ids[k] | u32(bit_positions[byte][k]) }
+    for k in 0..8 { ids[k] = first_ids[k] | u32(bit_positions.of[byte][k]) }
+    prove every k in 0..byte.count_ones() { ids[k] == own[k] }
     for k in 0..8 { first_ids[k] +%= 8 }
     edit room = out[count..count + 8]
     for k in 0..8 { room[k] = ids[k] }
+    prove every k in 0..8 { out[count + k] == ids[k] }
+    prove out[count..count + own.size] == own
     count += byte.count_ones()
   }
 }
