@@ -252,3 +252,151 @@ pub proof fn skip_empty_words(numbers: [u32], words: [u64], from: Int, to: Int) 
     unpack_one_more(numbers, words, to - 1)
   }
 }
+
+pub spec fn are_numbers(numbers: [u32]) -> Bool {
+  is_ascending(numbers) and every number in numbers { number < number_limit }
+}
+
+// The word that has this number, or 0 if there's none.
+pub spec fn word_numbered(numbers: [u32], words: [u64], number: Int) -> u64 {
+  opaque
+
+  claim if is_ascending(numbers) and numbers.size == words.size {
+    every at in 0..numbers.size {
+      if numbers[at] == number { result == words[at] }
+    }
+  }
+
+  claim result == 0 or any at in 0..numbers.size { numbers[at] == number }
+
+  if numbers.find_where(other => other == number) is some(at) and at < words.size {
+    words[at]
+  } else {
+    0
+  }
+}
+
+// Whether the id's bit is set.
+pub spec fn holds(numbers: [u32], words: [u64], id: u32) -> Bool {
+  has_bit(word_numbered(numbers, words, id / 64), id % 64)
+}
+
+// Whether the word has a bit for each of the ids with this number, and no other.
+pub spec fn is_word_for(ids: [u32], number: Int, word: u64) -> Bool {
+  0 <= number < number_limit
+    and every bit in 0..64 { has_bit(word, bit) == ids.has(u32(number * 64 + bit)) }
+}
+
+proof fn unpacked_ids(numbers: [u32], words: [u64]) {
+  require are_numbers(numbers), numbers.size == words.size
+  claim is_ascending(unpacked(numbers, words))
+  claim every id: u32 {
+    unpacked(numbers, words).has(id)
+      == any at in 0..words.size { numbers[at] == id / 64 and has_bit(words[at], id % 64) }
+  }
+
+  decreases words.size
+
+  unfold unpacked(numbers, words)
+  if words.size > 0 {
+    last = words.size - 1
+    lower = unpacked(numbers[..last], words[..last])
+    own = word_ids(first_id_of(numbers[last]), words[last])
+    unpacked_ids(numbers[..last], words[..last])
+    word_ids_are_its_bits(first_id_of(numbers[last]), words[last])
+    prove every id in lower { id < first_id_of(numbers[last]) } by { prove lower.has(id) }
+    prove every id in own { id >= first_id_of(numbers[last]) } by { prove own.has(id) }
+    model.join_ascending(lower, own)
+    prove every id: u32 {
+      own.has(id) == (numbers[last] == id / 64 and has_bit(words[last], id % 64))
+    }
+  }
+}
+
+// Unpacking gives each id whose bit is set, once and in order.
+pub proof fn unpacked_are_held(numbers: [u32], words: [u64]) {
+  require are_numbers(numbers), numbers.size == words.size
+  claim is_ascending(unpacked(numbers, words))
+  claim every id: u32 {
+    unpacked(numbers, words).has(id) == holds(numbers, words, id)
+  }
+
+  unpacked_ids(numbers, words)
+  zero_has_no_bits()
+}
+
+// Words unpack to a list if each is the word for its number, and every id has a word.
+pub proof fn unpacks_to(numbers: [u32], words: [u64], ids: [u32]) {
+  require are_numbers(numbers), numbers.size == words.size, is_ascending(ids)
+  require every at in 0..words.size { is_word_for(ids, numbers[at], words[at]) }
+  require every id in ids { numbers.has(id / 64) }
+  claim unpacked(numbers, words) == ids
+
+  unpacked_ids(numbers, words)
+  prove every id: u32 { unpacked(numbers, words).has(id) == ids.has(id) } by {
+    if numbers.find(id / 64) is some(at) { prove has_bit(words[at], id % 64) == ids.has(id) }
+  }
+
+  model.same_ids_are_equal(unpacked(numbers, words), ids)
+}
+
+pub proof fn counting_ascends(first: u32, count: Int) {
+  require first + count <= number_limit
+  claim are_numbers(counting(first, count))
+}
+
+pub proof fn unpacked_size(numbers: [u32], words: [u64]) {
+  require numbers.size == words.size
+  claim unpacked(numbers, words).size == words.sum(word => word.count_ones())
+  decreases words.size
+
+  unfold unpacked(numbers, words)
+  if words.size > 0 {
+    unpacked_size(numbers[..words.size - 1], words[..words.size - 1])
+  }
+}
+
+pub proof fn unpack_joined(numbers: [u32], words: [u64], more_numbers: [u32], more_words: [u64]) {
+  require numbers.size == words.size, more_numbers.size == more_words.size
+  claim unpacked(numbers + more_numbers, words + more_words)
+    == unpacked(numbers, words) + unpacked(more_numbers, more_words)
+
+  unpack_more(numbers + more_numbers, words + more_words, words.size, words.size + more_words.size)
+}
+
+pub proof fn first_of_words(numbers: [u32], words: [u64]) {
+  require are_numbers(numbers), numbers.size == words.size, words.size > 0, words[0] != 0
+  claim words[0].trailing_zeros() < 64
+  claim unpacked(numbers, words).size > 0
+  claim unpacked(numbers, words)[0] == Int(numbers[0]) * 64 + words[0].trailing_zeros()
+
+  clearing_lowest(words[0])
+  place_of_word(numbers, words, 0)
+  or_adds(first_id_of(numbers[0]), nth_bit(words[0], 0))
+  prove unpacked(numbers, words)[0] == word_ids(first_id_of(numbers[0]), words[0])[0]
+}
+
+proof fn highest_bit(word: u64) {
+  require word != 0
+  claim word.count_ones() > 0 and nth_bit(word, word.count_ones() - 1) == word.bit_width() - 1
+
+  clearing_lowest(word)
+  bits_in_order(word)
+  prove has_bit(word, word.bit_width() - 1)
+  prove every bit in word.bit_width()..64 { not has_bit(word, bit) }
+}
+
+pub proof fn last_of_words(numbers: [u32], words: [u64]) {
+  spec last = words.size - 1
+  spec ids = unpacked(numbers, words)
+
+  require are_numbers(numbers), numbers.size == words.size, words.size > 0, words[last] != 0
+
+  claim ids.size > 0 and ids[ids.size - 1] == Int(numbers[last]) * 64 + words[last].bit_width() - 1
+
+  unfold unpacked(numbers, words)
+  highest_bit(words[last])
+  or_adds(first_id_of(numbers[last]), words[last].bit_width() - 1)
+  prove ids[ids.size - 1]
+    == word_ids(first_id_of(numbers[last]), words[last])[words[last].count_ones() - 1]
+}

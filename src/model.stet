@@ -51,3 +51,11 @@ pub proof fn join_ascending(lower: [u32], upper: [u32]) {
   claim is_ascending(lower + upper)
   claim every id: u32 { (lower + upper).has(id) == (lower.has(id) or upper.has(id)) }
 }
+
+pub proof fn ids_spread(ids: [u32], from: Int, to: Int) {
+  require is_ascending(ids), 0 <= from <= to < ids.size
+  claim ids[to] >= ids[from] + (to - from)
+  decreases to
+
+  if from < to { ids_spread(ids, from, to - 1) }
+}

@@ -2,9 +2,10 @@
 // `number * word_bits + b`. The words' numbers are either consecutive or listed.
 import masks
 import ./bit_model {
-  counting, first_id_of, ids_before, nth_bit, number_limit, unpacked, without_lowest, word_ids,
+  are_numbers, counting, is_word_for, first_id_of, ids_before, nth_bit, number_limit, unpacked,
+  without_lowest, word_ids,
 }
-import ./model
+import ./model { is_ascending }
 
 part proofs/words
 
@@ -66,83 +67,209 @@ pub simd fn count_ids(words: [u64]) -> Size { words.sum(word => word.count_ones(
 // Returns every word from the first id's to the last id's.
 pub simd fn pack_consecutive(ids: [u32]) -> List<u64> {
   require ids.size > 0
+  proved require is_ascending(ids)
+  claim result.size == Int(ids[ids.size - 1] / word_bits) - ids[0] / word_bits + 1
+  claim unpacked(counting(ids[0] / word_bits, result.size), result) == ids
 
   first = ids[0] / word_bits
   var words = List.filled(Int(ids[ids.size - 1] / word_bits - first) + 1, u64(0))
   var marks = [u8(0); window_ids], rest = ids
+  proof zero_has_no_bits()
   while rest.size > 0 {
+    spec done = ids.size - rest.size
+
+    invariant is_rest(rest, ids) and is_clear(marks)
+    invariant words.size == Int(ids[ids.size - 1] / word_bits) - first + 1
+    invariant every at in 0..words.size { is_word_for(ids[..done], first + at, words[at]) }
+
     size = window_size(rest)
-    pack_window(rest[..size], edit marks, (number, word) => { words[number - first] = word })
+    window = rest[..size]
+    spec before = words
+    mark(window, edit marks)
+    low = window[0] / word_bits
+    for number in low..window[size - 1] / word_bits + 1 {
+      invariant are_marks(marks, window, number) and words.size == before.size
+      invariant every at in 0..words.size {
+        if low <= first + at < number {
+          is_word_for(window, first + at, words[at])
+        } else {
+          words[at] == before[at]
+        }
+      }
+
+      words[number - first] = take_word(proof_only(window), edit marks, u32(number))
+    }
+
+    proof marks_are_cleared(marks, window)
+    proof add_window(ids, done, size, first, before, words)
     rest = rest[size..]
   }
 
+  proof consecutive_unpack(ids, words)
   words
 }
 
 // Returns the numbers of the `word_count` words that have any of these ids, and those words.
 pub simd fn pack_listed(ids: [u32], word_count: Size) -> (List<u32>, List<u64>) {
+  proved require is_ascending(ids)
+  claim is_packed(result.0, result.1, ids)
+
   var numbers = List.filled(word_count, u32(0)), words = List.filled(word_count, u64(0))
   var marks = [u8(0); window_ids], rest = ids, count: Size = 0
   while rest.size > 0 {
+    spec done = ids.size - rest.size
+
+    invariant is_rest(rest, ids) and is_clear(marks)
+    invariant count <= numbers.size == words.size
+    invariant is_packed(numbers[..count], words[..count], ids[..done])
+
+    spec before = count
     var size = window_size(rest)
     if size >= 2 * window_words {
-      pack_window(rest[..size], edit marks, (number, word) => {
-        (numbers[count], words[count]) = (number, word)
-        count += Int(word != 0)
-      })
+      count += pack_window(rest[..size], edit marks, edit numbers[count..], edit words[count..])
     } else {
       size = end_of_word(rest, 2 * window_words)
       count += pack_singly(rest[..size], edit numbers[count..], edit words[count..])
     }
 
+    proof pack_more(numbers[..count], words[..count], before, ids[..done + size], done)
     rest = rest[size..]
   }
 
+  if count != word_count { panic("the words were counted") }
   (numbers, words)
+}
+
+// Whether these are just the words that have any of the ids, with their numbers.
+pub spec fn is_packed(numbers: [u32], words: [u64], ids: [u32]) -> Bool {
+  numbers.size == words.size
+    and are_numbers(numbers)
+    and unpacked(numbers, words) == ids
+    and every word in words { word != 0 }
 }
 
 // How many of the ids are in the first one's window.
 inline fn window_size(ids: [u32]) -> Size {
+  proved require ids.size > 0, is_ascending(ids)
+  claim 0 < result <= ids.size and is_window(ids[..result]) and starts_word(ids, result)
+
+  proof if ids.size > window_ids { model.ids_spread(ids, 0, window_ids) }
   ids.first_items(window_ids).partition_point(id => id / window_ids == ids[0] / window_ids)
 }
 
 // Returns the first position from `from` on that starts a word, or else the list's size.
 inline fn end_of_word(ids: [u32], from: Size) -> Size {
   require from > 0
+  proved require ids.size > 0
+  claim 0 < result <= ids.size and starts_word(ids, result)
 
   var at = min(from, ids.size)
   while at < ids.size and ids[at] / word_bits == ids[at - 1] / word_bits { at += 1 }
   at
 }
 
-// Marks a byte for each id of one window, and then gathers 64 marks at once, which it clears again.
-inline fn pack_window(ids: [u32], edit marks: [u8; window_ids], add_word: fn(u32, u64)) {
+// Marks a byte for each id of one window.
+inline fn mark(ids: [u32], edit marks: [u8; window_ids]) {
+  proved require is_window(ids), is_clear(marks)
+  claim are_marks(marks, ids, ids[0] / word_bits)
+
   var at: Size = 0
   while at + 8 <= ids.size {
-    for k in 0..8 { marks[ids[at + k] % window_ids] = 1 }
+    invariant at <= ids.size and has_marked(marks, ids, at)
+
+    for k in 0..8 {
+      invariant has_marked(marks, ids, at + k)
+
+      marks[ids[at + k] % window_ids] = 1
+    }
+
     at += 8
   }
 
-  for id in ids[at..] { marks[id % window_ids] = 1 }
-  for number in ids[0] / word_bits..=ids[ids.size - 1] / word_bits {
-    start = Int(number % window_words) * word_bits
-    word = masks.bitmask_x64(bit => marks[start + bit] != 0)
-    for bit in 0..word_bits { marks[start + bit] = 0 }
-    add_word(u32(number), word)
+  for k, id in ids[at..] {
+    invariant has_marked(marks, ids, at + k)
+
+    marks[id % window_ids] = 1
   }
+
+  proof all_marked(marks, ids)
+}
+
+// Gathers the 64 marks of one word at once, and clears them again.
+inline fn take_word(ids: ProofOnly<List<u32>>, edit marks: [u8; window_ids], number: u32) -> u64 {
+  proved require is_window(ids), are_marks(marks, ids, number)
+  proved require ids[0] / word_bits <= number <= ids[ids.size - 1] / word_bits
+  claim is_word_for(ids, number, result) and are_marks(marks, ids, number + 1)
+
+  start = Int(number % window_words) * word_bits
+  prove window_start(ids) + start == Int(number) * word_bits
+  word = masks.bitmask_x64(bit => marks[start + bit] != 0)
+  prove every bit in 0..word_bits { has_bit(word, bit) == (marks[start + bit] != 0) }
+  for bit in 0..word_bits { marks[start + bit] = 0 }
+  word
+}
+
+// This and `pack_singly` write the words that have any of the ids, and return how many there are.
+inline fn pack_window(
+  ids: [u32],
+  edit marks: [u8; window_ids],
+  edit numbers: [u32],
+  edit words: [u64],
+) -> Size {
+  proved require is_window(ids), is_clear(marks)
+  claim is_clear(marks)
+  claim result <= min(numbers.size, words.size)
+    and is_packed(numbers[..result], words[..result], ids)
+
+  var count: Size = 0
+  mark(ids, edit marks)
+  for number in ids[0] / word_bits..ids[ids.size - 1] / word_bits + 1 {
+    invariant are_marks(marks, ids, number) and count <= min(numbers.size, words.size)
+    invariant is_packed_below(numbers[..count], words[..count], ids, number)
+
+    word = take_word(proof_only(ids), edit marks, u32(number))
+    proof pack_word(numbers[..count], words[..count], ids, u32(number), word)
+    (numbers[count], words[count]) = (u32(number), word)
+    count += Int(word != 0)
+  }
+
+  proof marks_are_cleared(marks, ids)
+  proof all_packed(numbers[..count], words[..count], ids, ids[ids.size - 1] / word_bits + 1)
+  count
 }
 
 // Writes the word so far after every id, so that there's no branch to mispredict.
 inline fn pack_singly(ids: [u32], edit numbers: [u32], edit words: [u64]) -> Size {
+  proved require ids.size > 0, is_ascending(ids)
+  claim result <= min(numbers.size, words.size)
+    and is_packed(numbers[..result], words[..result], ids)
+
   var at: Size = 0, number = ids[0] / word_bits, word: u64 = 0
-  for id in ids {
+  proof zero_has_no_bits()
+  for done, id in ids {
+    invariant if done == 0 {
+      at == 0 and word == 0
+    } else {
+      at < min(numbers.size, words.size)
+        and numbers[at] == number
+        and words[at] == word
+        and word != 0
+    }
+
+    invariant number == ids[max(done - 1, 0)] / word_bits and is_word_for(ids[..done], number, word)
+    invariant is_packed_below(numbers[..at], words[..at], ids, number)
+
     is_new = id / word_bits != number
+    proof if is_new { finish_word(numbers[..at], words[..at], ids, done, word) }
+    proof add_bit(ids, done, number, word)
     number = id / word_bits
     at += Int(is_new)
     word = (word & (u64(is_new) -% 1)) | (u64(1) << (id % word_bits))
     (numbers[at], words[at]) = (number, word)
   }
 
+  proof pack_word(numbers[..at], words[..at], ids, number, word)
+  proof all_packed(numbers[..at + 1], words[..at + 1], ids, number + 1)
   at + 1
 }
 

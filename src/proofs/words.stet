@@ -193,3 +193,195 @@ proof fn one_more_byte(word: u64, first_id: u32, place: Int) {
   model.same_ids_are_equal(both, lower + own)
   model.subset_is_no_longer(both, word_ids(first_id, word))
 }
+
+spec fn starts_word(ids: [u32], at: Int) -> Bool {
+  at <= 0 or at >= ids.size or ids[at - 1] / word_bits != ids[at] / word_bits
+}
+
+// Whether `rest` is the end of the list, and begins with a new word.
+spec fn is_rest(rest: [u32], ids: [u32]) -> Bool {
+  rest.size <= ids.size
+    and rest == ids[ids.size - rest.size..]
+    and starts_word(ids, ids.size - rest.size)
+}
+
+spec fn is_window(ids: [u32]) -> Bool {
+  ids.size > 0 and is_ascending(ids) and every id in ids { id / window_ids == ids[0] / window_ids }
+}
+
+spec fn window_start(ids: [u32]) -> Int { Int(ids.first() else 0) / window_ids * window_ids }
+
+spec fn is_clear(marks: [u8]) -> Bool {
+  every mark in marks { mark == 0 }
+}
+
+// Whether just the first `count` ids are marked.
+spec fn has_marked(marks: [u8], ids: [u32], count: Int) -> Bool {
+  count <= ids.size and every place in 0..marks.size {
+    (marks[place] != 0) == any k in 0..count { ids[k] % window_ids == place }
+  }
+}
+
+// Whether just the ids from word `from` on are marked.
+spec fn are_marks(marks: [u8], ids: [u32], from: Int) -> Bool {
+  marks.size == window_ids and every place in 0..window_ids {
+    (marks[place] != 0)
+      == (window_start(ids) + place >= from * word_bits and ids.has(u32(window_start(ids) + place)))
+  }
+}
+
+proof fn all_marked(marks: [u8], ids: [u32]) {
+  require marks.size == window_ids, is_window(ids), has_marked(marks, ids, ids.size)
+  claim are_marks(marks, ids, ids[0] / word_bits)
+
+  prove every id in ids { id == window_start(ids) + id % window_ids and id >= ids[0] }
+}
+
+proof fn marks_are_cleared(marks: [u8], ids: [u32]) {
+  require is_window(ids), are_marks(marks, ids, ids[ids.size - 1] / word_bits + 1)
+  claim is_clear(marks)
+}
+
+proof fn add_window(ids: [u32], done: Int, size: Int, first: u32, before: [u64], words: [u64]) {
+  require is_ascending(ids), 0 <= done, 0 < size, done + size <= ids.size, starts_word(ids, done)
+  require words.size == before.size
+  require every at in 0..before.size { is_word_for(ids[..done], first + at, before[at]) }
+  require every at in 0..words.size {
+    if ids[done] / word_bits <= first + at <= ids[done + size - 1] / word_bits {
+      is_word_for(ids[done..done + size], first + at, words[at])
+    } else {
+      words[at] == before[at]
+    }
+  }
+
+  claim every at in 0..words.size { is_word_for(ids[..done + size], first + at, words[at]) }
+
+  window = ids[done..done + size]
+  prove every id: u32 {
+    ids[..done + size].has(id) == (ids[..done].has(id) or window.has(id))
+  }
+
+  prove every id: u32 {
+    if ids[..done].has(id) { id / word_bits < ids[done] / word_bits }
+  }
+
+  prove every id: u32 {
+    if window.has(id) { ids[done] <= id <= ids[done + size - 1] }
+  }
+}
+
+proof fn consecutive_unpack(ids: [u32], words: [u64]) {
+  require ids.size > 0, is_ascending(ids)
+  require words.size == Int(ids[ids.size - 1] / word_bits) - ids[0] / word_bits + 1
+  require every at in 0..words.size { is_word_for(ids, ids[0] / word_bits + at, words[at]) }
+  claim unpacked(counting(ids[0] / word_bits, words.size), words) == ids
+
+  first = ids[0] / word_bits
+  numbers = counting(first, words.size)
+  bit_model.counting_ascends(first, words.size)
+  prove every id in ids { numbers[id / word_bits - first] == id / word_bits }
+  bit_model.unpacks_to(numbers, words, ids)
+}
+
+// Whether these are just the words that have any of the ids and are numbered below `limit`.
+spec fn is_packed_below(numbers: [u32], words: [u64], ids: [u32], limit: Int) -> Bool {
+  numbers.size == words.size
+    and is_ascending(numbers)
+    and (every at in 0..words.size {
+      numbers[at] < limit and words[at] != 0 and is_word_for(ids, numbers[at], words[at])
+    })
+    and every id in ids { id / word_bits >= limit or numbers.has(id / word_bits) }
+}
+
+proof fn pack_word(numbers: [u32], words: [u64], ids: [u32], number: u32, word: u64) {
+  require is_packed_below(numbers, words, ids, number), is_word_for(ids, number, word)
+  claim if word == 0 {
+    is_packed_below(numbers, words, ids, number + 1)
+  } else {
+    is_packed_below(numbers + [number], words + [word], ids, number + 1)
+  }
+
+  zero_has_no_bits()
+  prove every id in ids {
+    if id / word_bits == number { has_bit(word, id % word_bits) }
+  }
+}
+
+proof fn finish_word(numbers: [u32], words: [u64], ids: [u32], done: Int, word: u64) {
+  require is_ascending(ids), 0 < done < ids.size, starts_word(ids, done), word != 0
+  require is_packed_below(numbers, words, ids, ids[done - 1] / word_bits)
+  require is_word_for(ids[..done], ids[done - 1] / word_bits, word)
+  claim is_packed_below(
+    numbers + [ids[done - 1] / word_bits],
+    words + [word],
+    ids,
+    ids[done] / word_bits,
+  )
+
+  number = ids[done - 1] / word_bits
+  prove every id: u32 {
+    if id / word_bits == number { ids.has(id) == ids[..done].has(id) }
+  }
+
+  pack_word(numbers, words, ids, number, word)
+  prove every id in ids { id <= ids[done - 1] or id >= ids[done] }
+}
+
+proof fn add_bit(ids: [u32], done: Int, number: u32, word: u64) {
+  require is_ascending(ids), 0 <= done < ids.size, number == ids[max(done - 1, 0)] / word_bits
+  require is_word_for(ids[..done], number, word)
+
+  spec id = ids[done]
+  spec next = (word & (u64(id / word_bits != number) -% 1)) | (u64(1) << (id % word_bits))
+  claim next != 0 and is_word_for(ids[..done + 1], id / word_bits, next)
+
+  with_bit(word, id / word_bits != number, id % word_bits)
+  prove every other: u32 {
+    ids[..done + 1].has(other) == (other == id or ids[..done].has(other))
+  }
+
+  prove every other: u32 {
+    if ids[..done].has(other) { other / word_bits <= number }
+  }
+}
+
+proof fn with_bit(word: u64, is_new: Bool, bit: Int) {
+  require 0 <= bit < 64
+
+  spec next = (word & (u64(is_new) -% 1)) | (u64(1) << bit)
+  claim next != 0
+  claim every k in 0..64 {
+    has_bit(next, k) == (k == bit or not is_new and has_bit(word, k))
+  }
+}
+
+proof fn all_packed(numbers: [u32], words: [u64], ids: [u32], limit: Int) {
+  require is_ascending(ids), ids.size > 0, ids[ids.size - 1] / word_bits < limit
+  require is_packed_below(numbers, words, ids, limit)
+  claim is_packed(numbers, words, ids)
+
+  prove every id in ids { id <= ids[ids.size - 1] }
+
+  bit_model.unpacks_to(numbers, words, ids)
+}
+
+proof fn pack_more(numbers: [u32], words: [u64], count: Int, ids: [u32], done: Int) {
+  require numbers.size == words.size, 0 <= count <= words.size, 0 <= done <= ids.size
+  require is_ascending(ids), starts_word(ids, done)
+  require is_packed(numbers[..count], words[..count], ids[..done])
+  require is_packed(numbers[count..], words[count..], ids[done..])
+  claim is_packed(numbers, words, ids)
+
+  bit_model.unpack_more(numbers, words, count, words.size)
+  if 0 < count < words.size {
+    bit_model.last_of_words(numbers[..count], words[..count])
+    bit_model.first_of_words(numbers[count..], words[count..])
+    prove numbers[count - 1] < numbers[count]
+    prove every at in 0..count { numbers[at] <= numbers[count - 1] }
+    prove every at in count..words.size { numbers[count] <= numbers[at] } by {
+      prove numbers[count..][0] <= numbers[count..][at - count]
+    }
+
+    model.join_ascending(numbers[..count], numbers[count..])
+  }
+}
