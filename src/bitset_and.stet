@@ -1,8 +1,11 @@
 // The method that ANDs two lists' bitsets, and so compares 64 ids at once.
+import ./bit_model { are_numbers, number_limit, unpacked, word_numbered }
 import ./bitset { Bitset }
 import ./blocks
 import ./directory { Directory }
-import ./model { is_intersection }
+import ./model { count_below, has_passed_only_lower, is_ascending, is_intersection }
+
+part proofs/bitset_and
 
 // This many words are ANDed before any is unpacked, so that their reads from memory overlap.
 const batch_size = 256
@@ -13,7 +16,8 @@ const stretch_size = 32
 // Writes the common ids to the start of `out`, and returns how many there are.
 pub fn intersect(first: Bitset, second: Bitset, edit out: [u32]) -> Size {
   require out.size >= min(first.size, second.size)
-  tested claim result <= out.size and is_intersection(out[..result], first.ids(), second.ids())
+  claim result <= out.size and is_intersection(out[..result], first.members(), second.members())
+  claim never panics
 
   if first.words.size <= second.words.size {
     intersect_in_order(first, second, edit out)
@@ -25,41 +29,92 @@ pub fn intersect(first: Bitset, second: Bitset, edit out: [u32]) -> Size {
 // Goes through the words of `few` that are in the range of `many`, and finds the partner of each.
 // It isn't `simd` itself, so that each of its loops gets the widest vectors that suit that loop.
 fn intersect_in_order(few: Bitset, many: Bitset, edit out: [u32]) -> Size {
+  proved require out.size >= min(few.size, many.size)
+  claim result <= out.size and is_intersection(out[..result], few.members(), many.members())
+  claim never panics
+
   (from, to) = few.words_within(many)
   var batch = [u64(0); batch_size], counted = [u32(0); batch_size]
   var count: Size = 0, walked: Size = 0
+  spec all = common_words(few, many)
+  spec var done = from
+  proof common_ids(few, many)
+  proof outside_is_empty(few, many, from, to)
   for at in from..to by batch_size {
+    invariant done == min(at, to) and count <= out.size
+    invariant out[..count] == unpacked(few.numbers()[..done], all[..done])
+    invariant done == to or has_passed_only_lower(many.numbers(), walked, few.numbers()[done])
+
     own = few.words[at..min(at + batch_size, to)]
     edit common = batch[..own.size]
-    numbers = match few.numbering {
-      :listed(listed, _) => listed[at..at + own.size]
-      :consecutive(first) => {
-        for k in 0..batch_size { counted[k] = u32(first + at) + u32(k) }
-        counted[..own.size]
-      }
-    }
-
-    match many.numbering {
-      :consecutive(first) if few.numbering is :consecutive(_) => {
-        start = Int(numbers[0]) - first
-        and_in_line(few.words[at..], many.words[start..], edit common)
-      }
-      :consecutive(first) => and_by_number(numbers, own, first, many.words, edit common)
-      :listed(_, some(directory)) =>
-        and_by_directory(numbers, own, directory, many.words, edit common)
-      :listed(others, none) =>
-        and_by_walking(numbers, own, others, many.words, edit walked, edit common)
-    }
-
+    and_batch(few, at, many, edit counted, edit walked, edit common)
+    spec done = at + own.size
+    prove common == all[at..done]
+    proof bit_model.unpack_more(few.numbers(), all, at, done)
+    proof bit_model.unpacked_prefix(few.numbers(), all, done)
     count += few.unpack(at, common, edit out[count..])
   }
 
+  prove done == to
   count
+}
+
+// Sets `common` to the words of `few` from position `at` on, each ANDed with its partner. `counted`
+// is scratch space, and `walked` is how many words of `many` have been passed.
+inline fn and_batch(
+  few: Bitset,
+  at: Size,
+  many: Bitset,
+  edit counted: [u32; batch_size],
+  edit walked: Size,
+  edit common: [u64],
+) {
+  spec end = at + (old common).size
+  proved require 0 < common.size <= batch_size, end <= few.words.size
+  proved require are_within(few.numbers()[at..end], many.numbers())
+  proved require has_passed_only_lower(many.numbers(), walked, few.numbers()[at])
+  claim are_common(common, few.numbers()[at..end], few.words[at..end], many.numbers(), many.words)
+  claim end == few.words.size or has_passed_only_lower(many.numbers(), walked, few.numbers()[end])
+  claim never panics
+
+  own = few.words[at..at + common.size]
+  numbers = match few.numbering {
+    :listed(listed, _) => listed[at..at + own.size]
+    :consecutive(first) => {
+      for k in 0..batch_size { counted[k] = u32(first + at) + u32(k) }
+      counted[..own.size]
+    }
+  }
+
+  prove numbers == few.numbers()[at..end]
+  spec partners = many.numbers()
+  match many.numbering {
+    :consecutive(first) if few.numbering is :consecutive(_) => {
+      start = Int(numbers[0]) - first
+      prove every k in 0..own.size {
+        start + k < partners.size and partners[start + k] == numbers[k]
+      }
+
+      and_in_line(few.words[at..], many.words[start..], edit common)
+      prove are_common(common, numbers, own, partners, many.words)
+    }
+    :consecutive(first) => {
+      prove every number in numbers { partners[number - first] == number }
+      and_by_number(numbers, own, first, many.words, edit common)
+      prove are_common(common, numbers, own, partners, many.words)
+    }
+    :listed(_, some(directory)) =>
+      and_by_directory(numbers, own, directory, proof_only(partners), many.words, edit common)
+    :listed(others, none) =>
+      and_by_walking(numbers, own, others, many.words, edit walked, edit common)
+  }
 }
 
 // Each of these sets `common[k]` to `own[k]` AND the other bitset's word with the same number.
 simd fn and_in_line(own: [u64], others: [u64], edit common: [u64]) {
   require own.size >= common.size, others.size >= common.size
+  claim every k in 0..common.size { common[k] == own[k] & others[k] }
+  claim never panics
 
   for k in 0..common.size { common[k] = own[k] & others[k] }
 
@@ -72,6 +127,9 @@ simd fn and_in_line(own: [u64], others: [u64], edit common: [u64]) {
 
 simd fn and_by_number(numbers: [u32], own: [u64], first: u32, others: [u64], edit common: [u64]) {
   require numbers.size == own.size, common.size == own.size
+  proved require every number in numbers { first <= number < first + others.size }
+  claim every k in 0..common.size { common[k] == own[k] & others[Int(numbers[k]) - first] }
+  claim never panics
 
   for k in 0..own.size { common[k] = own[k] & others[Int(numbers[k]) - first] }
 }
@@ -80,20 +138,40 @@ simd fn and_by_directory(
   numbers: [u32],
   own: [u64],
   directory: Directory,
+  other_numbers: ProofOnly<List<u32>>,
   others: [u64],
   edit common: [u64],
 ) {
   require numbers.size == own.size, common.size == own.size
+  proved require is_ascending(numbers), are_within(numbers, other_numbers)
+  proved require is_ascending(other_numbers), other_numbers.size == others.size
+  proved require directory.is_for(other_numbers)
+  claim are_common(common, numbers, own, other_numbers, others)
+  claim never panics
 
   for start in 0..own.size by stretch_size {
+    invariant every k in 0..min(start, own.size) {
+      common[k] == own[k] & word_numbered(other_numbers, others, numbers[k])
+    }
+
     end = min(start + stretch_size, own.size)
-    if directory.locate(numbers[end - 1]) == (directory.locate(numbers[start]).0, false) {
+    if directory.locate(other_numbers, numbers[end - 1])
+        == (directory.locate(other_numbers, numbers[start]).0, false) {
+      prove every k in start..end { word_numbered(other_numbers, others, numbers[k]) == 0 } by {
+        none_between(other_numbers, others, numbers[start], numbers[k], numbers[end - 1])
+      }
+
       common[start..end].fill(0)
       continue
     }
 
     for k in start..end {
-      (partner, is_present) = directory.locate(numbers[k])
+      invariant every done in 0..k {
+        common[done] == own[done] & word_numbered(other_numbers, others, numbers[done])
+      }
+
+      (partner, is_present) = directory.locate(other_numbers, numbers[k])
+      proof partner_at(other_numbers, others, numbers[k])
       common[k] = own[k] & others[partner] & (0 -% u64(is_present))
     }
   }
@@ -109,9 +187,21 @@ simd fn and_by_walking(
   edit common: [u64],
 ) {
   require numbers.size == own.size, common.size == own.size
+  proved require is_ascending(numbers),
+    is_ascending(other_numbers),
+    other_numbers.size == others.size
+  proved require numbers.size > 0, has_passed_only_lower(other_numbers, walked, numbers[0])
+  claim are_common(common, numbers, own, other_numbers, others)
+  claim has_passed_only_lower(other_numbers, walked, numbers[numbers.size - 1])
+  claim never panics
 
   var at = walked
   for k, number in numbers {
+    invariant has_passed_only_lower(other_numbers, at, numbers[min(k, numbers.size - 1)])
+    invariant every done in 0..k {
+      common[done] == own[done] & word_numbered(other_numbers, others, numbers[done])
+    }
+
     at = blocks.walk(other_numbers, at, number)
     common[k] = if blocks.find(other_numbers, at, number) is some(partner) {
       own[k] & others[partner]

@@ -19,9 +19,9 @@ inline fn can_pass(ids: [u32], at: Size, step: Size, id: u32) -> Bool {
 
 // Returns the start of the block for `id`, after looking at each block on the way from `from`.
 pub inline fn walk(ids: [u32], from: Size, id: u32) -> Size {
-  claim if is_ascending(ids) and has_passed_only_lower(ids, from, id) {
-    is_block_for(ids, result, id)
-  }
+  proved require is_ascending(ids), has_passed_only_lower(ids, from, id)
+  claim is_block_for(ids, result, id)
+  claim never panics
 
   var at = from
   while can_pass(ids, at, block_size, id) { at += block_size }
@@ -31,8 +31,9 @@ pub inline fn walk(ids: [u32], from: Size, id: u32) -> Size {
 // Returns the position of `id` in the list, given the start of the block for it.
 pub inline fn find(ids: [u32], at: Size, id: u32) -> Size? {
   require at <= ids.size
-  claim if result is some(found) { found < ids.size and ids[found] == id }
-  claim if result is none and is_block_for(ids, at, id) { not ids.has(id) }
+  proved require is_block_for(ids, at, id)
+  claim if result is some(found) { found < ids.size and ids[found] == id } else { not ids.has(id) }
+  claim never panics
 
   if at + block_size > ids.size { return at + try ids[at..].find(id) }
   matches = masks.bitmask_x32(lane => ids[at + lane] == id)

@@ -9,7 +9,7 @@ test "a directory finds each word, and the place of each that's missing" (
   }
 
   for number in numbers[0]..=numbers[numbers.size - 1] {
-    expect directory.locate(u32(number))
+    expect directory.locate(proof_only(numbers), u32(number))
       == (numbers.count(other => other < number), numbers.has(u32(number)))
   }
 }

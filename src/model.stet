@@ -59,3 +59,33 @@ pub proof fn ids_spread(ids: [u32], from: Int, to: Int) {
 
   if from < to { ids_spread(ids, from, to - 1) }
 }
+
+// How many ids of an ascending list are below the limit, which is also where the limit would go.
+pub spec fn count_below(ids: [u32], limit: Int) -> Int {
+  opaque
+
+  claim 0 <= result <= ids.size
+  claim if is_ascending(ids) {
+    every at in 0..ids.size { (ids[at] < limit) == (at < result) }
+  }
+
+  claim result == 0 or ids[result - 1] < limit
+  claim result == ids.size or ids[result] >= limit
+
+  ids.find_where(id => id >= limit) else ids.size
+}
+
+pub proof fn count_one_more(ids: [u32], id: u32) {
+  require is_ascending(ids)
+  claim count_below(ids, id + 1) == count_below(ids, id) + Int(ids.has(id))
+}
+
+pub proof fn intersection_fits(answer: [u32], first: [u32], second: [u32]) {
+  require is_ascending(first), is_ascending(second), is_intersection(answer, first, second)
+  claim answer.size <= min(first.size, second.size)
+
+  prove every id in answer { first.has(id) and second.has(id) } by { prove answer.has(id) }
+
+  subset_is_no_longer(answer, first)
+  subset_is_no_longer(answer, second)
+}

@@ -62,7 +62,11 @@ pub simd fn count_words(ids: [u32]) -> Size {
   count
 }
 
-pub simd fn count_ids(words: [u64]) -> Size { words.sum(word => word.count_ones()) }
+pub simd fn count_ids(words: [u64]) -> Size {
+  claim result == words.sum(word => word.count_ones())
+
+  words.sum(word => word.count_ones())
+}
 
 // Returns every word from the first id's to the last id's.
 pub simd fn pack_consecutive(ids: [u32]) -> List<u64> {

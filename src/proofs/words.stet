@@ -270,7 +270,7 @@ proof fn add_window(ids: [u32], done: Int, size: Int, first: u32, before: [u64],
   }
 }
 
-proof fn consecutive_unpack(ids: [u32], words: [u64]) {
+pub proof fn consecutive_unpack(ids: [u32], words: [u64]) {
   require ids.size > 0, is_ascending(ids)
   require words.size == Int(ids[ids.size - 1] / word_bits) - ids[0] / word_bits + 1
   require every at in 0..words.size { is_word_for(ids, ids[0] / word_bits + at, words[at]) }
