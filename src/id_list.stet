@@ -1,6 +1,7 @@
 // Ascending ids, with the last of each block also kept in a list of its own. A search can then pass
 // a block without reading it from memory.
 import parallel
+import ./bitset { members_of }
 import ./model { is_ascending }
 import ./order
 import ./pieces { Pieces }
@@ -14,8 +15,15 @@ pub const window_size = 32
 // `ends` has the last id of each whole block, and then a window of the highest id there can be,
 // which stops every search.
 pub type IdList { pub readonly ids: List<u32>, pub readonly ends: List<u32> }
-  tested claim is_ascending(@ids)
-  claim @ends == ends_of(@ids)
+  claim is_ascending(@ids)
+  claim are_ends(@ends, @ids)
+
+pub spec fn are_ends(ends: [u32], ids: [u32]) -> Bool {
+  whole_blocks = ids.size / block_size
+  ends.size == whole_blocks + window_size and every at in 0..ends.size {
+    ends[at] == if at < whole_blocks { ids[(at + 1) * block_size - 1] } else { u32.max_value() }
+  }
+}
 
 pub fn IdList.of(take ids: List<u32>) -> IdList {
   require order.ascends(ids)
@@ -26,13 +34,23 @@ pub fn IdList.of(take ids: List<u32>) -> IdList {
 
 // Unpacks the pieces on all cores.
 pub fn IdList.of_pieces(list: Pieces) -> IdList {
-  tested claim result.ids == list.all.flat_map(piece => piece.ids())
+  claim result.ids == list.members()
 
   var bounds: List<Int> = [0]
-  for at, piece in list.all { bounds.push(bounds[at] + piece.size) }
+  for at, piece in list.all {
+    invariant bounds.size == at + 1
+    invariant every done in 0..at + 1 { bounds[done] == members_of(list.all[..done]).size }
+
+    proof bitset.place_of_part(list.all, at)
+    bounds.push(bounds[at] + piece.size)
+  }
 
   var ids = List.filled(bounds[list.all.size], u32(0))
   parallel.parts(edit ids, bounds, (at, edit part) => {
+    invariant ids.size == list.members().size and bounds[at] <= ids.size
+    invariant ids[..bounds[at]] == members_of(list.all[..at])
+
+    proof bitset.place_of_part(list.all, at)
     _ = list.all[at].unpack(0, list.all[at].words, edit part)
   })
 
@@ -40,6 +58,8 @@ pub fn IdList.of_pieces(list: Pieces) -> IdList {
 }
 
 fn ends_of(ids: [u32]) -> List<u32> {
+  claim are_ends(result, ids)
+
   whole_blocks = ids.size / block_size
   var ends = List.filled(whole_blocks + window_size, u32.max_value())
   ends[..whole_blocks].parallel_chunks(1 << 14, (first, edit part) => {

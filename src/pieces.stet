@@ -1,7 +1,8 @@
 // A list in the form that it's loaded in: a bitset for each piece of its text. The pieces can be
 // read side by side, and a dense list takes a small fraction of the memory that its ids would.
-import ./bitset { Bitset }
+import ./bitset { Bitset, members_of }
 import ./list_text
+import ./model { is_ascending }
 import ./shape { Extent }
 
 // A piece's text and ids stay in a core's own cache while it's read. The runtime reads up to 256 KB
@@ -12,23 +13,52 @@ pub const piece_bytes = 255 * 1024
 pub type Pieces { pub readonly all: List<Bitset> }
   claim every piece in @all { piece.size > 0 }
   claim every at in 1..@all.size { @all[at - 1].last() < @all[at].first() }
+  claim is_ascending(members_of(@all))
 
-pub fn Pieces.new() -> Pieces { Pieces { all: [] } }
+// The list's ids.
+pub spec fn Pieces.members(self) -> [u32] { members_of(@all) }
+
+pub fn Pieces.new() -> Pieces {
+  claim result.members().size == 0
+
+  Pieces { all: [] }
+}
 
 // Adds a piece at the end, or returns false if its ids are out of order there. If it starts by
 // repeating the last id so far, that counts once.
 pub fn Pieces.add(edit self, take piece: Bitset) -> Bool {
+  spec before = (old self).members()
+  spec added = (old piece).members()
+  claim result == (before.size == 0 or added.size == 0 or before[before.size - 1] <= added[0])
+  claim @members()
+    == if not result {
+      before
+    } else if added.size > 0 and before.last() == added[0] {
+      before + added[1..]
+    } else {
+      before + added
+    }
+
   if piece.size == 0 { return true }
+  proof if @all.size > 0 { bitset.ends_of_parts(@all) }
   if @all.last()?.last() is some(last) {
     if piece.first() < last { return false }
     if piece.first() == last { return @add(piece.without_first()) }
   }
 
+  prove every id in before { id <= before[before.size - 1] }
+  prove every id in added { added[0] <= id }
+  proof model.join_ascending(before, added)
+  proof bitset.place_of_part(@all + [piece], @all.size)
   @all.push(piece)
   true
 }
 
 pub fn Pieces.extent(self) -> Extent {
+  claim result.is_of(@members())
+
+  proof bitset.size_of_parts(@all)
+  proof if @all.size > 0 { bitset.ends_of_parts(@all) }
   first = @all.first()?.first() else return Extent { size: 0, span: 0 }
   Extent { size: @all.sum(piece => piece.size), span: Int(@all[@all.size - 1].last()) - first + 1 }
 }

@@ -8,7 +8,14 @@ import ./shape { Extent }
 // The same ids in two forms. As in a search index, the bitset is built once, and not for each
 // query.
 pub type Postings { pub readonly list: IdList, pub readonly bits: Bitset }
-  tested claim every id: u32 { @bits.holds(id) == @ids().has(id) }
+  claim @bits.members() == @list.ids
+
+// A list's bitset has a bit set for each of its ids, and no other.
+pub proof fn bitset_holds_its_ids(postings: Postings) {
+  claim every id: u32 { postings.bits.holds(id) == postings.ids().has(id) }
+
+  bitset.members_are_held(postings.bits)
+}
 
 pub fn Postings.of(take ids: List<u32>) -> Postings {
   require order.ascends(ids)
@@ -18,6 +25,8 @@ pub fn Postings.of(take ids: List<u32>) -> Postings {
 }
 
 pub fn Postings.of_pieces(list: Pieces) -> Postings {
+  claim result.ids() == list.members()
+
   Postings { list: IdList.of_pieces(list), bits: Bitset.joined(list.all) }
 }
 
@@ -26,6 +35,8 @@ pub fn Postings.ids(self) -> [u32] { @list.ids }
 pub fn Postings.size(self) -> Size { @list.ids.size }
 
 pub fn Postings.extent(self) -> Extent {
+  claim result.is_of(@ids())
+
   first = @ids().first() else return Extent { size: 0, span: 0 }
   Extent { size: @size(), span: Int(@ids()[@size() - 1]) - first + 1 }
 }

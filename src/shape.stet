@@ -5,6 +5,10 @@ pub type Positive = Int where it >= 1
 // How many ids a list has, and how many there could be from its first id to its last.
 pub data Extent { size: Size, span: Size } where size <= span
 
+pub spec fn Extent.is_of(self, ids: [u32]) -> Bool {
+  @size == ids.size and @span == if ids.size == 0 { 0 } else { Int(ids[ids.size - 1]) - ids[0] + 1 }
+}
+
 // `ratio` is how many times as many ids the longer list has. `spacing` is the inverse of its
 // density: it has one id in every `spacing`, from its first id to its last. Both are rounded down.
 pub data Shape { ratio: Positive, spacing: Positive }
