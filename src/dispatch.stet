@@ -68,12 +68,28 @@ pub fn Table.method_for(self, shape: Shape) -> Method {
 }
 
 pub fn Table.choose(self, first: Extent, second: Extent) -> Method {
+  // It's the method of the band that has the pair's spacing, in the range that has their ratio.
+  claim if first.size > 0 and second.size > 0 {
+    ratio = max(first.size, second.size) / min(first.size, second.size)
+    spacing = shape.spacing_of_pair(first, second)
+    any band_at, band in @bands {
+      any range_at, range in band.ranges {
+        @covers(band_at, spacing) and band.covers(range_at, ratio) and result == range.method
+      }
+    }
+  }
+
+  claim if first.size == 0 or second.size == 0 { result is :merge }
   claim never allocates
   claim never frees
   claim never panics
 
   // If a list is empty, every method returns at once.
   @method_for(shape.of_pair(first, second) else return :merge)
+}
+
+pub proof fn order_of_pair_is_ignored(dispatch: Table, first: Extent, second: Extent) {
+  claim dispatch.choose(first, second) == dispatch.choose(second, first)
 }
 
 pub fn parse(text: [u8]) -> Table { json.decode_saved<Table>(text) }

@@ -13,12 +13,24 @@ pub spec fn Extent.is_of(self, ids: [u32]) -> Bool {
 // density: it has one id in every `spacing`, from its first id to its last. Both are rounded down.
 pub data Shape { ratio: Positive, spacing: Positive }
 
+// The longer list's spacing. If neither is longer, it's the sparser one's.
+pub spec fn spacing_of_pair(first: Extent, second: Extent) -> Int {
+  require first.size > 0, second.size > 0
+
+  (of_first, of_second) = (first.span / first.size, second.span / second.size)
+  if first.size > second.size { return of_first }
+  if second.size > first.size { return of_second }
+  max(of_first, of_second)
+}
+
 // Returns none if either list is empty, since there's no size ratio then.
 pub fn of_pair(first: Extent, second: Extent) -> Shape? {
   claim (result is none) == (first.size == 0 or second.size == 0)
   claim if result is some(shape) {
     shape.ratio == max(first.size, second.size) / min(first.size, second.size)
   }
+
+  claim if result is some(shape) { shape.spacing == spacing_of_pair(first, second) }
 
   (short, long) = if first.size <= second.size { (first, second) } else { (second, first) }
   if short.size == 0 { return none }
