@@ -89,3 +89,16 @@ pub proof fn intersection_fits(answer: [u32], first: [u32], second: [u32]) {
   subset_is_no_longer(answer, first)
   subset_is_no_longer(answer, second)
 }
+
+// A list can be intersected with another in two parts.
+pub proof fn join_intersections(lower: [u32], upper: [u32], first: [u32], at: Int, second: [u32]) {
+  require is_ascending(first), 0 <= at <= first.size
+  require is_intersection(lower, first[..at], second), is_intersection(upper, first[at..], second)
+  claim is_intersection(lower + upper, first, second)
+
+  prove every id in lower { first[..at].has(id) } by { prove lower.has(id) }
+  prove every id in upper { first[at..].has(id) } by { prove upper.has(id) }
+
+  join_ascending(lower, upper)
+  prove first == first[..at] + first[at..]
+}
