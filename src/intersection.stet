@@ -12,24 +12,27 @@ pub type Method = merge | gallop | bitset
 // What it leaves in the rest of `out` means nothing.
 pub fn intersect_into(method: Method, first: Postings, second: Postings, edit out: [u32]) -> Size {
   require out.size >= min(first.size(), second.size())
-  tested claim result <= out.size and is_intersection(out[..result], first.ids(), second.ids())
-  tested claim if first.ids().is_empty() or second.ids().is_empty() { result == 0 }
+  claim result <= out.size and is_intersection(out[..result], first.ids(), second.ids())
+  claim if first.ids().is_empty() or second.ids().is_empty() { result == 0 }
   claim never allocates
   claim never frees
-  tested claim never panics
+  claim never panics
   claim terminates
 
   (short, long) = by_size(first, second)
-  match method {
+  count = match method {
     :merge => search.merge(short.list, long.list, edit out)
     :gallop => search.gallop(short.list, long.list, edit out)
     :bitset => bitset_and.intersect(short.bits, long.bits, edit out)
   }
+
+  prove count == 0 or out[..count].has(out[0])
+  count
 }
 
 // The same, into a new list.
 pub fn intersect(method: Method, first: Postings, second: Postings) -> List<u32> {
-  tested claim is_intersection(result, first.ids(), second.ids())
+  claim is_intersection(result, first.ids(), second.ids())
 
   collect(
     min(first.size(), second.size()),
@@ -63,4 +66,14 @@ inline fn collect(room: Size, write: fn(edit [u32]) -> Size) -> List<u32> {
   count = write(edit out)
   out.truncate(count)
   out
+}
+
+// Any two methods return the same list, whichever way round they're given the pair.
+pub proof fn methods_agree(one: Method, other: Method, first: Postings, second: Postings) {
+  claim intersect(one, first, second) == intersect(other, first, second)
+  claim intersect(one, first, second) == intersect(other, second, first)
+
+  answer = intersect(one, first, second)
+  model.same_ids_are_equal(answer, intersect(other, first, second))
+  model.same_ids_are_equal(answer, intersect(other, second, first))
 }

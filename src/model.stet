@@ -102,3 +102,27 @@ pub proof fn join_intersections(lower: [u32], upper: [u32], first: [u32], at: In
   join_ascending(lower, upper)
   prove first == first[..at] + first[at..]
 }
+
+// The id before this position, or -1 if there's none.
+pub spec fn id_before(ids: [u32], at: Int) -> Int {
+  if 0 < at <= ids.size { ids[at - 1] } else { -1 }
+}
+
+// A position divides an ascending list by its ids' values.
+pub proof fn split_at(ids: [u32], at: Int) {
+  require is_ascending(ids), 0 <= at <= ids.size
+  claim every id: u32 {
+    ids[..at].has(id) == (ids.has(id) and id <= id_before(ids, at))
+  }
+
+  claim every id: u32 {
+    if ids.has(id) { id <= id_before(ids, at) or at < ids.size and ids[at] <= id }
+  }
+}
+
+pub proof fn ids_between(ids: [u32], from: Int, to: Int) {
+  require is_ascending(ids), 0 <= from < to <= ids.size
+  claim every id: u32 {
+    ids[from..to].has(id) == (ids.has(id) and id_before(ids, from) < id <= ids[to - 1])
+  }
+}

@@ -7,6 +7,8 @@ pub fn merge(short: [u32], long: [u32], edit out: [u32]) -> Size {
   require out.size >= short.size
   proved require is_ascending(short), is_ascending(long)
   claim result <= short.size and is_intersection(out[..result], short, long)
+  claim never panics
+  claim terminates
 
   var at: Size = 0, count: Size = 0
   for done, id in short {
