@@ -38,7 +38,7 @@ fn intersect_in_order(few: Bitset, many: Bitset, edit out: [u32]) -> Size {
   var count: Size = 0, walked: Size = 0
   spec all = common_words(few, many)
   spec var done = from
-  proof common_ids(few, many)
+  proof and_gives_common_ids(few, many)
   proof outside_is_empty(few, many, from, to)
   for at in from..to by batch_size {
     invariant done == min(at, to) and count <= out.size

@@ -42,7 +42,7 @@ pub fn intersect(method: Method, first: Postings, second: Postings) -> List<u32>
 
 // The same, for two pieces of lists as they're loaded. Only what the method needs is unpacked.
 pub fn intersect_pieces(method: Method, first: Bitset, second: Bitset) -> List<u32> {
-  tested claim is_intersection(result, first.ids(), second.ids())
+  claim is_intersection(result, first.members(), second.members())
 
   if method is :bitset {
     return collect(

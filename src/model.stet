@@ -11,6 +11,15 @@ pub spec fn is_intersection(answer: [u32], first: [u32], second: [u32]) -> Bool 
   is_ascending(answer) and every id: u32 { answer.has(id) == (first.has(id) and second.has(id)) }
 }
 
+// The same, as a list.
+pub spec fn common_ids(first: [u32], second: [u32]) -> [u32] {
+  opaque
+
+  claim if is_ascending(first) { is_intersection(result, first, second) }
+
+  first.filter(id => second.has(id))
+}
+
 // Whether every id before position `at` is below `id`.
 pub spec fn has_passed_only_lower(ids: [u32], at: Int, id: u32) -> Bool {
   0 <= at <= ids.size and every before in 0..at { ids[before] < id }
@@ -125,4 +134,11 @@ pub proof fn ids_between(ids: [u32], from: Int, to: Int) {
   claim every id: u32 {
     ids[from..to].has(id) == (ids.has(id) and id_before(ids, from) < id <= ids[to - 1])
   }
+}
+
+pub proof fn only_intersection(answer: [u32], first: [u32], second: [u32]) {
+  require is_ascending(first), is_intersection(answer, first, second)
+  claim answer == common_ids(first, second)
+
+  same_ids_are_equal(answer, common_ids(first, second))
 }

@@ -2,8 +2,10 @@
 // read side by side, and a dense list takes a small fraction of the memory that its ids would.
 import ./bitset { Bitset, members_of }
 import ./list_text
-import ./model { is_ascending }
+import ./model { common_ids, id_before, is_ascending, is_intersection }
 import ./shape { Extent }
+
+part proofs/pieces
 
 // A piece's text and ids stay in a core's own cache while it's read. The runtime reads up to 256 KB
 // in one system call, which leaves room to finish a word.
@@ -63,18 +65,55 @@ pub fn Pieces.extent(self) -> Extent {
   Extent { size: @all.sum(piece => piece.size), span: Int(@all[@all.size - 1].last()) - first + 1 }
 }
 
+// The common ids of each of these pairs of pieces, one pair after another.
+pub spec fn common_to_pairs(first: Pieces, second: Pieces, pairs: [(Size, Size)]) -> [u32] {
+  decreases pairs.size
+
+  (one, other) = pairs.last() else return []
+  if one >= first.all.size or other >= second.all.size { return [] }
+  common_to_pairs(first, second, pairs[..pairs.size - 1])
+    + common_ids(first.all[one].members(), second.all[other].members())
+}
+
+pub spec fn are_pairs(first: Pieces, second: Pieces, pairs: [(Size, Size)]) -> Bool {
+  every pair in pairs { pair.0 < first.all.size and pair.1 < second.all.size }
+}
+
 // Returns the positions of each two pieces whose ranges overlap, from the lowest ids to the
 // highest.
 pub fn overlaps(first: Pieces, second: Pieces) -> List<(Size, Size)> {
+  // No common id is lost or repeated where pieces meet.
+  claim are_pairs(first, second, result)
+  claim common_to_pairs(first, second, result) == common_ids(first.members(), second.members())
+  claim terminates
+
   var found = List<(Size, Size)>(), first_at: Size = 0, second_at: Size = 0
+  proof none_passed(first, second)
   while first.all.get(first_at) is some(one) and second.all.get(second_at) is some(other) {
+    decreases first.all.size - first_at + second.all.size - second_at
+    invariant first_at <= first.all.size
+      and second_at <= second.all.size
+      and are_pairs(first, second, found)
+    invariant are_passed_common(
+      common_to_pairs(first, second, found),
+      first,
+      first_at,
+      second,
+      second_at,
+    )
+
+    spec before = common_to_pairs(first, second, found)
+    spec added = common_ids(one.members(), other.members())
+    proof pass_piece(before, first, first_at, second, second_at)
     if one.first() <= other.last() and other.first() <= one.last() {
       found.push((first_at, second_at))
     }
 
+    prove common_to_pairs(first, second, found) == before + added
     if one.last() <= other.last() { first_at += 1 } else { second_at += 1 }
   }
 
+  proof all_passed(common_to_pairs(first, second, found), first, first_at, second, second_at)
   found
 }
 

@@ -33,7 +33,7 @@ proof fn bits_of_and(one: u64, other: u64, bit: Int) {
 }
 
 // ANDing the words gives the common ids.
-proof fn common_ids(few: Bitset, many: Bitset) {
+proof fn and_gives_common_ids(few: Bitset, many: Bitset) {
   spec ids = unpacked(few.numbers(), common_words(few, many))
   claim is_intersection(ids, few.members(), many.members())
   claim ids.size <= min(few.size, many.size)
