@@ -1,0 +1,152 @@
+// What a list's text means. The claims of both readers are stated in these terms.
+import ./model { is_ascending }
+
+// Whether the word is a decimal number that fits in 32 bits.
+pub spec fn is_id(word: [u8]) -> Bool {
+  word.size > 0
+    and (every byte in word { '0' <= byte <= '9' })
+    and value_of_digits(word, 10) < 1 << 32
+}
+
+pub spec fn has_only_ids(text: [u8]) -> Bool {
+  opaque
+
+  every word in text.word_list() { is_id(word) }
+}
+
+// The number that each word stands for, if it's an id.
+pub spec fn numbers_in(text: [u8]) -> [u32] {
+  opaque
+
+  text.word_list().map(word => u32.wrap(value_of_digits(word, 10)))
+}
+
+pub spec fn never_descends(numbers: [u32]) -> Bool {
+  every later in 0..numbers.size {
+    every earlier in 0..later { numbers[earlier] <= numbers[later] }
+  }
+}
+
+// Whether the text is a valid list.
+pub spec fn is_list(text: [u8]) -> Bool { has_only_ids(text) and never_descends(numbers_in(text)) }
+
+// Whether `ids` has each of the numbers once, in order.
+pub spec fn is_set_of(ids: [u32], numbers: [u32]) -> Bool {
+  is_ascending(ids) and every id: u32 { ids.has(id) == numbers.has(id) }
+}
+
+// Whether the text is a valid list, and these are its ids.
+pub spec fn is_list_of(text: [u8], ids: [u32]) -> Bool {
+  is_list(text) and is_set_of(ids, numbers_in(text))
+}
+
+// Whether this position isn't in the middle of a word.
+pub spec fn is_cut(text: [u8], at: Int) -> Bool {
+  0 <= at <= text.size
+    and (at == 0 or at == text.size or text[at].is_space() or text[at - 1].is_space())
+}
+
+proof fn words_of_parts(text: [u8], at: Int) {
+  require is_cut(text, at)
+  claim text.word_list() == text[..at].word_list() + text[at..].word_list()
+  decreases text.size
+
+  start = text.word_start(0)
+  unfold text.word_list()
+  unfold text[..at].word_list()
+  if start >= at {
+    prove text[..at].word_start(0) == at
+    prove text[at..].word_start(0) == start - at
+    unfold text[at..].word_list()
+    if start < text.size {
+      prove text[at..].word_end(start - at + 1) == text.word_end(start + 1) - at
+    }
+  } else {
+    end = text.word_end(start + 1)
+    prove end <= at
+    prove text[..at].word_start(0) == start
+    prove text[..at].word_end(start + 1) == end
+    words_of_parts(text[end..], at - end)
+  }
+}
+
+// Text can be read in two parts.
+pub proof fn read_in_parts(text: [u8], at: Int) {
+  require is_cut(text, at)
+  claim has_only_ids(text) == (has_only_ids(text[..at]) and has_only_ids(text[at..]))
+  claim numbers_in(text) == numbers_in(text[..at]) + numbers_in(text[at..])
+
+  words_of_parts(text, at)
+  unfold has_only_ids(text)
+  unfold has_only_ids(text[..at])
+  unfold has_only_ids(text[at..])
+  unfold numbers_in(text)
+  unfold numbers_in(text[..at])
+  unfold numbers_in(text[at..])
+}
+
+pub proof fn read_more(text: [u8], from: Int, to: Int) {
+  require from <= to <= text.size, is_cut(text, from)
+  claim has_only_ids(text[..to]) == (has_only_ids(text[..from]) and has_only_ids(text[from..to]))
+  claim numbers_in(text[..to]) == numbers_in(text[..from]) + numbers_in(text[from..to])
+
+  read_in_parts(text[..to], from)
+}
+
+pub proof fn read_blank(text: [u8]) {
+  require every byte in text { byte.is_space() }
+  claim has_only_ids(text) and numbers_in(text).size == 0
+
+  prove text.word_start(0) == text.size
+
+  unfold text.word_list()
+  unfold has_only_ids(text)
+  unfold numbers_in(text)
+}
+
+// The text is `gap` bytes of whitespace, and then one word.
+pub proof fn read_word(text: [u8], gap: Int) {
+  require 0 <= gap < text.size, every at in 0..text.size { text[at].is_space() == (at < gap) }
+  claim has_only_ids(text) == is_id(text[gap..])
+  claim numbers_in(text) == [u32.wrap(value_of_digits(text[gap..], 10))]
+
+  prove text.word_start(0) == gap and text.word_end(gap + 1) == text.size
+  prove text.word_list() == [text[gap..]] by { unfold text.word_list() 2 }
+
+  unfold has_only_ids(text)
+  unfold numbers_in(text)
+}
+
+// Two lists can be joined if the second doesn't start below the first one's end.
+pub proof fn join_numbers(ids: [u32], numbers: [u32], more_ids: [u32], more: [u32]) {
+  require is_set_of(ids, numbers), is_set_of(more_ids, more)
+  claim never_descends(numbers + more)
+    == (never_descends(numbers)
+      and never_descends(more)
+      and (ids.size == 0 or more_ids.size == 0 or ids[ids.size - 1] <= more_ids[0]))
+
+  both = numbers + more
+  prove numbers == both[..numbers.size] and more == both[numbers.size..]
+  if ids.size > 0 and more_ids.size > 0 {
+    prove every id in numbers { id <= ids[ids.size - 1] } by { prove ids.has(id) }
+    prove every id in more { more_ids[0] <= id } by { prove more_ids.has(id) }
+    prove numbers.has(ids[ids.size - 1]) and more.has(more_ids[0])
+    if numbers.find(ids[ids.size - 1]) is some(one) and more.find(more_ids[0]) is some(other) {
+      prove both[one] == ids[ids.size - 1] and both[numbers.size + other] == more_ids[0]
+    }
+  } else {
+    prove numbers.size == 0 or ids.has(numbers[0])
+    prove more.size == 0 or more_ids.has(more[0])
+  }
+}
+
+// A mistake in any part of a text makes all of it invalid.
+pub proof fn part_of_list(text: [u8], from: Int, to: Int) {
+  require from <= to, is_cut(text, from), is_cut(text, to)
+  claim if is_list(text) { is_list(text[..to]) and is_list(text[from..to]) }
+
+  read_in_parts(text, to)
+  read_more(text, from, to)
+  prove numbers_in(text[..to]) == numbers_in(text)[..numbers_in(text[..to]).size]
+  prove numbers_in(text[from..to]) == numbers_in(text[..to])[numbers_in(text[..from]).size..]
+}
