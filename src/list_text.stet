@@ -2,6 +2,9 @@
 import ./model { is_ascending }
 import ./number_runs
 import ./order
+import ./text_model {
+  has_only_ids, is_cut, is_id, is_list, is_list_of, is_set_of, never_descends, numbers_in,
+}
 
 part proofs/list_text
 
@@ -15,10 +18,28 @@ pub data InvalidList { line_number: Int, problem: Problem }
 // Reads a word at a time. This defines the format, and finds the line that a mistake is on. A
 // repeated id counts once.
 pub fn plain_parse(text: [u8]) -> List<u32> {
+  claim succeeds == is_list(text)
+  claim if succeeds { is_list_of(text, result) }
+
   var ids = List<u32>(), line_number = 0
+  spec all_lines = text.parts('\n')
+  spec var done = 0
+  proof words_by_line(text)
+  proof no_words_read(text)
   for line in text.split('\n') {
+    invariant 0 <= line_number <= all_lines.size and _rest.remaining() == all_lines[line_number..]
+    invariant done == words_of(all_lines[..line_number]).size and are_read(text, done, ids)
+
+    proof words_of_line(all_lines, line_number)
     line_number += 1
+    spec line_end = words_of(all_lines[..line_number]).size
     for word in line.words() {
+      invariant 0 <= done <= line_end and _rest.remaining() == text.word_list()[done..line_end]
+      invariant are_read(text, done, ids)
+
+      prove word == text.word_list()[done]
+      proof read_next_word(text, done, ids)
+      spec done += 1
       id = parse_id(word) else fail InvalidList { line_number, problem: :not_an_id }
       if ids.last() is some(last) {
         if id < last { fail InvalidList { line_number, problem: :out_of_order } }
@@ -29,31 +50,52 @@ pub fn plain_parse(text: [u8]) -> List<u32> {
     }
   }
 
+  proof all_words_read(text, ids)
   ids
 }
 
-fn parse_id(word: [u8]) -> u32? { u32.of(try word.to_u64()) }
+fn parse_id(word: [u8]) -> u32? {
+  claim (result is not none) == is_id(word)
+  claim if result is some(id) { id == value_of_digits(word, 10) }
+
+  u32.of(try word.to_u64())
+}
 
 // Replaces `ids` with what `plain_parse` would return. Where that would fail, it returns false.
 pub fn scan(text: [u8], edit ids: List<u32>) -> Bool {
-  claim if result { is_ascending(ids) }
+  claim result == is_list(text)
+  claim if result { is_list_of(text, ids) }
+  claim if plain_parse(text) returns plain { result and ids == plain } by {
+    model.same_ids_are_equal(ids, plain_parse(text))
+  }
+
+  claim if plain_parse(text) fails _ { not result }
 
   ids.clear()
   var at: Size = 0
+  proof text_model.read_blank(text[..0])
   while at < text.size {
+    invariant is_cut(text, at) and has_only_ids(text[..at]) and ids == numbers_in(text[..at])
+
     at = number_runs.read(text, at, edit ids)
 
     // The layout changes here, so take enough words singly to get past the change.
     for _ in 0..number_runs.batch_size {
+      invariant is_cut(text, at) and has_only_ids(text[..at]) and ids == numbers_in(text[..at])
+
+      spec from = at
       while at < text.size and text[at].is_space() { at += 1 }
       start = at
       while at < text.size and not text[at].is_space() { at += 1 }
+      proof scan_word(text, from, start, at)
       if at == start { break }
       ids.push(parse_id(text[start..at]) else return false)
     }
   }
 
+  prove text[..at] == text
   if order.ascends(ids) { return true }
+  proof without_repeats(ids)
   ids.dedup()
   order.ascends(ids)
 }

@@ -4,6 +4,7 @@ import ./bitset { Bitset, members_of }
 import ./list_text
 import ./model { common_ids, id_before, is_ascending, is_intersection }
 import ./shape { Extent }
+import ./text_model { is_cut, is_list, is_list_of }
 
 part proofs/pieces
 
@@ -26,20 +27,21 @@ pub fn Pieces.new() -> Pieces {
   Pieces { all: [] }
 }
 
+pub spec fn can_follow(ids: [u32], more: [u32]) -> Bool {
+  ids.size == 0 or more.size == 0 or ids[ids.size - 1] <= more[0]
+}
+
+pub spec fn followed(ids: [u32], more: [u32]) -> [u32] {
+  if more.size > 0 and ids.last() == more[0] { ids + more[1..] } else { ids + more }
+}
+
 // Adds a piece at the end, or returns false if its ids are out of order there. If it starts by
 // repeating the last id so far, that counts once.
 pub fn Pieces.add(edit self, take piece: Bitset) -> Bool {
   spec before = (old self).members()
   spec added = (old piece).members()
-  claim result == (before.size == 0 or added.size == 0 or before[before.size - 1] <= added[0])
-  claim @members()
-    == if not result {
-      before
-    } else if added.size > 0 and before.last() == added[0] {
-      before + added[1..]
-    } else {
-      before + added
-    }
+  claim result == can_follow(before, added)
+  claim @members() == if result { followed(before, added) } else { before }
 
   if piece.size == 0 { return true }
   proof if @all.size > 0 { bitset.ends_of_parts(@all) }
@@ -119,6 +121,10 @@ pub fn overlaps(first: Pieces, second: Pieces) -> List<(Size, Size)> {
 
 // Returns the first position from `from` on that isn't in a word. Text can be cut there.
 pub fn word_end(text: [u8], from: Size) -> Size {
+  claim min(from, text.size) <= result <= text.size
+    and (result == text.size or text[result].is_space())
+  claim every at in from..result { not text[at].is_space() }
+
   if from >= text.size { return text.size }
   from + (text[from..].find_where(byte => byte.is_space()) else text.size - from)
 }
@@ -126,15 +132,33 @@ pub fn word_end(text: [u8], from: Size) -> Size {
 // Reads a list's whole text, about `piece_size` bytes at a time.
 pub fn parse(text: [u8], piece_size: Size = piece_bytes) -> Pieces {
   require piece_size > 0
+  claim succeeds == is_list(text)
+  claim if succeeds { is_list_of(text, result.members()) }
 
+  proof text_model.read_blank(text[..0])
   var list = Pieces(), ids = List<u32>(), rest = text
   while rest.size > 0 {
+    spec done = text.size - rest.size
+
+    invariant is_cut(text, done)
+      and rest == text[done..]
+      and is_list_of(text[..done], list.members())
+
     end = word_end(rest, piece_size)
+    spec before = list.members()
     if not (list_text.scan(rest[..end], edit ids) and list.add(Bitset.of(ids))) {
+      // A valid list is never refused, so the plain parser fails here, and the panic can't happen.
+      prove not is_list(text) by {
+        prove rest[..end] == text[done..done + end]
+        refuse_text(text, done, done + end, before, ids)
+      }
+
       _ = list_text.plain_parse(text)
       panic("the plain parser refuses what the scan does")
     }
 
+    prove rest[..end] == text[done..done + end]
+    proof add_text(text, done, done + end, before, ids, list.members())
     rest = rest[end..]
   }
 

@@ -46,7 +46,7 @@ pub spec fn is_cut(text: [u8], at: Int) -> Bool {
     and (at == 0 or at == text.size or text[at].is_space() or text[at - 1].is_space())
 }
 
-proof fn words_of_parts(text: [u8], at: Int) {
+pub proof fn words_of_parts(text: [u8], at: Int) {
   require is_cut(text, at)
   claim text.word_list() == text[..at].word_list() + text[at..].word_list()
   decreases text.size

@@ -87,3 +87,134 @@ proof fn shifted_bytes(word: u64, count: Int) {
   require 0 <= count < 8
   claim every k in 0..8 - count { byte_of(word >> (8 * count), k) == byte_of(word, count + k) }
 }
+
+spec fn words_of(lines: [List<u8>]) -> List<List<u8>> { lines.flat_map(line => line.word_list()) }
+
+proof fn words_by_line(text: [u8]) {
+  claim words_of(text.parts('\n')) == text.word_list()
+  decreases text.size
+
+  end = text.find_or_end('\n')
+  unfold text.parts('\n')
+  if end < text.size {
+    words_by_line(text[end + 1..])
+    text_model.words_of_parts(text, end)
+    text_model.words_of_parts(text[end..], 1)
+    prove text[end..][..1].word_start(0) == 1
+    prove text[end..][..1].word_list().size == 0
+    prove text[end..][1..] == text[end + 1..]
+  }
+}
+
+proof fn words_of_line(lines: [List<u8>], at: Int) {
+  spec start = words_of(lines[..at]).size
+  spec end = words_of(lines[..at + 1]).size
+
+  require 0 <= at < lines.size
+
+  claim start <= end <= words_of(lines).size
+    and words_of(lines)[start..end] == lines[at].word_list()
+
+  prove words_of(lines[..at + 1]) == words_of(lines[..at]) + lines[at].word_list()
+  prove lines == lines[..at + 1] + lines[at + 1..]
+  prove words_of(lines) == words_of(lines[..at + 1]) + words_of(lines[at + 1..])
+}
+
+// Whether the first `count` words are a valid list, and these are its ids.
+spec fn are_read(text: [u8], count: Int, ids: [u32]) -> Bool {
+  opaque
+
+  0 <= count <= min(text.word_list().size, numbers_in(text).size)
+    and (every at in 0..count { is_id(text.word_list()[at]) })
+    and never_descends(numbers_in(text)[..count])
+    and is_set_of(ids, numbers_in(text)[..count])
+}
+
+proof fn no_words_read(text: [u8]) {
+  claim are_read(text, 0, [])
+
+  unfold are_read(text, 0, [])
+}
+
+proof fn read_next_word(text: [u8], done: Int, ids: [u32]) {
+  spec word = text.word_list()[done]
+  spec id = u32.wrap(value_of_digits(word, 10))
+
+  require 0 <= done < text.word_list().size, are_read(text, done, ids)
+
+  claim if not is_id(word) or ids.size > 0 and id < ids[ids.size - 1] {
+    not is_list(text)
+  } else {
+    are_read(text, done + 1, if ids.last() == id { ids } else { ids + [id] })
+  }
+
+  unfold are_read(text, done, ids)
+  unfold are_read(text, done + 1, ids)
+  unfold are_read(text, done + 1, ids + [id])
+  unfold has_only_ids(text)
+  unfold numbers_in(text)
+  numbers = numbers_in(text)
+  prove numbers[..done + 1] == numbers[..done] + [id]
+  text_model.join_numbers(ids, numbers[..done], [id], [id])
+  prove if never_descends(numbers) { never_descends(numbers[..done + 1]) }
+  prove every other: u32 {
+    numbers[..done + 1].has(other) == (other == id or numbers[..done].has(other))
+  }
+}
+
+proof fn all_words_read(text: [u8], ids: [u32]) {
+  require are_read(text, text.word_list().size, ids)
+  claim is_list_of(text, ids)
+
+  unfold are_read(text, text.word_list().size, ids)
+  unfold has_only_ids(text)
+  unfold numbers_in(text)
+}
+
+// There's whitespace at `from..start`, and then a word up to `end`, unless the text ends first.
+proof fn scan_word(text: [u8], from: Int, start: Int, end: Int) {
+  spec word = text[start..end]
+
+  require is_cut(text, from), from <= start <= end, is_cut(text, end), has_only_ids(text[..from])
+  require every at in from..end { text[at].is_space() == (at < start) }
+
+  claim if start == end {
+    has_only_ids(text[..end]) and numbers_in(text[..end]) == numbers_in(text[..from])
+  } else if is_id(word) {
+    has_only_ids(text[..end])
+      and numbers_in(text[..end]) == numbers_in(text[..from]) + [u32(value_of_digits(word, 10))]
+  } else {
+    not is_list(text)
+  }
+
+  text_model.read_more(text, from, end)
+  text_model.read_in_parts(text, end)
+  if start == end {
+    text_model.read_blank(text[from..end])
+  } else {
+    text_model.read_word(text[from..end], start - from)
+    prove text[from..end][start - from..] == word
+  }
+}
+
+proof fn without_repeats(numbers: [u32]) {
+  spec ids = numbers.deduped()
+  claim is_ascending(ids) == never_descends(numbers)
+  claim every id: u32 { ids.has(id) == numbers.has(id) }
+
+  decreases numbers.size
+
+  if numbers.size > 0 {
+    before = numbers[..numbers.size - 1]
+    last = numbers[numbers.size - 1]
+    kept = before.deduped()
+    without_repeats(before)
+    unfold numbers.deduped()
+    prove numbers == before + [last]
+    if is_ascending(kept) {
+      text_model.join_numbers(kept, before, [last], [last])
+    } else {
+      prove kept == ids[..kept.size]
+    }
+  }
+}

@@ -92,3 +92,38 @@ proof fn all_passed(answer: [u32], first: Pieces, first_at: Int, second: Pieces,
   model.split_at(second.members(), second.members().size)
   model.only_intersection(answer, first.members(), second.members())
 }
+
+// Adding the ids of the next stretch of text gives the ids of all the text so far.
+pub proof fn add_text(text: [u8], from: Int, to: Int, ids: [u32], more: [u32], both: [u32]) {
+  require from <= to <= text.size, is_cut(text, from)
+  require is_list_of(text[..from], ids), is_list_of(text[from..to], more)
+  require can_follow(ids, more), both == followed(ids, more), is_ascending(both)
+  claim is_list_of(text[..to], both)
+
+  numbers = text_model.numbers_in(text[..from])
+  more_numbers = text_model.numbers_in(text[from..to])
+  text_model.read_more(text, from, to)
+  text_model.join_numbers(ids, numbers, more, more_numbers)
+  prove every id: u32 { both.has(id) == (ids.has(id) or more.has(id)) }
+  prove every id: u32 {
+    (numbers + more_numbers).has(id) == (numbers.has(id) or more_numbers.has(id))
+  }
+}
+
+proof fn refuse_text(text: [u8], from: Int, to: Int, ids: [u32], more: [u32]) {
+  require from <= to, is_cut(text, from), is_cut(text, to), is_list_of(text[..from], ids)
+  require not is_list(text[from..to])
+    or is_list_of(text[from..to], more) and not can_follow(ids, more)
+  claim not is_list(text)
+
+  text_model.part_of_list(text, from, to)
+  text_model.read_more(text, from, to)
+  if is_list(text[from..to]) {
+    text_model.join_numbers(
+      ids,
+      text_model.numbers_in(text[..from]),
+      more,
+      text_model.numbers_in(text[from..to]),
+    )
+  }
+}
