@@ -10,6 +10,7 @@ import ./intersection { Method }
 import ./list_file
 import ./list_text { InvalidList }
 import ./pieces { Pieces }
+import ./query
 import ./shape { Positive }
 import ./timings { Row, Timings }
 import ./tuning { Disagreement }
@@ -70,6 +71,8 @@ fn incomplete_output(error: io.Error) -> Failure {
 }
 
 fn print(text: [u8]) {
+  claim if succeeds { io.printed() == text }
+
   if text.size > 0 {
     io.with_stdout(add => add(text)) catch e { fail incomplete_output(e) }
   }
@@ -78,22 +81,17 @@ fn print(text: [u8]) {
 // All cores intersect pieces. A long answer is printed while later pieces are still being worked
 // on, but that takes a millisecond to set up.
 fn print_common_ids(method: Method, first: Pieces, second: Pieces) {
-  overlaps = pieces.overlaps(first, second)
   if min(first.extent().size, second.extent().size) <= max_held_ids {
-    print(cores.map(overlaps, at => common_lines(method, first, second, at)).flatten())
+    print(query.all_lines(method, first, second))
   } else {
     _ = cores.fold(
-      overlaps,
+      pieces.overlaps(first, second),
       :in_order,
       0,
-      at => common_lines(method, first, second, at),
+      at => query.common_lines(method, first, second, at),
       (edit _, take text) => print(text),
     )
   }
-}
-
-fn common_lines(method: Method, first: Pieces, second: Pieces, at: (Size, Size)) -> List<u8> {
-  list_text.lines(intersection.intersect_pieces(method, first.all[at.0], second.all[at.1]))
 }
 
 fn disagreement(e: Disagreement) -> Failure {
@@ -158,7 +156,7 @@ fn tune_on(files: [cli.File], options: TuneOnOptions) {
   save_and_report(Timings { rows }, options.out.path())
 }
 
-fn query(first_file: cli.File, second_file: cli.File, options: QueryOptions) {
+fn run_query(first_file: cli.File, second_file: cli.File, options: QueryOptions) {
   first = load_list(first_file)
   second = load_list(second_file)
   method = if options.table_file is some(file) {
@@ -175,7 +173,7 @@ fn run(command: Command) {
   match command {
     :tune(options) => tune(options)
     :tune_on(files, options) => tune_on(files, options)
-    :query(first, second, options) => query(first, second, options)
+    :query(first, second, options) => run_query(first, second, options)
   }
 }
 
