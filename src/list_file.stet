@@ -3,7 +3,11 @@ import cores
 import io
 import ./bitset { Bitset }
 import ./list_text
-import ./pieces { Pieces, piece_bytes, word_end }
+import ./pieces { Pieces, can_follow, followed, piece_bytes, word_end }
+import ./model { is_ascending }
+import ./text_model { is_cut, is_list_of }
+
+part proofs/list_file
 
 // How far past its end a piece is read, to finish its last word.
 const margin = 64
@@ -25,33 +29,112 @@ pub fn read(path: Path) -> Pieces {
 }
 
 fn read_in_pieces(path: Path, piece_size: Size) -> Pieces {
+  file = io.open(path)
+  file.fail_if_changed(() => read_open_file(file, piece_size))
+}
+
+fn read_open_file(file: io.File, piece_size: Size) -> Pieces {
   require piece_size > 0
 
-  file = io.open(path)
-  file.fail_if_changed(() => {
-    size = file.size()
-    starts = List.filled_by(size.ceil_div(piece_size), at => at * piece_size)
-    jobs = starts.chunks(starts.size / job_count + 1).list()
+  // If nothing changes the file meanwhile, these are its ids, wherever the pieces meet.
+  claim never uses files except [files.read]
+  claim every contents: List<u8> {
+    if succeeds and io.holds(file.name, contents) { is_list_of(contents, result.members()) }
+  }
 
-    var list = Pieces()
-    for job in take cores.map(jobs, job => read_pieces(file, job, piece_size)) {
-      for piece in take job {
-        if not list.add(piece) { fail Unusual {} }
-      }
+  size = file.size()
+  starts = List.filled_by(size.ceil_div(piece_size), at => at * piece_size)
+  jobs = starts.chunks(starts.size / job_count + 1).list()
+  parts = cores.map(jobs, job => read_pieces(file, job, piece_size))
+  spec read = parts
+  prove every contents: List<u8> {
+    if io.holds(file.name, contents) {
+      every at in 0..jobs.size { are_pieces(contents, jobs[at], piece_size, read[at]) }
     }
+  }
 
-    list
-  })
+  list = join(parts)
+  prove jobs.flat_map(job => job) == starts
+  prove starts.size * piece_size >= size
+  prove every contents: List<u8> {
+    if io.holds(file.name, contents) { is_list_of(contents, list.members()) }
+  } by {
+    pieces_of_jobs(contents, jobs, piece_size, read)
+    whole_file(contents, starts, piece_size, in_turn(read), list.members())
+  }
+
+  list
+}
+
+fn join(take jobs: List<List<Bitset>>) -> Pieces {
+  claim if succeeds { is_chain(in_turn(old jobs), result.members()) }
+
+  var list = Pieces()
+  spec all = jobs
+  spec var added = in_turn(all[..0])
+  for done, job in take jobs {
+    invariant added == in_turn(all[..done]) and is_chain(added, list.members())
+
+    for at, piece in take job {
+      invariant added == in_turn(all[..done]) + all[done][..at] and is_chain(added, list.members())
+
+      spec next = added + [piece]
+      prove next[..added.size] == added
+      if not list.add(piece) { fail Unusual {} }
+      spec added = next
+    }
+  }
+
+  list
 }
 
 // A word that crosses the start of a piece, or begins right there, belongs to the piece before.
 fn read_pieces(file: io.File, starts: [Int], piece_size: Size) -> List<Bitset> {
-  var buffer = List.filled(piece_size + margin, u8(0)), ids = List<u32>()
-  starts.map(start => {
+  require piece_size > 0
+  claim never uses files except [files.read]
+  claim every contents: List<u8> {
+    if succeeds and io.holds(file.name, contents) {
+      are_pieces(contents, starts, piece_size, result)
+    }
+  }
+
+  var buffer = List.filled(piece_size + margin, u8(0)), ids = List<u32>(), parts = List<Bitset>()
+  for done, start in starts {
+    invariant buffer.size == piece_size + margin and parts.size == done
+    invariant every contents: List<u8> {
+      if io.holds(file.name, contents) { are_pieces(contents, starts[..done], piece_size, parts) }
+    }
+
     text = buffer[..file.read_at(start, edit buffer)]
-    from = if start == 0 { 0 } else { word_end(text, 0) }
-    end = word_end(text, piece_size)
-    if end == buffer.size or not list_text.scan(text[from..end], edit ids) { fail Unusual {} }
-    Bitset.of(ids)
-  })
+    prove every contents: List<u8> {
+      if io.holds(file.name, contents) { is_window(contents, start, piece_size, text) }
+    }
+
+    parts.push(read_piece(text, start, piece_size, edit ids))
+  }
+
+  parts
+}
+
+// `text` is what the file has from `start` on, up to the end of the piece's margin. `ids` is
+// scratch space.
+fn read_piece(text: [u8], start: Int, piece_size: Size, edit ids: List<u32>) -> Bitset {
+  claim every contents: List<u8> {
+    if succeeds and is_window(contents, start, piece_size, text) {
+      is_piece(contents, start, piece_size, result)
+    }
+  }
+
+  from = if start == 0 { 0 } else { word_end(text, 0) }
+  end = word_end(text, piece_size)
+  if end == piece_size + margin or not list_text.scan(text[from..end], edit ids) { fail Unusual {} }
+  prove every contents: List<u8> {
+    if is_window(contents, start, piece_size, text) {
+      text[from..end] == piece_text(contents, start, piece_size)
+    }
+  } by {
+    same_cuts(contents, start, piece_size, text, from, end)
+  }
+
+  Bitset.of(ids)
 }

@@ -1,0 +1,108 @@
+// The steps that show that a file can be read in pieces.
+part of list_file
+
+// Where the piece that's read from `start` really begins.
+spec fn cut_at(contents: [u8], start: Int) -> Int {
+  claim is_cut(contents, result)
+
+  if start <= 0 { 0 } else { contents.word_end(min(start, contents.size)) }
+}
+
+spec fn piece_text(contents: [u8], start: Int, piece_size: Int) -> [u8] {
+  from = cut_at(contents, start)
+  contents[from..max(from, cut_at(contents, start + piece_size))]
+}
+
+spec fn is_window(contents: [u8], start: Int, piece_size: Int, text: [u8]) -> Bool {
+  piece_size > 0
+    and start >= 0
+    and text == contents[min(start, contents.size)..min(start + piece_size + margin, contents.size)]
+}
+
+spec fn is_piece(contents: [u8], start: Int, piece_size: Int, piece: Bitset) -> Bool {
+  is_list_of(piece_text(contents, start, piece_size), piece.members())
+}
+
+spec fn are_pieces(contents: [u8], starts: [Int], piece_size: Int, parts: [Bitset]) -> Bool {
+  parts.size == starts.size
+    and every at in 0..parts.size { is_piece(contents, starts[at], piece_size, parts[at]) }
+}
+
+spec fn is_word_end(text: [u8], from: Int, end: Int) -> Bool {
+  0 <= min(from, text.size) <= end <= text.size
+    and (end == text.size or text[end].is_space())
+    and every at in from..end { not text[at].is_space() }
+}
+
+proof fn same_cuts(contents: [u8], start: Int, piece_size: Int, text: [u8], from: Int, end: Int) {
+  require is_window(contents, start, piece_size, text), end < piece_size + margin, from <= end
+  require if start == 0 { from == 0 } else { is_word_end(text, 0, from) }
+  require is_word_end(text, piece_size, end)
+  claim text[from..end] == piece_text(contents, start, piece_size)
+
+  offset = min(start, contents.size)
+  prove every at in offset..offset + text.size { contents[at] == text[at - offset] }
+  prove cut_at(contents, start) == offset + from
+  prove cut_at(contents, start + piece_size) == offset + end
+}
+
+spec fn in_turn(jobs: [List<Bitset>]) -> List<Bitset> { jobs.flat_map(job => job) }
+
+// The ids of a list that these pieces are added to in turn, or none if one is out of order.
+spec fn chained(parts: [Bitset]) -> List<u32>? {
+  decreases parts.size
+
+  last = parts.last() else return some([])
+  before = try chained(parts[..parts.size - 1])
+  ids = followed(before, last.members())
+  if can_follow(before, last.members()) and is_ascending(ids) { some(ids) } else { none }
+}
+
+spec fn is_chain(parts: [Bitset], ids: [u32]) -> Bool {
+  chained(parts) is some(found) and found == ids
+}
+
+proof fn pieces_of_jobs(contents: [u8], jobs: [List<Int>], piece_size: Int, read: [List<Bitset>]) {
+  require jobs.size == read.size
+  require every at in 0..jobs.size { are_pieces(contents, jobs[at], piece_size, read[at]) }
+  claim are_pieces(contents, jobs.flat_map(job => job), piece_size, in_turn(read))
+  decreases jobs.size
+
+  if jobs.size > 0 {
+    last = jobs.size - 1
+    pieces_of_jobs(contents, jobs[..last], piece_size, read[..last])
+    prove jobs.flat_map(job => job) == jobs[..last].flat_map(job => job) + jobs[last]
+    prove in_turn(read) == in_turn(read[..last]) + read[last]
+  }
+}
+
+// Pieces that follow each other give the ids of the text up to where the next one would begin.
+proof fn read_so_far(contents: [u8], starts: [Int], piece_size: Int, parts: [Bitset], ids: [u32]) {
+  require piece_size > 0, every at in 0..starts.size { starts[at] == at * piece_size }
+  require are_pieces(contents, starts, piece_size, parts), is_chain(parts, ids)
+  claim is_list_of(contents[..cut_at(contents, starts.size * piece_size)], ids)
+  decreases starts.size
+
+  last = starts.size - 1
+  if last < 0 {
+    text_model.read_blank(contents[..0])
+  } else if chained(parts[..last]) is some(before) {
+    read_so_far(contents, starts[..last], piece_size, parts[..last], before)
+    from = cut_at(contents, starts[last])
+    to = cut_at(contents, starts[last] + piece_size)
+    prove from <= to
+    prove starts[last] + piece_size == starts.size * piece_size
+    prove is_list_of(contents[from..to], parts[last].members())
+    pieces.add_text(contents, from, to, before, parts[last].members(), ids)
+  }
+}
+
+proof fn whole_file(contents: [u8], starts: [Int], piece_size: Int, parts: [Bitset], ids: [u32]) {
+  require piece_size > 0, every at in 0..starts.size { starts[at] == at * piece_size }
+  require starts.size * piece_size >= contents.size
+  require are_pieces(contents, starts, piece_size, parts), is_chain(parts, ids)
+  claim is_list_of(contents, ids)
+
+  read_so_far(contents, starts, piece_size, parts, ids)
+  prove contents[..cut_at(contents, starts.size * piece_size)] == contents
+}
