@@ -24,6 +24,11 @@ pub fn Cell.nanoseconds(self, method: Method) -> Int {
 pub fn Cell.fastest(self) -> Method {
   claim every method: Method { @nanoseconds(result) <= @nanoseconds(method) }
 
+  // A tie goes to the method that's listed first.
+  claim every method: Method {
+    if @nanoseconds(method) == @nanoseconds(result) { Int(result) <= Int(method) }
+  }
+
   if @merge_ns <= min(@gallop_ns, @bitset_ns) { return :merge }
   if @gallop_ns <= @bitset_ns { :gallop } else { :bitset }
 }

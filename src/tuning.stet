@@ -4,7 +4,7 @@ import extra/timing
 import ./intersection { Method }
 import ./pieces { Pieces }
 import ./postings { Postings }
-import ./shape { Extent, Shape }
+import ./shape { Extent, Positive, Shape }
 import ./timings { Cell, Row }
 
 // The methods take turns, so that a busy moment slows them all, and the median round counts.
@@ -32,13 +32,28 @@ fn check_agreement(pair: Pair, intersect: pure fn(Method) -> List<u32>) {
 // Pairs are timed together if their ratios and their spacings round down to the same powers of two.
 // Returns none for a pair with an empty list.
 fn group_of(first: Extent, second: Extent) -> Shape? {
+  claim match shape.of_pair(first, second) {
+    some(pair) => result is some(group)
+      and rounds_down_to(pair.ratio, group.ratio)
+      and rounds_down_to(pair.spacing, group.spacing)
+    none => result is none
+  }
+
   exact = try shape.of_pair(first, second)
   Shape { ratio: power_of_two_at_most(exact.ratio), spacing: power_of_two_at_most(exact.spacing) }
 }
 
 pub fn Pair.group(self) -> Shape? { group_of(@first.value.extent(), @second.value.extent()) }
 
-fn power_of_two_at_most(number: Int) -> Int { 1 << (u64(number).bit_width() - 1) }
+spec fn rounds_down_to(number: Int, power: Int) -> Bool {
+  power <= number < 2 * power and any exponent in 0..63 { power == 1 << exponent }
+}
+
+fn power_of_two_at_most(number: Positive) -> Int {
+  claim rounds_down_to(number, result)
+
+  1 << (u64(number).bit_width() - 1)
+}
 
 fn time_group(pairs: [Pair], ratio: Int, time_per_method: Duration) -> Cell {
   require pairs.size > 0
