@@ -63,6 +63,11 @@ test "evenly spaced lists that only partly overlap" {
   check_pair(spaced(700, each(1, 40, 400, 4000), 3000), spaced(600, each(3, 60, 600, 6000)))
 }
 
+test "a stretch of words that all lie in a gap of the other list" {
+  gapped = spaced(200, 200).ids().list() + spaced(200, 200, 100_000).ids().list()
+  check_pair(spaced(100, 600, 39_800), list_of(gapped))
+}
+
 test "a match isn't repeated when the longer list ends in the middle of a row" {
   check_pair(spaced(33, 3), spaced(each(33..70), 1))
 }

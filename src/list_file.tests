@@ -1,5 +1,6 @@
 import random
 import system { FakeDisk }
+import ./list_text { InvalidList }
 import ./postings { Postings }
 import ./samples { random_text }
 
@@ -26,4 +27,18 @@ test "a mistake is noticed wherever the file is cut" {
 
 test "a word that's longer than the margin isn't cut in two" {
   expect ids_in_pieces("0".repeat(100) + "7 8", 10) fails Unusual {}
+}
+
+// A file of two real pieces, with `middle` starting three bytes before they meet.
+fn read_long_file(middle: Str) -> List<u32> {
+  Fs.files["list"] = concat(["5\n", " ".repeat(piece_bytes - 5), middle, "\n900000\n"])
+  Postings.of_pieces(read("list")).ids().list()
+}
+
+test "a long file is read in pieces, or whole if a word is too long for that" {
+  expect read_long_file(each("", "0".repeat(100)) + "123456") == [5, 123_456, 900_000]
+}
+
+test "a mistake where a long file's pieces meet is reported on its line" {
+  expect read_long_file("70\n\n6") fails InvalidList { line_number: 4, problem: :out_of_order }
 }

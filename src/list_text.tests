@@ -59,6 +59,23 @@ test "a long list with one byte changed is read or refused as the plain way does
   _ = parse(text) catch _ { return }
 }
 
+fn mistake_in(text: [u8]) -> InvalidList? {
+  _ = parse(text) catch e { return e }
+  none
+}
+
+test "the first mistake is the one that's reported" (seed: u32) {
+  var rng = random.new(seed)
+  (ids, valid) = random_text(edit rng, 100)
+  line_number = valid.count(byte => byte == '\n') + 1
+  expect mistake_in(concat([valid, " x\n0 y"])) == InvalidList { line_number, problem: :not_an_id }
+
+  if ids.last() != 0 {
+    expect mistake_in(concat([valid, "\n0\nx"]))
+      == InvalidList { line_number: line_number + 1, problem: :out_of_order }
+  }
+}
+
 test "a mistake at any place in a run is noticed" {
   first = each(100, 10_000_000, 1_000_000_000)
   good = concat([List.filled_by(70, at => "{first + 3 * at}\n").join("")])

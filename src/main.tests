@@ -1,5 +1,7 @@
 // These tests run the real main on a simulated machine.
+import random
 import server/scenarios { CommandResult, check_all_or_nothing, read_file, run_command, write_file }
+import ./samples { random_pair }
 
 const table_text = `
   {"bands": [{"from_spacing": 1, "ranges": [
@@ -41,6 +43,56 @@ test "a query uses the method that the table gives" with scenarios {
   })
 }
 
+// Every band has the same starts, and no two neighbors have the same method.
+const starts: List<Int> = [1, 2, 3, 8, 100, 5000]
+
+fn method_in(band: Int, range: Int) -> Method { Method.all[(band + range) % 3] }
+
+fn checkered_table() -> Text {
+  bands = List.filled_by(starts.size, band => dispatch.Band {
+    from_spacing: starts[band],
+    ranges: List.filled_by(starts.size, range => dispatch.Range {
+      from_ratio: starts[range],
+      method: method_in(band, range),
+    }),
+  })
+
+  Table { bands }.file_text()
+}
+
+// Follows README.md and NOTES.md, and shares no code with the program.
+fn method_for_pair(first: [u32], second: [u32]) -> Method {
+  if first.is_empty() or second.is_empty() { return :merge }
+  longest = max(first.size, second.size)
+  ratio = longest / min(first.size, second.size)
+  var spacing = 0
+  for ids in [first, second] {
+    if ids.size == longest {
+      spacing = max(spacing, (Int(ids[longest - 1]) - ids[0] + 1) / longest)
+    }
+  }
+
+  method_in(starts.count(start => start <= spacing) - 1, starts.count(start => start <= ratio) - 1)
+}
+
+fn lines_of(ids: [u32]) -> Text { ids.map(id => "{id}\n").join("") }
+
+test "a query of any two files gives a plain model's ids and method" (seed: u32) with scenarios {
+  var rng = random.new(seed)
+  (first, second) = random_pair(edit rng, 200)
+  with_tool(() => {
+    write_file("first", lines_of(first))
+    write_file("second", lines_of(second))
+    write_file("checkered", checkered_table())
+    for files in ["first second", "second first"] {
+      expect run_command("query {files} --table checkered --explain") == CommandResult {
+        stdout: lines_of(first.filter(id => second.has(id))),
+        stderr: "method: {method_for_pair(first, second).name}\n",
+      }
+    }
+  })
+}
+
 test "a query needs a table or a method, but not both" with scenarios {
   with_tool(
     () => for options in ["", " --table table --method merge"] {
@@ -55,6 +107,12 @@ test "a table with a gap is refused" with scenarios {
     write_file("gap", table_text.replace(`"from_ratio": 1`, `"from_ratio": 2`))
     expect run_command("query odd primes --table gap")
       == refusal(`gap: "bands[0]": the first from_ratio must be 1`)
+  })
+}
+
+test "a table that's missing is refused" with scenarios {
+  with_tool(() => {
+    expect run_command("query odd primes --table x") == refusal("x: no such file or folder")
   })
 }
 

@@ -11,6 +11,26 @@ for method in merge gallop bitset; do
   cmp sixes found
 done
 
+# An answer this long is printed as its parts are ready. These lists' pieces have very different
+# ranges, so the parts take different times, and some are empty.
+uneven_list() {
+  awk -v seed="$1" 'BEGIN {
+    srand(seed)
+    for (n = 0; n < 1000000; n++) {
+      if (n % 50000 == 0) widest_gap = 4 ^ int(rand() * 4)
+      print id += 1 + int(rand() * widest_gap)
+    }
+  }'
+}
+uneven_list 1 > one
+uneven_list 2 > other
+sort -n -m one other | uniq -d > both
+test -s both
+for method in merge gallop bitset; do
+  "$PROGRAM" query one other --method $method > found
+  cmp both found
+done
+
 # A pipe is read in order, and a file with a very long word is read whole.
 cat twos | "$PROGRAM" query /dev/stdin threes --method bitset | cmp sixes -
 { printf '%0300000d\n' 0; cat twos; } > padded
