@@ -171,9 +171,6 @@ pub proof fn word_ids_are_its_bits(first_id: u32, word: u64) {
   }
 
   bits_in_order(word)
-  prove if word < 256 {
-    every bit in 8..64 { not has_bit(word, bit) }
-  }
 
   ids = word_ids(first_id, word)
   prove every n in 0..word.count_ones() { ids[n] == first_id + nth_bit(word, n) } by {
@@ -195,8 +192,6 @@ pub proof fn unpack_one_more(numbers: [u32], words: [u64], at: Int) {
   require numbers.size == words.size, 0 <= at < words.size
   claim unpacked(numbers[..at + 1], words[..at + 1])
     == unpacked(numbers[..at], words[..at]) + word_ids(first_id_of(numbers[at]), words[at])
-
-  unfold unpacked(numbers[..at + 1], words[..at + 1])
 }
 
 pub proof fn unpack_more(numbers: [u32], words: [u64], from: Int, to: Int) {
@@ -205,11 +200,7 @@ pub proof fn unpack_more(numbers: [u32], words: [u64], from: Int, to: Int) {
     == unpacked(numbers[..from], words[..from]) + unpacked(numbers[from..to], words[from..to])
   decreases to
 
-  unfold unpacked(numbers[from..to], words[from..to])
-  if from < to {
-    unpack_more(numbers, words, from, to - 1)
-    unpack_one_more(numbers, words, to - 1)
-  }
+  if from < to { unpack_more(numbers, words, from, to - 1) }
 }
 
 // The ids of the first `count` words are the start of all the ids.
@@ -222,10 +213,7 @@ pub proof fn unpacked_prefix(numbers: [u32], words: [u64], count: Int) {
   decreases count
 
   unpack_more(numbers, words, count, words.size)
-  if count > 0 {
-    unpacked_prefix(numbers, words, count - 1)
-    unpack_one_more(numbers, words, count - 1)
-  }
+  if count > 0 { unpacked_prefix(numbers, words, count - 1) }
 }
 
 // Where one word's ids are among all the ids.
@@ -236,9 +224,7 @@ pub proof fn place_of_word(numbers: [u32], words: [u64], at: Int) {
   claim unpacked(numbers, words)[ids_before(words, at)..ids_before(words, at + 1)]
     == word_ids(first_id_of(numbers[at]), words[at])
 
-  unpacked_prefix(numbers, words, at)
   unpacked_prefix(numbers, words, at + 1)
-  unpack_one_more(numbers, words, at)
 }
 
 pub proof fn skip_empty_words(numbers: [u32], words: [u64], from: Int, to: Int) {
@@ -247,10 +233,7 @@ pub proof fn skip_empty_words(numbers: [u32], words: [u64], from: Int, to: Int) 
   claim unpacked(numbers[..to], words[..to]) == unpacked(numbers[..from], words[..from])
   decreases to
 
-  if from < to {
-    skip_empty_words(numbers, words, from, to - 1)
-    unpack_one_more(numbers, words, to - 1)
-  }
+  if from < to { skip_empty_words(numbers, words, from, to - 1) }
 }
 
 pub spec fn are_numbers(numbers: [u32]) -> Bool {
@@ -297,7 +280,6 @@ proof fn unpacked_ids(numbers: [u32], words: [u64]) {
 
   decreases words.size
 
-  unfold unpacked(numbers, words)
   if words.size > 0 {
     last = words.size - 1
     lower = unpacked(numbers[..last], words[..last])
@@ -307,9 +289,6 @@ proof fn unpacked_ids(numbers: [u32], words: [u64]) {
     prove every id in lower { id < first_id_of(numbers[last]) } by { prove lower.has(id) }
     prove every id in own { id >= first_id_of(numbers[last]) } by { prove own.has(id) }
     model.join_ascending(lower, own)
-    prove every id: u32 {
-      own.has(id) == (numbers[last] == id / 64 and has_bit(words[last], id % 64))
-    }
   }
 }
 
@@ -322,7 +301,6 @@ pub proof fn unpacked_are_held(numbers: [u32], words: [u64]) {
   }
 
   unpacked_ids(numbers, words)
-  zero_has_no_bits()
 }
 
 // Words unpack to a list if each is the word for its number, and every id has a word.
@@ -333,16 +311,8 @@ pub proof fn unpacks_to(numbers: [u32], words: [u64], ids: [u32]) {
   claim unpacked(numbers, words) == ids
 
   unpacked_ids(numbers, words)
-  prove every id: u32 { unpacked(numbers, words).has(id) == ids.has(id) } by {
-    if numbers.find(id / 64) is some(at) { prove has_bit(words[at], id % 64) == ids.has(id) }
-  }
 
   model.same_ids_are_equal(unpacked(numbers, words), ids)
-}
-
-pub proof fn counting_ascends(first: u32, count: Int) {
-  require first + count <= number_limit
-  claim are_numbers(counting(first, count))
 }
 
 pub proof fn unpacked_size(numbers: [u32], words: [u64]) {
@@ -350,18 +320,9 @@ pub proof fn unpacked_size(numbers: [u32], words: [u64]) {
   claim unpacked(numbers, words).size == words.sum(word => word.count_ones())
   decreases words.size
 
-  unfold unpacked(numbers, words)
   if words.size > 0 {
     unpacked_size(numbers[..words.size - 1], words[..words.size - 1])
   }
-}
-
-pub proof fn unpack_joined(numbers: [u32], words: [u64], more_numbers: [u32], more_words: [u64]) {
-  require numbers.size == words.size, more_numbers.size == more_words.size
-  claim unpacked(numbers + more_numbers, words + more_words)
-    == unpacked(numbers, words) + unpacked(more_numbers, more_words)
-
-  unpack_more(numbers + more_numbers, words + more_words, words.size, words.size + more_words.size)
 }
 
 pub proof fn first_of_words(numbers: [u32], words: [u64]) {
@@ -373,7 +334,6 @@ pub proof fn first_of_words(numbers: [u32], words: [u64]) {
   clearing_lowest(words[0])
   place_of_word(numbers, words, 0)
   or_adds(first_id_of(numbers[0]), nth_bit(words[0], 0))
-  prove unpacked(numbers, words)[0] == word_ids(first_id_of(numbers[0]), words[0])[0]
 }
 
 proof fn highest_bit(word: u64) {
@@ -394,9 +354,6 @@ pub proof fn last_of_words(numbers: [u32], words: [u64]) {
 
   claim ids.size > 0 and ids[ids.size - 1] == Int(numbers[last]) * 64 + words[last].bit_width() - 1
 
-  unfold unpacked(numbers, words)
   highest_bit(words[last])
   or_adds(first_id_of(numbers[last]), words[last].bit_width() - 1)
-  prove ids[ids.size - 1]
-    == word_ids(first_id_of(numbers[last]), words[last])[words[last].count_ones() - 1]
 }

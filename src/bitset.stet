@@ -144,11 +144,9 @@ fn join_consecutive(parts: [Bitset], first: u32, count: Size) -> List<u64> {
   claim result.size == count and are_words_for(members_of(parts), first, result)
 
   var joined = List.filled(count, u64(0))
-  proof zero_has_no_bits()
   for done, part in parts {
     invariant joined.size == count and are_words_for(members_of(parts[..done]), first, joined)
 
-    proof before_word(parts, done, 0)
     for at, word in part.words {
       invariant joined.size == count and are_words_for(ids_so_far(parts, done, at), first, joined)
 
@@ -158,8 +156,6 @@ fn join_consecutive(parts: [Bitset], first: u32, count: Size) -> List<u64> {
       proof past_word(parts, done, at)
       proof or_word(ids_so_far(parts, done, at), first, before, number, word)
     }
-
-    proof before_word(parts, done, part.words.size)
   }
 
   joined
@@ -176,7 +172,6 @@ fn join_listed(parts: [Bitset], room: Size) -> (List<u32>, List<u64>) {
   for done, part in parts {
     invariant is_packed(numbers, joined, members_of(parts[..done]))
 
-    proof before_word(parts, done, 0)
     for at, word in part.words {
       invariant is_packed(numbers, joined, ids_so_far(parts, done, at))
 
@@ -192,8 +187,6 @@ fn join_listed(parts: [Bitset], room: Size) -> (List<u32>, List<u64>) {
         joined.push(word)
       }
     }
-
-    proof before_word(parts, done, part.words.size)
   }
 
   (numbers, joined)
@@ -216,7 +209,6 @@ pub fn Bitset.first(self) -> u32 {
   claim result == @members()[0]
   claim never panics
 
-  prove @members().size > 0
   proof bit_model.first_of_words(@numbers(), @words)
   @number_at(0) * word_bits + u32(@words[0].trailing_zeros())
 }
@@ -227,7 +219,6 @@ pub fn Bitset.last(self) -> u32 {
   claim result == @members()[@size - 1]
   claim never panics
 
-  prove @members().size > 0
   proof bit_model.last_of_words(@numbers(), @words)
   at = @words.size - 1
   @number_at(at) * word_bits + u32(@words[at].bit_width() - 1)
@@ -264,7 +255,6 @@ pub fn Bitset.words_within(self, other: Bitset) -> (Size, Size) {
   low = other.number_at(0)
   high = other.number_at(other.words.size - 1)
   (from, to) = (@count_words_below(low), @count_words_below(Int(high) + 1))
-  prove if to < from { @numbers()[to] < low }
   (from, to)
 }
 
@@ -277,10 +267,7 @@ pub fn Bitset.unpack(self, from: Size, bits: [u64], edit out: [u32]) -> Size {
   claim never panics
 
   match @numbering {
-    :consecutive(first) => {
-      prove counting(u32(first + from), bits.size) == @numbers()[from..from + bits.size]
-      words.unpack_consecutive(u32(first + from), bits, edit out)
-    }
+    :consecutive(first) => words.unpack_consecutive(u32(first + from), bits, edit out)
     :listed(numbers, _) => words.unpack_listed(numbers[from..from + bits.size], bits, edit out)
   }
 }

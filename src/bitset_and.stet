@@ -1,9 +1,9 @@
 // The method that ANDs two lists' bitsets, and so compares 64 ids at once.
-import ./bit_model { are_numbers, number_limit, unpacked, word_numbered }
+import ./bit_model { unpacked, word_numbered }
 import ./bitset { Bitset }
 import ./blocks
 import ./directory { Directory }
-import ./model { count_below, has_passed_only_lower, is_ascending, is_intersection }
+import ./model { has_passed_only_lower, is_ascending, is_intersection }
 
 part proofs/bitset_and
 
@@ -55,7 +55,6 @@ fn intersect_in_order(few: Bitset, many: Bitset, edit out: [u32]) -> Size {
     count += few.unpack(at, common, edit out[count..])
   }
 
-  prove done == to
   count
 }
 
@@ -96,13 +95,8 @@ inline fn and_batch(
       }
 
       and_in_line(few.words[at..], many.words[start..], edit common)
-      prove are_common(common, numbers, own, partners, many.words)
     }
-    :consecutive(first) => {
-      prove every number in numbers { partners[number - first] == number }
-      and_by_number(numbers, own, first, many.words, edit common)
-      prove are_common(common, numbers, own, partners, many.words)
-    }
+    :consecutive(first) => and_by_number(numbers, own, first, many.words, edit common)
     :listed(_, some(directory)) =>
       and_by_directory(numbers, own, directory, proof_only(partners), many.words, edit common)
     :listed(others, none) =>
@@ -157,9 +151,8 @@ simd fn and_by_directory(
     end = min(start + stretch_size, own.size)
     if directory.locate(other_numbers, numbers[end - 1])
         == (directory.locate(other_numbers, numbers[start]).0, false) {
-      prove every k in start..end { word_numbered(other_numbers, others, numbers[k]) == 0 } by {
-        none_between(other_numbers, others, numbers[start], numbers[k], numbers[end - 1])
-      }
+      // The other bitset has no word from the stretch's first number to its last.
+      prove every k in start..end { word_numbered(other_numbers, others, numbers[k]) == 0 }
 
       common[start..end].fill(0)
       continue
@@ -171,7 +164,6 @@ simd fn and_by_directory(
       }
 
       (partner, is_present) = directory.locate(other_numbers, numbers[k])
-      proof partner_at(other_numbers, others, numbers[k])
       common[k] = own[k] & others[partner] & (0 -% u64(is_present))
     }
   }

@@ -57,9 +57,7 @@ simd fn fill(edit groups: [Group], first_group: u32, numbers: [u32]) {
   }
 
   var at: Size = 0
-  proof zero_has_no_bits()
   while at < numbers.size {
-    invariant starts_group(numbers, at)
     invariant every k, group in groups {
       are_present(numbers[..at], first_group + k, group.present)
     }
@@ -79,12 +77,8 @@ simd fn fill(edit groups: [Group], first_group: u32, numbers: [u32]) {
   }
 
   var before: u32 = 0
-  prove numbers[..at] == numbers
   for k, edit group in groups {
     invariant before == count_below(numbers, (first_group + k) * group_size)
-    invariant every other in 0..groups.size {
-      are_present(numbers, first_group + other, groups[other].present)
-    }
 
     invariant every done in 0..k {
       groups[done].before == count_below(numbers, (first_group + done) * group_size)
@@ -102,15 +96,7 @@ inline fn bits_of(numbers: [u32], group: u32) -> u32 {
   claim are_present(numbers, group, result)
 
   var bits: u32 = 0
-  proof zero_has_no_bits()
-  for at, number in numbers {
-    invariant are_present(numbers[..at], group, bits)
-
-    proof set_bit_if32(bits, number % group_size, number / group_size == group)
-    prove every other: u32 {
-      numbers[..at + 1].has(other) == (other == number or numbers[..at].has(other))
-    }
-
+  for number in numbers {
     bits |= if number / group_size == group { u32(1) << (number % group_size) } else { 0 }
   }
 
@@ -125,7 +111,6 @@ pub inline fn Directory.locate(self, numbers: ProofOnly<List<u32>>, number: u32)
   claim result.0 == count_below(numbers, number) and result.1 == numbers.has(number)
   claim never panics
 
-  proof unfold @is_for(numbers)
   group = @groups[Int(number / group_size) - @first_group]
   bit = number % group_size
   proof count_present(numbers, number / group_size, group.present, bit)

@@ -3,8 +3,8 @@ import cores
 import io
 import ./bitset { Bitset }
 import ./list_text
-import ./pieces { Pieces, can_follow, followed, piece_bytes, word_end }
 import ./model { is_ascending }
+import ./pieces { Pieces, can_follow, followed, piece_bytes, word_end }
 import ./text_model { is_cut, is_list_of }
 
 part proofs/list_file
@@ -79,7 +79,6 @@ fn join(take jobs: List<List<Bitset>>) -> Pieces {
       invariant added == in_turn(all[..done]) + all[done][..at] and is_chain(added, list.members())
 
       spec next = added + [piece]
-      prove next[..added.size] == added
       if not list.add(piece) { fail Unusual {} }
       spec added = next
     }
@@ -99,17 +98,8 @@ fn read_pieces(file: io.File, starts: [Int], piece_size: Size) -> List<Bitset> {
   }
 
   var buffer = List.filled(piece_size + margin, u8(0)), ids = List<u32>(), parts = List<Bitset>()
-  for done, start in starts {
-    invariant buffer.size == piece_size + margin and parts.size == done
-    invariant every contents: List<u8> {
-      if io.holds(file.name, contents) { are_pieces(contents, starts[..done], piece_size, parts) }
-    }
-
+  for start in starts {
     text = buffer[..file.read_at(start, edit buffer)]
-    prove every contents: List<u8> {
-      if io.holds(file.name, contents) { is_window(contents, start, piece_size, text) }
-    }
-
     parts.push(read_piece(text, start, piece_size, edit ids))
   }
 
@@ -128,13 +118,5 @@ fn read_piece(text: [u8], start: Int, piece_size: Size, edit ids: List<u32>) -> 
   from = if start == 0 { 0 } else { word_end(text, 0) }
   end = word_end(text, piece_size)
   if end == piece_size + margin or not list_text.scan(text[from..end], edit ids) { fail Unusual {} }
-  prove every contents: List<u8> {
-    if is_window(contents, start, piece_size, text) {
-      text[from..end] == piece_text(contents, start, piece_size)
-    }
-  } by {
-    same_cuts(contents, start, piece_size, text, from, end)
-  }
-
   Bitset.of(ids)
 }

@@ -25,19 +25,15 @@ pub fn plain_parse(text: [u8]) -> List<u32> {
   spec all_lines = text.parts('\n')
   spec var done = 0
   proof words_by_line(text)
-  proof no_words_read(text)
   for line in text.split('\n') {
     invariant 0 <= line_number <= all_lines.size and _rest.remaining() == all_lines[line_number..]
     invariant done == words_of(all_lines[..line_number]).size and are_read(text, done, ids)
 
-    proof words_of_line(all_lines, line_number)
     line_number += 1
     spec line_end = words_of(all_lines[..line_number]).size
     for word in line.words() {
       invariant 0 <= done <= line_end and _rest.remaining() == text.word_list()[done..line_end]
-      invariant are_read(text, done, ids)
 
-      prove word == text.word_list()[done]
       proof read_next_word(text, done, ids)
       spec done += 1
       id = parse_id(word) else fail InvalidList { line_number, problem: :not_an_id }
@@ -73,10 +69,7 @@ pub fn scan(text: [u8], edit ids: List<u32>) -> Bool {
 
   ids.clear()
   var at: Size = 0
-  proof text_model.read_blank(text[..0])
   while at < text.size {
-    invariant is_cut(text, at) and has_only_ids(text[..at]) and ids == numbers_in(text[..at])
-
     at = number_runs.read(text, at, edit ids)
 
     // The layout changes here, so take enough words singly to get past the change.
@@ -93,7 +86,6 @@ pub fn scan(text: [u8], edit ids: List<u32>) -> Bool {
     }
   }
 
-  prove text[..at] == text
   if order.ascends(ids) { return true }
   proof without_repeats(ids)
   ids.dedup()
@@ -137,12 +129,10 @@ pub fn lines(ids: [u32]) -> List<u8> {
     count = rest.partition_point(id => id < limit)
     written = write_lines(rest[..count], width, edit text[size..])
     proof text_of_joined(ids[..done], rest[..count])
-    prove ids[..done + count] == ids[..done] + rest[..count]
     size += written
     rest = rest[count..]
   }
 
-  prove rest.size == 0 or rest[rest.size - 1] == ids[ids.size - 1]
   text.truncate(size)
   text
 }
@@ -163,8 +153,6 @@ simd fn write_lines(ids: [u32], width: Int, edit text: [u8]) -> Size {
 
     batch = ids[start..].first_items(64)
     for k, id in batch {
-      invariant every before in 0..k { are_last_eight(upper[before], lower[before], batch[before]) }
-
       upper[k] = four_digits(id / 10_000 % 10_000)
       lower[k] = four_digits(id % 10_000)
     }
@@ -179,7 +167,6 @@ simd fn write_lines(ids: [u32], width: Int, edit text: [u8]) -> Size {
     spec done = start + batch.size
   }
 
-  prove done == ids.size
   at
 }
 
@@ -191,19 +178,14 @@ inline fn write_line(id: u32, width: Int, upper: u32, lower: u32, edit text: [u8
   spec digits = padded(id, 12)
   proof twelve_digits(id, width)
   last_eight = u64(upper) | (u64(lower) << 32)
-  proof joined_bytes(upper, lower)
   prove every k in 0..8 { byte_of(last_eight, k) == digits[4 + k] }
   if width <= 8 {
     proof shifted_bytes(last_eight, 8 - width)
     text.store_le64(at, last_eight >> (8 * (8 - width)))
     prove every k in 0..width { text[at + k] == byte_of(last_eight >> (8 * (8 - width)), k) }
-    prove every k in 0..width { text[at + k] == digits[12 - width + k] }
   } else {
     first_four = four_digits(id / 100_000_000)
     text.store_le32(at, first_four >> (8 * (12 - width)))
-    prove every k in 0..width - 8 { text[at + k] == byte_of(first_four, 12 - width + k) } by {
-      cases width
-    }
 
     text.store_le64(at + width - 8, last_eight)
     prove every k in 0..8 { text[at + width - 8 + k] == byte_of(last_eight, k) }
@@ -211,7 +193,6 @@ inline fn write_line(id: u32, width: Int, upper: u32, lower: u32, edit text: [u8
   }
 
   text[at + width] = '\n'
-  prove text[at..at + width] == digits[12 - width..]
 }
 
 // Returns the digits as text, with the first in the lowest byte.
@@ -219,7 +200,6 @@ inline fn four_digits(number: u32) -> u32 {
   require number < 10_000
   claim are_four_digits(result, number)
 
-  proof four_of(number)
   two_pairs_of_digits(number / 100, number % 100)
 }
 

@@ -84,16 +84,9 @@ pub spec fn count_below(ids: [u32], limit: Int) -> Int {
   ids.find_where(id => id >= limit) else ids.size
 }
 
-pub proof fn count_one_more(ids: [u32], id: u32) {
-  require is_ascending(ids)
-  claim count_below(ids, id + 1) == count_below(ids, id) + Int(ids.has(id))
-}
-
 pub proof fn intersection_fits(answer: [u32], first: [u32], second: [u32]) {
   require is_ascending(first), is_ascending(second), is_intersection(answer, first, second)
   claim answer.size <= min(first.size, second.size)
-
-  prove every id in answer { first.has(id) and second.has(id) } by { prove answer.has(id) }
 
   subset_is_no_longer(answer, first)
   subset_is_no_longer(answer, second)
@@ -104,12 +97,6 @@ pub proof fn join_intersections(lower: [u32], upper: [u32], first: [u32], at: In
   require is_ascending(first), 0 <= at <= first.size
   require is_intersection(lower, first[..at], second), is_intersection(upper, first[at..], second)
   claim is_intersection(lower + upper, first, second)
-
-  prove every id in lower { first[..at].has(id) } by { prove lower.has(id) }
-  prove every id in upper { first[at..].has(id) } by { prove upper.has(id) }
-
-  join_ascending(lower, upper)
-  prove first == first[..at] + first[at..]
 }
 
 // The id before this position, or -1 if there's none.
@@ -117,28 +104,7 @@ pub spec fn id_before(ids: [u32], at: Int) -> Int {
   if 0 < at <= ids.size { ids[at - 1] } else { -1 }
 }
 
-// A position divides an ascending list by its ids' values.
-pub proof fn split_at(ids: [u32], at: Int) {
-  require is_ascending(ids), 0 <= at <= ids.size
-  claim every id: u32 {
-    ids[..at].has(id) == (ids.has(id) and id <= id_before(ids, at))
-  }
-
-  claim every id: u32 {
-    if ids.has(id) { id <= id_before(ids, at) or at < ids.size and ids[at] <= id }
-  }
-}
-
-pub proof fn ids_between(ids: [u32], from: Int, to: Int) {
-  require is_ascending(ids), 0 <= from < to <= ids.size
-  claim every id: u32 {
-    ids[from..to].has(id) == (ids.has(id) and id_before(ids, from) < id <= ids[to - 1])
-  }
-}
-
 pub proof fn only_intersection(answer: [u32], first: [u32], second: [u32]) {
   require is_ascending(first), is_intersection(answer, first, second)
   claim answer == common_ids(first, second)
-
-  same_ids_are_equal(answer, common_ids(first, second))
 }

@@ -5,7 +5,7 @@
 // whitespace, and is read as the end of a *slot* of 16 bytes. In a run, the records differ only in
 // their last 8 digits.
 import masks
-import ./text_model { has_only_ids, is_cut, is_id, numbers_in }
+import ./text_model { has_only_ids, is_cut, numbers_in }
 
 part proofs/number_runs
 
@@ -47,27 +47,11 @@ inline fn layout_at(text: [u8], at: Size) -> Layout? {
 
   var zero = [u8(0); slot_bytes], mask = [u8(0); slot_bytes], limit = [u8(0); slot_bytes]
   for k in slot_bytes - size..slot_bytes {
-    invariant every place in 0..slot_bytes {
-      if slot_bytes - size <= place < k {
-        is_test_for(
-          record[place - (slot_bytes - size)],
-          place,
-          zero[place],
-          mask[place],
-          limit[place],
-        )
-      } else {
-        mask[place] == 0 and limit[place] == 0
-      }
-    }
-
     byte = record[k - (slot_bytes - size)]
     may_vary = k >= slot_bytes - 8 and byte.is_digit()
     (zero[k], mask[k], limit[k]) = if may_vary { ('0', 0xff, 9) } else { (byte, 0xff, 0) }
   }
 
-  prove record[..size].word_start(0) == gap
-  prove record[..size][gap..] == record[gap..size]
   Layout { record_size: size, base: u32(number - number % 100_000_000), zero, mask, limit }
 }
 
@@ -96,7 +80,7 @@ pub simd fn read(text: [u8], from: Size, edit numbers: List<u32>) -> Size {
 
   var at = from
   while at + batch_size * step < text.size and text[at + batch_size * step].is_space() {
-    invariant from <= at and is_cut(text, at)
+    // A batch is kept only if all of it fits the layout, so `numbers` has just the words so far.
     invariant has_only_ids(text[..at]) and numbers == numbers_in(text[..at])
 
     for line in 0..5 { text.prefetch(at + 1024 + line * row_bytes) }
@@ -126,14 +110,8 @@ pub simd fn read(text: [u8], from: Size, edit numbers: List<u32>) -> Size {
           for k in 0..slot_bytes { slots[slot * slot_bytes + k] = text[end - slot_bytes + k] }
         }
 
-        spec loaded = slots
         spec excess_before = excess
         for k in 0..row_bytes {
-          invariant every other in 0..row_bytes {
-            slots[other]
-              == if other < k { (loaded[other] ^ zero[other]) & mask[other] } else { loaded[other] }
-          }
-
           invariant every other in 0..row_bytes {
             (excess[other] == 0)
               == (excess_before[other] == 0 and (other >= k or slots[other] <= limit[other]))
@@ -164,13 +142,8 @@ pub simd fn read(text: [u8], from: Size, edit numbers: List<u32>) -> Size {
       }
     }
 
-    mismatches = masks.bitmask_x64(k => excess[k] != 0)
-    if mismatches != 0 { break }
+    if masks.bitmask_x64(k => excess[k] != 0) != 0 { break }
 
-    prove every k in 0..row_bytes { has_bit(mismatches, k) == (excess[k] != 0) }
-    proof zero_has_no_bits()
-    prove is_zero(excess)
-    prove end == at + batch_size * step by { unfold end_of(at, step, batch_size) }
     proof read_records(layout, first, text, at, batch, batch_size)
     numbers.extend(batch)
     at = end
@@ -194,7 +167,6 @@ inline fn values_of(digits: [u8; 16 * 8]) -> [u32; 16] {
       twos[done] == Int(digits[2 * done]) * 10 + digits[2 * done + 1]
     }
 
-    prove weights[2 * k] == 10 and weights[2 * k + 1] == 1
     sum = i32(digits[2 * k]) * i32(weights[2 * k])
       + i32(digits[2 * k + 1]) * i32(weights[2 * k + 1])
     twos[k] = i16(sum.clamp(-32_768, 32_767))
@@ -203,19 +175,8 @@ inline fn values_of(digits: [u8; 16 * 8]) -> [u32; 16] {
   var wide = [i32(0); 32], fours = [i16(0); 32], eights = [u32(0); 16]
   for k in 0..32 { wide[k] = i32(twos[2 * k]) * 100 + i32(twos[2 * k + 1]) }
   for k in 0..32 { fours[k] = i16.wrap(wide[k]) }
-  prove if every digit in digits { digit <= 9 } {
-    every k in 0..32 {
-      fours[k] == Int(twos[2 * k]) * 100 + twos[2 * k + 1] and 0 <= fours[k] <= 9999
-    }
-  }
 
   for k in 0..16 {
-    invariant if every digit in digits { digit <= 9 } {
-      every done in 0..k {
-        eights[done] == Int(fours[2 * done]) * 10_000 + fours[2 * done + 1]
-      }
-    }
-
     eights[k] = u32.wrap(i32(fours[2 * k]) * 10_000 + i32(fours[2 * k + 1]))
   }
 

@@ -2,7 +2,7 @@
 // read side by side, and a dense list takes a small fraction of the memory that its ids would.
 import ./bitset { Bitset, members_of }
 import ./list_text
-import ./model { common_ids, id_before, is_ascending, is_intersection }
+import ./model { common_ids, id_before, is_ascending }
 import ./shape { Extent }
 import ./text_model { is_cut, is_list, is_list_of }
 
@@ -44,16 +44,11 @@ pub fn Pieces.add(edit self, take piece: Bitset) -> Bool {
   claim @members() == if result { followed(before, added) } else { before }
 
   if piece.size == 0 { return true }
-  proof if @all.size > 0 { bitset.ends_of_parts(@all) }
   if @all.last()?.last() is some(last) {
     if piece.first() < last { return false }
     if piece.first() == last { return @add(piece.without_first()) }
   }
 
-  prove every id in before { id <= before[before.size - 1] }
-  prove every id in added { added[0] <= id }
-  proof model.join_ascending(before, added)
-  proof bitset.place_of_part(@all + [piece], @all.size)
   @all.push(piece)
   true
 }
@@ -90,7 +85,6 @@ pub fn overlaps(first: Pieces, second: Pieces) -> List<(Size, Size)> {
   claim terminates
 
   var found = List<(Size, Size)>(), first_at: Size = 0, second_at: Size = 0
-  proof none_passed(first, second)
   while first.all.get(first_at) is some(one) and second.all.get(second_at) is some(other) {
     decreases first.all.size - first_at + second.all.size - second_at
     invariant first_at <= first.all.size
@@ -105,13 +99,11 @@ pub fn overlaps(first: Pieces, second: Pieces) -> List<(Size, Size)> {
     )
 
     spec before = common_to_pairs(first, second, found)
-    spec added = common_ids(one.members(), other.members())
     proof pass_piece(before, first, first_at, second, second_at)
     if one.first() <= other.last() and other.first() <= one.last() {
       found.push((first_at, second_at))
     }
 
-    prove common_to_pairs(first, second, found) == before + added
     if one.last() <= other.last() { first_at += 1 } else { second_at += 1 }
   }
 
@@ -135,7 +127,6 @@ pub fn parse(text: [u8], piece_size: Size = piece_bytes) -> Pieces {
   claim succeeds == is_list(text)
   claim if succeeds { is_list_of(text, result.members()) }
 
-  proof text_model.read_blank(text[..0])
   var list = Pieces(), ids = List<u32>(), rest = text
   while rest.size > 0 {
     spec done = text.size - rest.size
@@ -148,16 +139,12 @@ pub fn parse(text: [u8], piece_size: Size = piece_bytes) -> Pieces {
     spec before = list.members()
     if not (list_text.scan(rest[..end], edit ids) and list.add(Bitset.of(ids))) {
       // A valid list is never refused, so the plain parser fails here, and the panic can't happen.
-      prove not is_list(text) by {
-        prove rest[..end] == text[done..done + end]
-        refuse_text(text, done, done + end, before, ids)
-      }
+      prove not is_list(text) by { refuse_text(text, done, done + end, before, ids) }
 
       _ = list_text.plain_parse(text)
       panic("the plain parser refuses what the scan does")
     }
 
-    prove rest[..end] == text[done..done + end]
     proof add_text(text, done, done + end, before, ids, list.members())
     rest = rest[end..]
   }

@@ -52,7 +52,6 @@ proof fn lines_of_pairs(first: Pieces, second: Pieces, pairs: [(Size, Size)]) {
   if pairs.last() is some(at) {
     before = pairs[..pairs.size - 1]
     lines_of_pairs(first, second, before)
-    prove pairs == before + [at]
     list_text.text_of_joined(
       pieces.common_to_pairs(first, second, before),
       common_ids(first.all[at.0].members(), second.all[at.1].members()),

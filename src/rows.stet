@@ -74,15 +74,12 @@ pub inline fn intersect(short: [u32], long: [u32], edit out: [u32]) -> Size {
   }
 
   matches = masks.bitmask_x16(k => distance[k] == 0)
-  prove every k in 0..short_size { has_bit(matches, k) == long.has(short[k]) }
-  proof halves_of_mask(matches)
   low = keep(short[..8], u8.wrap(matches), edit out[..8])
   spec lower = out[..low]
   proof kept_are_common(lower, short[..8], u8.wrap(matches), long)
   high = keep(short[8..], u8.wrap(matches >> 8), edit out[low..low + 8])
   proof kept_are_common(out[low..low + high], short[8..], u8.wrap(matches >> 8), long)
   proof model.join_intersections(lower, out[low..low + high], short, 8, long)
-  prove out[..low + high] == lower + out[low..low + high]
   low + high
 }
 

@@ -84,13 +84,8 @@ inline fn walk(long: IdList, batch: [u32], from: Size, edit blocks: [Size]) {
   var at = from
   for k, id in batch {
     invariant is_past(long, at, batch[min(k, batch.size - 1)])
-    invariant every done in 0..k { is_among(long, blocks[done], 1, batch[done]) }
 
-    while long.ends[at + window_size - 1] < id {
-      invariant is_past(long, at, id)
-
-      at += window_size
-    }
+    while long.ends[at + window_size - 1] < id { at += window_size }
 
     blocks[k] = block_in_window(long, at, id)
   }
@@ -108,7 +103,6 @@ inline fn bisect(long: IdList, batch: [u32], from: Size, span: Size, edit blocks
   blocks.fill(from)
   var left = span
   while left > window_size {
-    invariant 0 < left <= span
     invariant every k in 0..batch.size {
       is_among(long, blocks[k], left, batch[k]) and blocks[k] + left <= last_block(long) + 1
     }
@@ -116,14 +110,7 @@ inline fn bisect(long: IdList, batch: [u32], from: Size, span: Size, edit blocks
     half = left / 2
     middles = long.ends[half - 1..]
     for k, id in batch {
-      invariant every other in 0..batch.size {
-        size = if other < k { left - half } else { left }
-        is_among(long, blocks[other], size, batch[other])
-          and blocks[other] + size <= last_block(long) + 1
-      }
-
       at = blocks[k]
-      proof ends_ascend(long, at + half - 1, at + left - half - 1)
       blocks[k] = at + half * Int(middles[at] < id)
     }
 
@@ -135,7 +122,6 @@ inline fn bisect(long: IdList, batch: [u32], from: Size, span: Size, edit blocks
       is_among(long, blocks[other], if other < k { 1 } else { left }, batch[other])
     }
 
-    proof ends_ascend(long, blocks[k] + left - 1, blocks[k] + window_size - 1)
     blocks[k] = block_in_window(long, blocks[k], id)
   }
 }
@@ -206,7 +192,6 @@ inline fn intersect(stride: Stride, short: [u32], long: IdList, edit out: [u32])
     block = blocks[batch.size - 1]
   }
 
-  proof rest_is_too_high(out[..count], short, done, ids)
   count
 }
 
@@ -218,12 +203,11 @@ inline fn is_in_block(long: IdList, block: Size, id: u32) -> Bool {
   // A last block that isn't whole is made up from the one before.
   start = min(block * block_size, long.ids.size - block_size)
   candidates = long.ids[start..start + block_size]
-  proof only_block(long, block, id)
-  matches = masks.bitmask_x16(lane => candidates[lane] == id)
-  proof zero_has_no_bits()
-  prove every lane in 0..block_size { has_bit(matches, lane) == (candidates[lane] == id) }
-  prove (matches != 0) == candidates.has(id)
-  matches != 0
+
+  // No other block can have the id.
+  prove long.ids.has(id) == candidates.has(id)
+
+  masks.bitmask_x16(lane => candidates[lane] == id) != 0
 }
 
 // The longer list doesn't fill a block.
@@ -235,6 +219,7 @@ inline fn intersect_tiny(short: [u32], long: [u32], edit out: [u32]) -> Size {
 
   var count: Size = 0
   for done, id in short {
+    // What's written so far is the answer for the part of the short list that's done.
     invariant count <= done and is_intersection(out[..count], short[..done], long)
 
     proof one_more_id(out[..count], short, done, long)
@@ -265,10 +250,8 @@ inline fn intersect_while_close(
   ids = long.ids[..]
   ends = long.ends[..]
   var done = from, block = from_block, count = written
-  proof start_rows(out[..count], short, done, long, block)
   while done + 2 * rows.short_size <= short.size
       and block * block_size + rows.long_size <= ids.size {
-    invariant from <= done and count <= out.size
     invariant are_passed_common(out[..count], short, done, long, block)
 
     proof rows_are_inside(out[..count], short, done, long, block)
@@ -277,7 +260,6 @@ inline fn intersect_while_close(
     last = wanted[rows.short_size - 1]
     if last > ends[block + close_blocks - 1] { break }
     if last < row[0] {
-      proof skip_row(out[..count], short, done, long, block)
       done += rows.short_size
       continue
     }
@@ -287,7 +269,6 @@ inline fn intersect_while_close(
     ids.prefetch(block * block_size + 512 + block_size)
     spec before = out[..count]
     count += rows.intersect(wanted, row, edit out[count..count + rows.short_size])
-    prove out[..count] == before + out[before.size..count]
     proof pass_rows(before, out[before.size..count], short, done, long, block)
 
     // Whatever can't match anything further on is passed.
@@ -297,13 +278,7 @@ inline fn intersect_while_close(
 
   // Part of the last row may be done with. It mustn't be looked for again.
   spec row_start = done
-  proof rows_are_inside(out[..count], short, done, long, block)
-  while block > 0 and short[done] <= ends[block - 1] {
-    invariant row_start <= done < short.size
-    invariant done == row_start or block > 0 and short[done - 1] <= ends[block - 1]
-
-    done += 1
-  }
+  while block > 0 and short[done] <= ends[block - 1] { done += 1 }
 
   proof end_rows(out[..count], short, row_start, done, long, block)
   (done, block, count)

@@ -52,20 +52,8 @@ pub proof fn words_of_parts(text: [u8], at: Int) {
   decreases text.size
 
   start = text.word_start(0)
-  unfold text.word_list()
-  unfold text[..at].word_list()
-  if start >= at {
-    prove text[..at].word_start(0) == at
-    prove text[at..].word_start(0) == start - at
-    unfold text[at..].word_list()
-    if start < text.size {
-      prove text[at..].word_end(start - at + 1) == text.word_end(start + 1) - at
-    }
-  } else {
+  if start < at {
     end = text.word_end(start + 1)
-    prove end <= at
-    prove text[..at].word_start(0) == start
-    prove text[..at].word_end(start + 1) == end
     words_of_parts(text[end..], at - end)
   }
 }
@@ -77,12 +65,6 @@ pub proof fn read_in_parts(text: [u8], at: Int) {
   claim numbers_in(text) == numbers_in(text[..at]) + numbers_in(text[at..])
 
   words_of_parts(text, at)
-  unfold has_only_ids(text)
-  unfold has_only_ids(text[..at])
-  unfold has_only_ids(text[at..])
-  unfold numbers_in(text)
-  unfold numbers_in(text[..at])
-  unfold numbers_in(text[at..])
 }
 
 pub proof fn read_more(text: [u8], from: Int, to: Int) {
@@ -93,17 +75,6 @@ pub proof fn read_more(text: [u8], from: Int, to: Int) {
   read_in_parts(text[..to], from)
 }
 
-pub proof fn read_blank(text: [u8]) {
-  require every byte in text { byte.is_space() }
-  claim has_only_ids(text) and numbers_in(text).size == 0
-
-  prove text.word_start(0) == text.size
-
-  unfold text.word_list()
-  unfold has_only_ids(text)
-  unfold numbers_in(text)
-}
-
 // The text is `gap` bytes of whitespace, and then one word.
 pub proof fn read_word(text: [u8], gap: Int) {
   require 0 <= gap < text.size, every at in 0..text.size { text[at].is_space() == (at < gap) }
@@ -111,10 +82,6 @@ pub proof fn read_word(text: [u8], gap: Int) {
   claim numbers_in(text) == [u32.wrap(value_of_digits(text[gap..], 10))]
 
   prove text.word_start(0) == gap and text.word_end(gap + 1) == text.size
-  prove text.word_list() == [text[gap..]] by { unfold text.word_list() 2 }
-
-  unfold has_only_ids(text)
-  unfold numbers_in(text)
 }
 
 // Two lists can be joined if the second doesn't start below the first one's end.
@@ -124,20 +91,6 @@ pub proof fn join_numbers(ids: [u32], numbers: [u32], more_ids: [u32], more: [u3
     == (never_descends(numbers)
       and never_descends(more)
       and (ids.size == 0 or more_ids.size == 0 or ids[ids.size - 1] <= more_ids[0]))
-
-  both = numbers + more
-  prove numbers == both[..numbers.size] and more == both[numbers.size..]
-  if ids.size > 0 and more_ids.size > 0 {
-    prove every id in numbers { id <= ids[ids.size - 1] } by { prove ids.has(id) }
-    prove every id in more { more_ids[0] <= id } by { prove more_ids.has(id) }
-    prove numbers.has(ids[ids.size - 1]) and more.has(more_ids[0])
-    if numbers.find(ids[ids.size - 1]) is some(one) and more.find(more_ids[0]) is some(other) {
-      prove both[one] == ids[ids.size - 1] and both[numbers.size + other] == more_ids[0]
-    }
-  } else {
-    prove numbers.size == 0 or ids.has(numbers[0])
-    prove more.size == 0 or more_ids.has(more[0])
-  }
 }
 
 // A mistake in any part of a text makes all of it invalid.
@@ -147,6 +100,4 @@ pub proof fn part_of_list(text: [u8], from: Int, to: Int) {
 
   read_in_parts(text, to)
   read_more(text, from, to)
-  prove numbers_in(text[..to]) == numbers_in(text)[..numbers_in(text[..to]).size]
-  prove numbers_in(text[from..to]) == numbers_in(text[..to])[numbers_in(text[..from]).size..]
 }

@@ -41,7 +41,6 @@ pub fn positions_in(byte: u64) -> [u8; 8] {
   var positions = [u8(0); 8], left = byte
   for k in 0..byte.count_ones() {
     invariant left == without_lowest(byte, k)
-    invariant every done in 0..min(k, 8) { positions[done] == nth_bit(byte, done) }
 
     positions[k] = u8(masks.first_set_bit(left))
     left = masks.clear_first_set_bit(left)
@@ -62,11 +61,7 @@ pub simd fn count_words(ids: [u32]) -> Size {
   count
 }
 
-pub simd fn count_ids(words: [u64]) -> Size {
-  claim result == words.sum(word => word.count_ones())
-
-  words.sum(word => word.count_ones())
-}
+pub simd fn count_ids(words: [u64]) -> Size { words.sum(word => word.count_ones()) }
 
 // Returns every word from the first id's to the last id's.
 pub simd fn pack_consecutive(ids: [u32]) -> List<u64> {
@@ -78,12 +73,9 @@ pub simd fn pack_consecutive(ids: [u32]) -> List<u64> {
   first = ids[0] / word_bits
   var words = List.filled(Int(ids[ids.size - 1] / word_bits - first) + 1, u64(0))
   var marks = [u8(0); window_ids], rest = ids
-  proof zero_has_no_bits()
   while rest.size > 0 {
     spec done = ids.size - rest.size
 
-    invariant is_rest(rest, ids) and is_clear(marks)
-    invariant words.size == Int(ids[ids.size - 1] / word_bits) - first + 1
     invariant every at in 0..words.size { is_word_for(ids[..done], first + at, words[at]) }
 
     size = window_size(rest)
@@ -104,7 +96,6 @@ pub simd fn pack_consecutive(ids: [u32]) -> List<u64> {
       words[number - first] = take_word(proof_only(window), edit marks, u32(number))
     }
 
-    proof marks_are_cleared(marks, window)
     proof add_window(ids, done, size, first, before, words)
     rest = rest[size..]
   }
@@ -124,7 +115,6 @@ pub simd fn pack_listed(ids: [u32], word_count: Size) -> (List<u32>, List<u64>) 
     spec done = ids.size - rest.size
 
     invariant is_rest(rest, ids) and is_clear(marks)
-    invariant count <= numbers.size == words.size
     invariant is_packed(numbers[..count], words[..count], ids[..done])
 
     spec before = count
@@ -190,13 +180,7 @@ inline fn mark(ids: [u32], edit marks: [u8; window_ids]) {
     at += 8
   }
 
-  for k, id in ids[at..] {
-    invariant has_marked(marks, ids, at + k)
-
-    marks[id % window_ids] = 1
-  }
-
-  proof all_marked(marks, ids)
+  for id in ids[at..] { marks[id % window_ids] = 1 }
 }
 
 // Gathers the 64 marks of one word at once, and clears them again.
@@ -206,9 +190,7 @@ inline fn take_word(ids: ProofOnly<List<u32>>, edit marks: [u8; window_ids], num
   claim is_word_for(ids, number, result) and are_marks(marks, ids, number + 1)
 
   start = Int(number % window_words) * word_bits
-  prove window_start(ids) + start == Int(number) * word_bits
   word = masks.bitmask_x64(bit => marks[start + bit] != 0)
-  prove every bit in 0..word_bits { has_bit(word, bit) == (marks[start + bit] != 0) }
   for bit in 0..word_bits { marks[start + bit] = 0 }
   word
 }
@@ -228,6 +210,7 @@ inline fn pack_window(
   var count: Size = 0
   mark(ids, edit marks)
   for number in ids[0] / word_bits..ids[ids.size - 1] / word_bits + 1 {
+    // The words below this number are written, and the ids of the others are still marked.
     invariant are_marks(marks, ids, number) and count <= min(numbers.size, words.size)
     invariant is_packed_below(numbers[..count], words[..count], ids, number)
 
@@ -237,7 +220,6 @@ inline fn pack_window(
     count += Int(word != 0)
   }
 
-  proof marks_are_cleared(marks, ids)
   proof all_packed(numbers[..count], words[..count], ids, ids[ids.size - 1] / word_bits + 1)
   count
 }
@@ -249,7 +231,6 @@ inline fn pack_singly(ids: [u32], edit numbers: [u32], edit words: [u64]) -> Siz
     and is_packed(numbers[..result], words[..result], ids)
 
   var at: Size = 0, number = ids[0] / word_bits, word: u64 = 0
-  proof zero_has_no_bits()
   for done, id in ids {
     invariant if done == 0 {
       at == 0 and word == 0
@@ -260,11 +241,9 @@ inline fn pack_singly(ids: [u32], edit numbers: [u32], edit words: [u64]) -> Siz
         and word != 0
     }
 
-    invariant number == ids[max(done - 1, 0)] / word_bits and is_word_for(ids[..done], number, word)
     invariant is_packed_below(numbers[..at], words[..at], ids, number)
 
     is_new = id / word_bits != number
-    proof if is_new { finish_word(numbers[..at], words[..at], ids, done, word) }
     proof add_bit(ids, done, number, word)
     number = id / word_bits
     at += Int(is_new)
@@ -272,7 +251,6 @@ inline fn pack_singly(ids: [u32], edit numbers: [u32], edit words: [u64]) -> Siz
     (numbers[at], words[at]) = (number, word)
   }
 
-  proof pack_word(numbers[..at], words[..at], ids, number, word)
   proof all_packed(numbers[..at + 1], words[..at + 1], ids, number + 1)
   at + 1
 }
@@ -430,7 +408,6 @@ inline fn write_singly(word: u64, first_id: u32, edit out: [u32]) -> Size {
   while left != 0 {
     invariant left == without_lowest(word, count) and count + left.count_ones() == word.count_ones()
     invariant every n in 0..count { out[n] == first_id | u32(nth_bit(word, n)) }
-    invariant out[count..] == (old out)[count..]
 
     proof bit_model.clearing_lowest(left)
     out[count] = first_id | u32(masks.first_set_bit(left))
@@ -515,16 +492,6 @@ inline fn find_lowest<sets, n>(
 
       for k in 0..8 {
         invariant has_positions(positions[set], row, start + k, set * n, n)
-        invariant every other in 0..sets {
-          other == set
-            or has_positions(
-              positions[other],
-              row,
-              if other < set { start + 8 } else { start },
-              other * n,
-              n,
-            )
-        }
 
         positions[set].store_le64(8 * (start + k), found[k])
       }

@@ -8,11 +8,7 @@ proof fn ends_are_used(ids: [u32], first: u32, packed: [u64]) {
   claim packed.size > 0 and packed[0] != 0 and packed[packed.size - 1] != 0
 
   numbers = counting(first, packed.size)
-  bit_model.counting_ascends(first, packed.size)
   bit_model.unpacked_are_held(numbers, packed)
-  zero_has_no_bits()
-  prove bit_model.holds(numbers, packed, ids[0])
-    and bit_model.holds(numbers, packed, ids[ids.size - 1])
   prove numbers[0] == ids[0] / word_bits
     and numbers[packed.size - 1] == ids[ids.size - 1] / word_bits
 }
@@ -35,22 +31,6 @@ proof fn ids_in_range(bits: Bitset, other: Bitset, from: Int, to: Int) {
   bit_model.unpacked_are_held(numbers[from..to], bits.words[from..to])
   members_are_held(bits)
   members_are_held(other)
-  zero_has_no_bits()
-  prove every id: u32 {
-    if ids.has(id) { bits.holds(id) }
-  } by {
-    if numbers[from..to].find(id / 64) is some(at) { prove numbers[from + at] == id / 64 }
-  }
-
-  prove every id: u32 {
-    if bits.holds(id) and other.holds(id) { ids.has(id) }
-  } by {
-    if numbers.find(id / 64) is some(at) {
-      prove from <= at < to
-      prove numbers[from..to][at - from] == id / 64
-      prove bit_model.holds(numbers[from..to], bits.words[from..to], id)
-    }
-  }
 }
 
 spec fn are_words_for(ids: [u32], first: Int, words: [u64]) -> Bool {
@@ -66,27 +46,11 @@ spec fn ids_so_far(parts: [Bitset], done: Int, count: Int) -> [u32] {
   members_of(parts[..done]) + unpacked(part.numbers()[..count], part.words[..count])
 }
 
-proof fn before_word(parts: [Bitset], done: Int, count: Int) {
-  require 0 <= done < parts.size
-  claim if count == 0 { ids_so_far(parts, done, count) == members_of(parts[..done]) }
-  claim if count == parts[done].words.size {
-    ids_so_far(parts, done, count) == members_of(parts[..done + 1])
-  }
-
-  unfold ids_so_far(parts, done, count)
-  bit_model.unpacked_prefix(parts[done].numbers(), parts[done].words, 0)
-  place_of_part(parts, done)
-}
-
 proof fn past_word(parts: [Bitset], done: Int, at: Int) {
   require 0 <= done < parts.size, 0 <= at < parts[done].words.size
   claim ids_so_far(parts, done, at + 1)
     == ids_so_far(parts, done, at)
       + word_ids(first_id_of(parts[done].numbers()[at]), parts[done].words[at])
-
-  unfold ids_so_far(parts, done, at)
-  unfold ids_so_far(parts, done, at + 1)
-  bit_model.unpack_one_more(parts[done].numbers(), parts[done].words, at)
 }
 
 proof fn ascends_so_far(parts: [Bitset], done: Int, count: Int) {
@@ -95,20 +59,8 @@ proof fn ascends_so_far(parts: [Bitset], done: Int, count: Int) {
     0 <= count <= parts[done].words.size
   claim is_ascending(ids_so_far(parts, done, count))
 
-  unfold ids_so_far(parts, done, count)
   bit_model.unpacked_prefix(parts[done].numbers(), parts[done].words, count)
   place_of_part(parts, done)
-  ids = ids_so_far(parts, done, count)
-  prove ids == members_of(parts[..done + 1])[..ids.size]
-  prove ids == members_of(parts)[..ids.size]
-}
-
-proof fn bits_of_or(one: u64, other: u64) {
-  claim every bit in 0..64 {
-    has_bit(one | other, bit) == (has_bit(one, bit) or has_bit(other, bit))
-  }
-
-  claim if one != 0 { one | other != 0 }
 }
 
 proof fn or_word(ids: [u32], first: Int, words: [u64], number: u32, word: u64) {
@@ -124,7 +76,6 @@ proof fn or_word(ids: [u32], first: Int, words: [u64], number: u32, word: u64) {
 
   own = word_ids(first_id_of(number), word)
   bit_model.word_ids_are_its_bits(first_id_of(number), word)
-  bits_of_or(words[at], word)
   prove every id: u32 { (ids + own).has(id) == (ids.has(id) or own.has(id)) }
 }
 
@@ -136,11 +87,9 @@ proof fn push_word(numbers: [u32], words: [u64], ids: [u32], number: u32, word: 
 
   claim is_packed(numbers + [number], words + [word], ids + own)
 
-  bit_model.unpack_one_more(numbers + [number], words + [word], words.size)
   if words.size > 0 {
     bit_model.last_of_words(numbers, words)
     bit_model.word_ids_are_its_bits(first_id_of(number), word)
-    bit_model.clearing_lowest(word)
     prove own.has(own[0]) and (ids + own)[ids.size - 1] < (ids + own)[ids.size]
     prove numbers[numbers.size - 1] < number
   }
@@ -155,13 +104,6 @@ proof fn share_word(numbers: [u32], words: [u64], ids: [u32], word: u64) {
   claim is_packed(numbers, words.with_item_at(last, words[last] | word), ids + own)
 
   first_id = first_id_of(numbers[last])
-  joined = words.with_item_at(last, words[last] | word)
-  lower = word_ids(first_id, words[last])
-  bit_model.unpack_one_more(numbers, words, last)
-  bit_model.unpack_one_more(numbers, joined, last)
-  prove joined[..last] == words[..last]
-  prove lower + own == (ids + own)[ids.size - lower.size..]
-  bits_of_or(words[last], word)
   or_of_words(first_id, words[last], word)
 }
 
@@ -173,11 +115,9 @@ proof fn or_of_words(first_id: u32, one: u64, other: u64) {
 
   claim word_ids(first_id, one | other) == lower + upper
 
-  bits_of_or(one, other)
   bit_model.word_ids_are_its_bits(first_id, one)
   bit_model.word_ids_are_its_bits(first_id, other)
   bit_model.word_ids_are_its_bits(first_id, one | other)
-  prove every id: u32 { (lower + upper).has(id) == (lower.has(id) or upper.has(id)) }
   model.same_ids_are_equal(word_ids(first_id, one | other), lower + upper)
 }
 
@@ -194,8 +134,6 @@ pub proof fn place_of_part(parts: [Bitset], at: Int) {
   require 0 <= at < parts.size
   claim members_of(parts[..at + 1]) == members_of(parts[..at]) + parts[at].members()
   claim members_of(parts) == members_of(parts[..at + 1]) + members_of(parts[at + 1..])
-
-  split_parts(parts, at + 1)
 }
 
 pub proof fn size_of_parts(parts: [Bitset]) {
@@ -213,6 +151,4 @@ pub proof fn ends_of_parts(parts: [Bitset]) {
 
   claim ids.size > 0 and ids[0] == parts[0].members()[0]
   claim ids[ids.size - 1] == last.members()[last.size - 1]
-
-  place_of_part(parts, 0)
 }

@@ -62,27 +62,7 @@ proof fn outside_is_empty(few: Bitset, many: Bitset, from: Int, to: Int) {
   claim unpacked(few.numbers()[..from], all[..from]).size == 0
   claim unpacked(few.numbers()[..to], all[..to]) == unpacked(few.numbers(), all)
 
-  prove every at in 0..all.size {
-    from <= at < to or word_numbered(many.numbers(), many.words, few.numbers()[at]) == 0
-  }
-
   prove every at in 0..all.size { from <= at < to or all[at] == 0 }
   bit_model.skip_empty_words(few.numbers(), all, 0, from)
   bit_model.skip_empty_words(few.numbers(), all, to, all.size)
-  bit_model.unpacked_prefix(few.numbers(), all, 0)
-}
-
-proof fn partner_at(numbers: [u32], words: [u64], number: u32) {
-  spec at = count_below(numbers, number)
-
-  require is_ascending(numbers), numbers.size == words.size > 0, number <= numbers[numbers.size - 1]
-
-  claim at < words.size
-  claim word_numbered(numbers, words, number) == if numbers.has(number) { words[at] } else { 0 }
-}
-
-proof fn none_between(numbers: [u32], words: [u64], low: u32, number: u32, high: u32) {
-  require is_ascending(numbers), low <= number <= high
-  require count_below(numbers, low) == count_below(numbers, high), not numbers.has(high)
-  claim word_numbered(numbers, words, number) == 0
 }

@@ -26,7 +26,6 @@ proof fn count_present(numbers: [u32], group: Int, present: u32, bits: Int) {
   if bits > 0 {
     count_present(numbers, group, present, bits - 1)
     one_more_bit(present, bits - 1)
-    model.count_one_more(numbers, u32(group * group_size + bits - 1))
   }
 }
 
@@ -44,16 +43,6 @@ proof fn next_group(numbers: [u32], at: Int, present: u32) {
 
   end = min(at + group_size, numbers.size)
   if end < numbers.size { model.ids_spread(numbers, at, end) }
-  prove every k in 0..numbers.size {
-    if numbers[k] / group_size == group { at <= k < end and numbers[at..end][k - at] == numbers[k] }
-  }
 
-  prove every number: u32 {
-    if number / group_size == group { numbers.has(number) == numbers[at..end].has(number) }
-  }
-
-  prove are_present(numbers, group, present)
   count_present(numbers, group, present, group_size)
-  prove count_below(numbers, Int(group) * group_size) == at
-  prove every k in 0..numbers.size { (numbers[k] / group_size == group) == (at <= k < next) }
 }

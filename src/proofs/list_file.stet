@@ -28,24 +28,6 @@ spec fn are_pieces(contents: [u8], starts: [Int], piece_size: Int, parts: [Bitse
     and every at in 0..parts.size { is_piece(contents, starts[at], piece_size, parts[at]) }
 }
 
-spec fn is_word_end(text: [u8], from: Int, end: Int) -> Bool {
-  0 <= min(from, text.size) <= end <= text.size
-    and (end == text.size or text[end].is_space())
-    and every at in from..end { not text[at].is_space() }
-}
-
-proof fn same_cuts(contents: [u8], start: Int, piece_size: Int, text: [u8], from: Int, end: Int) {
-  require is_window(contents, start, piece_size, text), end < piece_size + margin, from <= end
-  require if start == 0 { from == 0 } else { is_word_end(text, 0, from) }
-  require is_word_end(text, piece_size, end)
-  claim text[from..end] == piece_text(contents, start, piece_size)
-
-  offset = min(start, contents.size)
-  prove every at in offset..offset + text.size { contents[at] == text[at - offset] }
-  prove cut_at(contents, start) == offset + from
-  prove cut_at(contents, start + piece_size) == offset + end
-}
-
 spec fn in_turn(jobs: [List<Bitset>]) -> List<Bitset> { jobs.flat_map(job => job) }
 
 // The ids of a list that these pieces are added to in turn, or none if one is out of order.
@@ -71,8 +53,6 @@ proof fn pieces_of_jobs(contents: [u8], jobs: [List<Int>], piece_size: Int, read
   if jobs.size > 0 {
     last = jobs.size - 1
     pieces_of_jobs(contents, jobs[..last], piece_size, read[..last])
-    prove jobs.flat_map(job => job) == jobs[..last].flat_map(job => job) + jobs[last]
-    prove in_turn(read) == in_turn(read[..last]) + read[last]
   }
 }
 
@@ -84,15 +64,10 @@ proof fn read_so_far(contents: [u8], starts: [Int], piece_size: Int, parts: [Bit
   decreases starts.size
 
   last = starts.size - 1
-  if last < 0 {
-    text_model.read_blank(contents[..0])
-  } else if chained(parts[..last]) is some(before) {
+  if last < 0 {} else if chained(parts[..last]) is some(before) {
     read_so_far(contents, starts[..last], piece_size, parts[..last], before)
     from = cut_at(contents, starts[last])
     to = cut_at(contents, starts[last] + piece_size)
-    prove from <= to
-    prove starts[last] + piece_size == starts.size * piece_size
-    prove is_list_of(contents[from..to], parts[last].members())
     pieces.add_text(contents, from, to, before, parts[last].members(), ids)
   }
 }
@@ -104,5 +79,4 @@ proof fn whole_file(contents: [u8], starts: [Int], piece_size: Int, parts: [Bits
   claim is_list_of(contents, ids)
 
   read_so_far(contents, starts, piece_size, parts, ids)
-  prove contents[..cut_at(contents, starts.size * piece_size)] == contents
 }

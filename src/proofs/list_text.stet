@@ -41,27 +41,11 @@ proof fn decimal_is_padded(number: Int, width: Int, room: Int) {
   if width > 1 { decimal_is_padded(number / 10, width - 1, room - 1) }
 }
 
-proof fn four_of(number: Int) {
-  require 0 <= number < 10_000
-  claim padded(number, 4)[0] == '0' + number / 100 / 10
-    and padded(number, 4)[1] == '0' + number / 100 % 10
-  claim padded(number, 4)[2] == '0' + number % 100 / 10
-    and padded(number, 4)[3] == '0' + number % 100 % 10
-
-  unfold padded(number, 4) 5
-}
-
 proof fn split_four(number: Int, width: Int) {
   require number >= 0, width >= 4
   claim padded(number, width) == padded(number / 10_000, width - 4) + padded(number % 10_000, 4)
 
-  last = number % 10_000
   prove number / 10 / 10 / 10 / 10 == number / 10_000
-  prove number % 10 == last % 10 and number / 10 % 10 == last / 10 % 10
-  prove number / 10 / 10 % 10 == last / 10 / 10 % 10
-    and number / 10 / 10 / 10 % 10 == last / 10 / 10 / 10 % 10
-  unfold padded(number, width) 4
-  unfold padded(last, 4) 5
 }
 
 proof fn twelve_digits(id: u32, width: Int) {
@@ -72,15 +56,6 @@ proof fn twelve_digits(id: u32, width: Int) {
 
   decimal_is_padded(id, width, 12)
   split_four(id, 12)
-  split_four(id / 10_000, 8)
-  prove id / 10_000 / 10_000 == id / 100_000_000
-}
-
-proof fn joined_bytes(low: u32, high: u32) {
-  claim every k in 0..4 { byte_of(u64(low) | (u64(high) << 32), k) == byte_of(low, k) }
-  claim every k in 4..8 {
-    byte_of(u64(low) | (u64(high) << 32), k) == byte_of(high, k - 4)
-  }
 }
 
 proof fn shifted_bytes(word: u64, count: Int) {
@@ -95,29 +70,10 @@ proof fn words_by_line(text: [u8]) {
   decreases text.size
 
   end = text.find_or_end('\n')
-  unfold text.parts('\n')
   if end < text.size {
     words_by_line(text[end + 1..])
     text_model.words_of_parts(text, end)
-    text_model.words_of_parts(text[end..], 1)
-    prove text[end..][..1].word_start(0) == 1
-    prove text[end..][..1].word_list().size == 0
-    prove text[end..][1..] == text[end + 1..]
   }
-}
-
-proof fn words_of_line(lines: [List<u8>], at: Int) {
-  spec start = words_of(lines[..at]).size
-  spec end = words_of(lines[..at + 1]).size
-
-  require 0 <= at < lines.size
-
-  claim start <= end <= words_of(lines).size
-    and words_of(lines)[start..end] == lines[at].word_list()
-
-  prove words_of(lines[..at + 1]) == words_of(lines[..at]) + lines[at].word_list()
-  prove lines == lines[..at + 1] + lines[at + 1..]
-  prove words_of(lines) == words_of(lines[..at + 1]) + words_of(lines[at + 1..])
 }
 
 // Whether the first `count` words are a valid list, and these are its ids.
@@ -128,12 +84,6 @@ spec fn are_read(text: [u8], count: Int, ids: [u32]) -> Bool {
     and (every at in 0..count { is_id(text.word_list()[at]) })
     and never_descends(numbers_in(text)[..count])
     and is_set_of(ids, numbers_in(text)[..count])
-}
-
-proof fn no_words_read(text: [u8]) {
-  claim are_read(text, 0, [])
-
-  unfold are_read(text, 0, [])
 }
 
 proof fn read_next_word(text: [u8], done: Int, ids: [u32]) {
@@ -148,27 +98,13 @@ proof fn read_next_word(text: [u8], done: Int, ids: [u32]) {
     are_read(text, done + 1, if ids.last() == id { ids } else { ids + [id] })
   }
 
-  unfold are_read(text, done, ids)
-  unfold are_read(text, done + 1, ids)
-  unfold are_read(text, done + 1, ids + [id])
-  unfold has_only_ids(text)
-  unfold numbers_in(text)
   numbers = numbers_in(text)
-  prove numbers[..done + 1] == numbers[..done] + [id]
   text_model.join_numbers(ids, numbers[..done], [id], [id])
-  prove if never_descends(numbers) { never_descends(numbers[..done + 1]) }
-  prove every other: u32 {
-    numbers[..done + 1].has(other) == (other == id or numbers[..done].has(other))
-  }
 }
 
 proof fn all_words_read(text: [u8], ids: [u32]) {
   require are_read(text, text.word_list().size, ids)
   claim is_list_of(text, ids)
-
-  unfold are_read(text, text.word_list().size, ids)
-  unfold has_only_ids(text)
-  unfold numbers_in(text)
 }
 
 // There's whitespace at `from..start`, and then a word up to `end`, unless the text ends first.
@@ -189,12 +125,7 @@ proof fn scan_word(text: [u8], from: Int, start: Int, end: Int) {
 
   text_model.read_more(text, from, end)
   text_model.read_in_parts(text, end)
-  if start == end {
-    text_model.read_blank(text[from..end])
-  } else {
-    text_model.read_word(text[from..end], start - from)
-    prove text[from..end][start - from..] == word
-  }
+  if start == end {} else { text_model.read_word(text[from..end], start - from) }
 }
 
 proof fn without_repeats(numbers: [u32]) {
@@ -206,15 +137,6 @@ proof fn without_repeats(numbers: [u32]) {
 
   if numbers.size > 0 {
     before = numbers[..numbers.size - 1]
-    last = numbers[numbers.size - 1]
-    kept = before.deduped()
     without_repeats(before)
-    unfold numbers.deduped()
-    prove numbers == before + [last]
-    if is_ascending(kept) {
-      text_model.join_numbers(kept, before, [last], [last])
-    } else {
-      prove kept == ids[..kept.size]
-    }
   }
 }

@@ -47,9 +47,6 @@ spec fn end_of(at: Int, step: Int, count: Int) -> Int {
 
 proof fn next_end(at: Int, step: Int, count: Int) {
   claim end_of(at, step, count + 1) == end_of(at, step, count) + step
-
-  unfold end_of(at, step, count)
-  unfold end_of(at, step, count + 1)
 }
 
 // A byte of the slot that ends at `end`.
@@ -172,29 +169,7 @@ proof fn gather_row(
       layout.cleaned(text, own_end, place) == slots[start + place]
         and slots[start + place] <= layout.limit[place]
     }
-
-    prove every k in 0..8 { digits[8 * n + k] == slots[start + 8 + k] } by {
-      prove digits[32 * row + (8 * (n - 4 * row) + k)] == slots[start + 8 + k]
-    }
   }
-}
-
-proof fn eight_digits(digits: [u8], at: Int) {
-  require 0 <= at, at + 8 <= digits.size
-  claim value_of(digits[at..at + 8]) == value_of_eight(digits, at)
-
-  prove value_of(digits[at..at]) == 0
-  prove every k in 0..8 {
-    value_of(digits[at..at + k + 1]) == value_of(digits[at..at + k]) * 10 + digits[at + k]
-  }
-
-  prove value_of(digits[at..at + 2]) == Int(digits[at]) * 10 + digits[at + 1]
-  prove value_of(digits[at..at + 4])
-    == (value_of(digits[at..at + 2]) * 10 + digits[at + 2]) * 10 + digits[at + 3]
-  prove value_of(digits[at..at + 6])
-    == (value_of(digits[at..at + 4]) * 10 + digits[at + 4]) * 10 + digits[at + 5]
-  prove value_of(digits[at..at + 8])
-    == (value_of(digits[at..at + 6]) * 10 + digits[at + 6]) * 10 + digits[at + 7]
 }
 
 proof fn read_half(
@@ -214,27 +189,10 @@ proof fn read_half(
   require every k in 0..16 { batch[skipped + k] == values[k] +% layout.base }
   claim are_read(layout, text, at, batch, skipped + 16)
 
-  prove every place in 0..slot_bytes { layout.limit[place] <= 9 }
-  prove every k in 0..128 { digits[k] <= 9 } by {
-    n = k / 8
-    end = end_of(at, layout.record_size, skipped + n + 1)
-    prove digits[8 * n..8 * n + 8][k % 8] == layout.cleaned(text, end, 8 + k % 8)
-    prove layout.fits(text, end)
-  }
+  prove every k in 0..128 { digits[k] <= 9 }
 
   prove every n in 0..16 {
     batch[skipped + n] == layout.base + value_of(digits[8 * n..8 * n + 8])
-  } by {
-    eight_digits(digits, 8 * n)
-    prove values[n] < 100_000_000
-  }
-
-  prove every n in skipped..skipped + 16 {
-    end = end_of(at, layout.record_size, n + 1)
-    layout.fits(text, end) and batch[n] == layout.base + value_of(layout.last_eight(text, end))
-  } by {
-    k = n - skipped
-    prove batch[skipped + k] == layout.base + value_of(digits[8 * k..8 * k + 8])
   }
 }
 
@@ -303,25 +261,11 @@ proof fn read_record(layout: Layout, first: [u8], text: [u8], end: Int) {
 
   gap = first.word_start(0)
   word = record[gap..]
-  high = max(word.size - 8, 0)
   like_first(layout, first, text, end)
-  prove every k in 0..record.size {
-    record[k].is_space() == (k < gap) and record[k].is_digit() == (k >= gap)
-  }
-
-  prove word[..high] == first[gap..][..high]
-  prove every k in 0..8 { layout.last_eight(text, end)[k] == last_digits(word, 8)[k] } by {
-    place = first.size - 8 + k
-    if place >= 0 {
-      prove layout.cleaned(text, end, slot_bytes - first.size + place)
-        == if place >= gap { record[place] - '0' } else { 0 }
-    }
-  }
 
   prove layout.last_eight(text, end) == last_digits(word, 8)
   split_number(word, 8)
   split_number(first[gap..], 8)
-  prove 10.power(8) == 100_000_000
   prove value_of_digits(word, 10) == number < 4_200_000_000
   text_model.read_word(record, gap)
 }
@@ -339,12 +283,8 @@ proof fn read_records(layout: Layout, first: [u8], text: [u8], at: Int, batch: [
 
   if count > 0 {
     start = end_of(at, layout.record_size, count - 1)
-    next_end(at, layout.record_size, count - 1)
     read_records(layout, first, text, at, batch, count - 1)
-    prove layout.fits(text, end)
-      and batch[count - 1] == layout.base + value_of(layout.last_eight(text, end))
     like_first(layout, first, text, end)
-    prove text[start..end][0] == first[0]
     read_record(layout, first, text, end)
     text_model.read_more(text, start, end)
   }

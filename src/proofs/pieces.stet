@@ -31,12 +31,6 @@ spec fn are_passed_common(
   }
 }
 
-proof fn none_passed(first: Pieces, second: Pieces) {
-  claim are_passed_common([], first, 0, second, 0)
-
-  unfold are_passed_common([], first, 0, second, 0)
-}
-
 // A piece has the list's ids from after the piece before it, up to its own last.
 proof fn ids_of_piece(list: Pieces, at: Int) {
   spec ids = list.all[at].members()
@@ -50,8 +44,6 @@ proof fn ids_of_piece(list: Pieces, at: Int) {
   }
 
   bitset.place_of_part(list.all, at)
-  prove ids == list.members()[list.size_of(at)..list.size_of(at + 1)]
-  model.ids_between(list.members(), list.size_of(at), list.size_of(at + 1))
 }
 
 proof fn pass_piece(answer: [u32], first: Pieces, first_at: Int, second: Pieces, second_at: Int) {
@@ -74,11 +66,7 @@ proof fn pass_piece(answer: [u32], first: Pieces, first_at: Int, second: Pieces,
   unfold are_passed_common(answer + added, first, first_at, second, second_at + 1)
   ids_of_piece(first, first_at)
   ids_of_piece(second, second_at)
-  prove one.has(one[one.size - 1]) and other.has(other[other.size - 1])
   prove added.size == 0 or added.has(added[0])
-  low = highest_passed(first, first_at, second, second_at)
-  prove every id in answer { id <= low } by { prove answer.has(id) }
-  prove every id in added { low < id } by { prove added.has(id) }
   model.join_ascending(answer, added)
 }
 
@@ -87,9 +75,6 @@ proof fn all_passed(answer: [u32], first: Pieces, first_at: Int, second: Pieces,
   require are_passed_common(answer, first, first_at, second, second_at)
   claim answer == common_ids(first.members(), second.members())
 
-  unfold are_passed_common(answer, first, first_at, second, second_at)
-  model.split_at(first.members(), first.members().size)
-  model.split_at(second.members(), second.members().size)
   model.only_intersection(answer, first.members(), second.members())
 }
 
@@ -104,10 +89,6 @@ pub proof fn add_text(text: [u8], from: Int, to: Int, ids: [u32], more: [u32], b
   more_numbers = text_model.numbers_in(text[from..to])
   text_model.read_more(text, from, to)
   text_model.join_numbers(ids, numbers, more, more_numbers)
-  prove every id: u32 { both.has(id) == (ids.has(id) or more.has(id)) }
-  prove every id: u32 {
-    (numbers + more_numbers).has(id) == (numbers.has(id) or more_numbers.has(id))
-  }
 }
 
 proof fn refuse_text(text: [u8], from: Int, to: Int, ids: [u32], more: [u32]) {
@@ -118,12 +99,4 @@ proof fn refuse_text(text: [u8], from: Int, to: Int, ids: [u32], more: [u32]) {
 
   text_model.part_of_list(text, from, to)
   text_model.read_more(text, from, to)
-  if is_list(text[from..to]) {
-    text_model.join_numbers(
-      ids,
-      text_model.numbers_in(text[..from]),
-      more,
-      text_model.numbers_in(text[from..to]),
-    )
-  }
 }

@@ -15,20 +15,13 @@ spec fn is_stretch_for(row: [u32], at: Int, size: Int, id: u32) -> Bool {
 
 proof fn halve_stretch(row: [u32], at: u32, step: u32, id: u32) {
   require step >= 1, is_stretch_for(row, at, 2 * step, id)
-  claim at | (step - 1) == at + step - 1 and at | step == at + step by { cases at, step }
+  claim at | (step - 1) == at + step - 1 and at | step == at + step
   claim is_stretch_for(row, if row[2 * (at + step) - 1] < id { at + step } else { at }, step, id)
 }
 
 proof fn only_pair(row: [u32], at: Int, id: u32) {
   require is_ascending(row), is_stretch_for(row, at, 1, id)
   claim (min(row[2 * at] ^ id, row[2 * at + 1] ^ id) == 0) == row.has(id)
-
-  prove row.has(id) == (row[2 * at] == id or row[2 * at + 1] == id)
-}
-
-proof fn halves_of_mask(mask: u16) {
-  claim every k in 0..8 { has_bit(u8.wrap(mask), k) == has_bit(mask, k) }
-  claim every k in 0..8 { has_bit(u8.wrap(mask >> 8), k) == has_bit(mask, 8 + k) }
 }
 
 proof fn lanes_are_low(mask: u8) {
@@ -36,7 +29,6 @@ proof fn lanes_are_low(mask: u8) {
   claim every k in 0..mask.count_ones() { nth_bit(mask, k) < 8 }
 
   bit_model.bits_in_order(mask)
-  prove every bit in 8..64 { not has_bit(mask, bit) }
 }
 
 // Whether `kept` has just the ids that have a bit in `mask`, in order.

@@ -72,14 +72,6 @@ proof fn starts_ascend(row: [u64], at: Int) {
   require 0 <= at < row.size
   claim every other in 0..at { ids_before(row, other + 1) <= ids_before(row, at) }
   claim every other in at + 1..row.size { ids_before(row, at + 1) <= ids_before(row, other) }
-
-  prove every other in 0..at { ids_before(row, other + 1) <= ids_before(row, at) } by {
-    bit_model.ids_before_grows(row, other + 1, at)
-  }
-
-  prove every other in at + 1..row.size { ids_before(row, at + 1) <= ids_before(row, other) } by {
-    bit_model.ids_before_grows(row, at + 1, other)
-  }
 }
 
 proof fn place_lowest(before: [u32], out: [u32], numbers: [u32], row: [u64], at: Int, lowest: Int) {
@@ -94,13 +86,7 @@ proof fn place_lowest(before: [u32], out: [u32], numbers: [u32], row: [u64], at:
 
   claim are_placed(out, numbers, row, at + 1, lowest, 0)
 
-  unfold are_placed(before, numbers, row, at, lowest, 0)
-  unfold are_placed(out, numbers, row, at + 1, lowest, 0)
-  starts_ascend(row, at)
   bit_model.place_of_word(numbers, row, at)
-  prove every i in start..min(start + lowest, ids_before(row, at + 1)) {
-    out[i] == word_ids(first_id_of(numbers[at]), row[at])[i - start]
-  }
 }
 
 proof fn place_rest(
@@ -146,7 +132,6 @@ proof fn all_placed(out: [u32], numbers: [u32], row: [u64], done: Int, lowest: I
 
   claim out[..answer.size] == answer
 
-  unfold are_placed(out, numbers, row, row.size, lowest, done)
   bit_model.unpacked_prefix(numbers, row, row.size)
   prove every at in 0..row.size + 1 {
     every i in 0..ids_before(row, at) { i < answer.size and out[i] == answer[i] }
@@ -157,21 +142,6 @@ spec fn low_bytes(word: u64, count: Int) -> u64 {
   if 0 <= count < 8 { word & ((u64(1) << (8 * count)) - 1) } else { word }
 }
 
-proof fn byte_bits(word: u64, place: Int) {
-  require 0 <= place < 8
-  claim every bit in 0..64 {
-    has_bit(low_bytes(word, place), bit) == (bit < 8 * place and has_bit(word, bit))
-  }
-
-  claim every bit in 0..64 {
-    has_bit(low_bytes(word, place + 1), bit) == (bit < 8 * place + 8 and has_bit(word, bit))
-  }
-
-  claim every bit in 0..64 {
-    has_bit(byte_of(word, place), bit) == (bit < 8 and has_bit(word, 8 * place + bit))
-  }
-}
-
 proof fn one_more_byte(word: u64, first_id: u32, place: Int) {
   require first_id % word_bits == 0, 0 <= place < 8
   claim word_ids(first_id, low_bytes(word, place + 1))
@@ -179,7 +149,6 @@ proof fn one_more_byte(word: u64, first_id: u32, place: Int) {
       + word_ids(first_id + u32(8 * place), byte_of(word, place))
   claim low_bytes(word, place + 1).count_ones() <= word.count_ones()
 
-  byte_bits(word, place)
   lower = word_ids(first_id, low_bytes(word, place))
   own = word_ids(first_id + u32(8 * place), byte_of(word, place))
   both = word_ids(first_id, low_bytes(word, place + 1))
@@ -230,18 +199,6 @@ spec fn are_marks(marks: [u8], ids: [u32], from: Int) -> Bool {
   }
 }
 
-proof fn all_marked(marks: [u8], ids: [u32]) {
-  require marks.size == window_ids, is_window(ids), has_marked(marks, ids, ids.size)
-  claim are_marks(marks, ids, ids[0] / word_bits)
-
-  prove every id in ids { id == window_start(ids) + id % window_ids and id >= ids[0] }
-}
-
-proof fn marks_are_cleared(marks: [u8], ids: [u32]) {
-  require is_window(ids), are_marks(marks, ids, ids[ids.size - 1] / word_bits + 1)
-  claim is_clear(marks)
-}
-
 proof fn add_window(ids: [u32], done: Int, size: Int, first: u32, before: [u64], words: [u64]) {
   require is_ascending(ids), 0 <= done, 0 < size, done + size <= ids.size, starts_word(ids, done)
   require words.size == before.size
@@ -255,19 +212,6 @@ proof fn add_window(ids: [u32], done: Int, size: Int, first: u32, before: [u64],
   }
 
   claim every at in 0..words.size { is_word_for(ids[..done + size], first + at, words[at]) }
-
-  window = ids[done..done + size]
-  prove every id: u32 {
-    ids[..done + size].has(id) == (ids[..done].has(id) or window.has(id))
-  }
-
-  prove every id: u32 {
-    if ids[..done].has(id) { id / word_bits < ids[done] / word_bits }
-  }
-
-  prove every id: u32 {
-    if window.has(id) { ids[done] <= id <= ids[done + size - 1] }
-  }
 }
 
 pub proof fn consecutive_unpack(ids: [u32], words: [u64]) {
@@ -278,7 +222,6 @@ pub proof fn consecutive_unpack(ids: [u32], words: [u64]) {
 
   first = ids[0] / word_bits
   numbers = counting(first, words.size)
-  bit_model.counting_ascends(first, words.size)
   prove every id in ids { numbers[id / word_bits - first] == id / word_bits }
   bit_model.unpacks_to(numbers, words, ids)
 }
@@ -302,29 +245,6 @@ proof fn pack_word(numbers: [u32], words: [u64], ids: [u32], number: u32, word: 
   }
 
   zero_has_no_bits()
-  prove every id in ids {
-    if id / word_bits == number { has_bit(word, id % word_bits) }
-  }
-}
-
-proof fn finish_word(numbers: [u32], words: [u64], ids: [u32], done: Int, word: u64) {
-  require is_ascending(ids), 0 < done < ids.size, starts_word(ids, done), word != 0
-  require is_packed_below(numbers, words, ids, ids[done - 1] / word_bits)
-  require is_word_for(ids[..done], ids[done - 1] / word_bits, word)
-  claim is_packed_below(
-    numbers + [ids[done - 1] / word_bits],
-    words + [word],
-    ids,
-    ids[done] / word_bits,
-  )
-
-  number = ids[done - 1] / word_bits
-  prove every id: u32 {
-    if id / word_bits == number { ids.has(id) == ids[..done].has(id) }
-  }
-
-  pack_word(numbers, words, ids, number, word)
-  prove every id in ids { id <= ids[done - 1] or id >= ids[done] }
 }
 
 proof fn add_bit(ids: [u32], done: Int, number: u32, word: u64) {
@@ -336,13 +256,6 @@ proof fn add_bit(ids: [u32], done: Int, number: u32, word: u64) {
   claim next != 0 and is_word_for(ids[..done + 1], id / word_bits, next)
 
   with_bit(word, id / word_bits != number, id % word_bits)
-  prove every other: u32 {
-    ids[..done + 1].has(other) == (other == id or ids[..done].has(other))
-  }
-
-  prove every other: u32 {
-    if ids[..done].has(other) { other / word_bits <= number }
-  }
 }
 
 proof fn with_bit(word: u64, is_new: Bool, bit: Int) {
@@ -360,8 +273,6 @@ proof fn all_packed(numbers: [u32], words: [u64], ids: [u32], limit: Int) {
   require is_packed_below(numbers, words, ids, limit)
   claim is_packed(numbers, words, ids)
 
-  prove every id in ids { id <= ids[ids.size - 1] }
-
   bit_model.unpacks_to(numbers, words, ids)
 }
 
@@ -376,12 +287,5 @@ proof fn pack_more(numbers: [u32], words: [u64], count: Int, ids: [u32], done: I
   if 0 < count < words.size {
     bit_model.last_of_words(numbers[..count], words[..count])
     bit_model.first_of_words(numbers[count..], words[count..])
-    prove numbers[count - 1] < numbers[count]
-    prove every at in 0..count { numbers[at] <= numbers[count - 1] }
-    prove every at in count..words.size { numbers[count] <= numbers[at] } by {
-      prove numbers[count..][0] <= numbers[count..][at - count]
-    }
-
-    model.join_ascending(numbers[..count], numbers[count..])
   }
 }
