@@ -34,7 +34,8 @@
   long one. To tune for ids that cluster, use `tune-on`.
 - `tune` refuses a `--size` and `--max-spacing` whose product is above two thirds of 2^32.
 - The table is replaced whole or not at all, and `--out` can't be one of the lists.
-- `tune-on` reads a file once, however many pairs it's in. A pipe is read each time that it's named.
+- A file or a pipe is read once, and is the same list however often it's named, by any names. A
+  terminal is read each time that it's named.
 - A query prints nothing unless both lists are valid.
 - A loaded list takes 8 bytes for each 64-id word of its range, or if most of those are empty, 12
   for each that isn't and up to 4 for each id. While its group is timed, it takes that again, and a

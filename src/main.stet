@@ -61,6 +61,31 @@ fn load_list(file: cli.File) -> Pieces {
   }
 }
 
+// Returns what identifies a file or a pipe by any of its names. A device has none, since another
+// list can be typed at a terminal each time that it's read.
+fn identity_of(file: cli.File) -> (Int, Int)? {
+  stat = try (io.stat(file.path()) catch e { fail Failure.bad_input("{e.unquoted()}") })
+  if stat.kind is :char_device { none } else { (stat.device, stat.inode) }
+}
+
+// Returns the lists, and each file's position among them. One that's named several times is read
+// once. That saves time, and a pipe would have nothing left to give.
+fn load_lists(files: [cli.File]) -> (List<Pieces>, List<Size>) {
+  var lists = List<Pieces>(), positions = List<Size>(), loaded = Map<(Int, Int), Size>()
+  for file in files {
+    at = if identity_of(file) is some(identity) {
+      loaded.get_or_insert(identity, lists.size)
+    } else {
+      lists.size
+    }
+
+    if at == lists.size { lists.push(load_list(file)) }
+    positions.push(at)
+  }
+
+  (lists, positions)
+}
+
 fn load_table(file: cli.File) -> Table {
   text = io.read(file.path()) catch e { fail Failure.bad_input("{e.unquoted()}") }
   dispatch.parse(text) catch e { fail Failure.bad_input("{file.text()}: {e}") }
@@ -120,26 +145,9 @@ fn tune(options: TuneOptions) {
   save_and_report(Timings { rows }, options.out.path())
 }
 
-// Returns what identifies a regular file by any of its names. Anything else, such as a pipe, may
-// give another list each time that it's read.
-fn identity_of(file: cli.File) -> (Int, Int)? {
-  stat = try (io.stat(file.path()) catch e { fail Failure.bad_input("{e.unquoted()}") })
-  if stat.kind is :file { (stat.device, stat.inode) } else { none }
-}
-
-// A file that's in several pairs is read once.
 fn tune_on(files: [cli.File], options: TuneOnOptions) {
-  var lists = List<Pieces>(), positions = List<Size>(), loaded = Map<(Int, Int), Size>()
+  (lists, positions) = load_lists(files)
   for file in files {
-    at = if identity_of(file) is some(identity) {
-      loaded.get_or_insert(identity, lists.size)
-    } else {
-      lists.size
-    }
-
-    if at == lists.size { lists.push(load_list(file)) }
-    positions.push(at)
-
     is_out = io.is_same_file(file.path(), options.out.path()) catch e {
       fail Failure.bad_input("{e.unquoted()}")
     }
@@ -157,8 +165,9 @@ fn tune_on(files: [cli.File], options: TuneOnOptions) {
 }
 
 fn run_query(first_file: cli.File, second_file: cli.File, options: QueryOptions) {
-  first = load_list(first_file)
-  second = load_list(second_file)
+  (lists, positions) = load_lists([first_file, second_file])
+  first = lists[positions[0]]
+  second = lists[positions[1]]
   method = if options.table_file is some(file) {
     load_table(file).choose(first.extent(), second.extent())
   } else {
