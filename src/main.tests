@@ -1,6 +1,8 @@
 // These tests run the real main on a simulated machine.
 import random
-import server/scenarios { CommandResult, check_all_or_nothing, read_file, run_command, write_file }
+import server/scenarios {
+  CommandResult, check_all_or_nothing, main_host, read_file, run_command, write_file,
+}
 import ./samples { random_pair }
 
 const table_text = `
@@ -195,6 +197,13 @@ test "a table that can't be saved is reported" with scenarios {
   with_tool(() => {
     expect run_command("tune-on odd primes --out nowhere/table")
       == CommandResult { exit_code: 3, stderr: "postings: nowhere/table: no such file or folder\n" }
+  })
+}
+
+test "an --out that can't be looked at isn't blamed on the lists" with scenarios {
+  with_tool(() => {
+    main_host().edit_disk(disk => { disk.denied = ["table"] })
+    expect run_command("tune-on odd primes --out table").exit_code == 3
   })
 }
 
