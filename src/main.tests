@@ -207,6 +207,20 @@ test "an --out that can't be looked at isn't blamed on the lists" with scenarios
   })
 }
 
+test "whatever is wrong with --out, both ways of tuning name it and exit with 3" with scenarios {
+  with_tool(() => {
+    write_file("folder/inside", "")
+    main_host().edit_disk(disk => { disk.denied = ["denied"] })
+    for command in ["tune --size 2 --max-spacing 1", "tune-on odd primes"] {
+      for out in ["nowhere/table", "folder", "seven/table", "denied", "x".repeat(300)[..]] {
+        result = run_command("{command} --out {out}")
+        expect result.exit_code == 3 and result.stdout == ""
+        expect result.stderr.starts_with("postings: {out.first_bytes(20)}")
+      }
+    }
+  })
+}
+
 test "whatever fails, the table is the old one or the new one" with scenarios {
   with_tool(() => check_all_or_nothing("tune-on odd primes --out table", reads: [
     "query odd primes --table table --explain",
