@@ -148,8 +148,9 @@ fn tune(options: TuneOptions) {
 fn tune_on(files: [cli.File], options: TuneOnOptions) {
   (lists, positions) = load_lists(files)
   for file in files {
+    // The list has just been read, so it's --out that can't be looked at.
     is_out = io.is_same_file(file.path(), options.out.path()) catch e {
-      fail Failure.bad_input("{e.unquoted()}")
+      fail Failure.write_failed("{e.unquoted()}")
     }
 
     if is_out { fail Failure.bad_input("--out is one of the lists") }
