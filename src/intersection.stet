@@ -8,12 +8,26 @@ import ./postings { Postings, by_size }
 
 pub type Method = merge | gallop | bitset
 
+// Whether this method has been run, and no other. They all give the same answer, so no claim about
+// that would notice if they were mixed up.
+pub spec fn runs_only(method: Method) -> Bool {
+  match method {
+    :merge =>
+      search.merge called and search.gallop never called and bitset_and.intersect never called
+    :gallop =>
+      search.gallop called and search.merge never called and bitset_and.intersect never called
+    :bitset =>
+      bitset_and.intersect called and search.merge never called and search.gallop never called
+  }
+}
+
 // Writes the ids that are in both lists to the start of `out`, and returns how many there are.
 // What it leaves in the rest of `out` means nothing.
 pub fn intersect_into(method: Method, first: Postings, second: Postings, edit out: [u32]) -> Size {
   require out.size >= min(first.size(), second.size())
   claim result <= out.size and is_intersection(out[..result], first.ids(), second.ids())
   claim if first.ids().is_empty() or second.ids().is_empty() { result == 0 }
+  claim runs_only(method)
   claim never allocates
   claim never frees
   claim never panics
@@ -33,6 +47,7 @@ pub fn intersect_into(method: Method, first: Postings, second: Postings, edit ou
 // The same, into a new list.
 pub fn intersect(method: Method, first: Postings, second: Postings) -> List<u32> {
   claim is_intersection(result, first.ids(), second.ids())
+  claim runs_only(method)
 
   collect(
     min(first.size(), second.size()),
@@ -43,6 +58,7 @@ pub fn intersect(method: Method, first: Postings, second: Postings) -> List<u32>
 // The same, for two pieces of lists as they're loaded. Only what the method needs is unpacked.
 pub fn intersect_pieces(method: Method, first: Bitset, second: Bitset) -> List<u32> {
   claim is_intersection(result, first.members(), second.members())
+  claim runs_only(method)
 
   if method is :bitset {
     return collect(

@@ -166,6 +166,17 @@ fn tune_on(files: [cli.File], options: TuneOnOptions) {
 }
 
 fn run_query(first_file: cli.File, second_file: cli.File, options: QueryOptions) {
+  // The method is the one that the user named, or that the table chose for these lists.
+  claim before print_common_ids(method, first, second) {
+    if options.table_file is none {
+      options.method == method
+    } else {
+      any Table.choose(_, one, other) returned chosen {
+        chosen == method and one.is_of(first.members()) and other.is_of(second.members())
+      }
+    }
+  }
+
   (lists, positions) = load_lists([first_file, second_file])
   first = lists[positions[0]]
   second = lists[positions[1]]

@@ -24,6 +24,7 @@ pub fn all_lines(method: Method, first: Pieces, second: Pieces) -> List<u8> {
 // Returns the part of the answer for one of `pieces.overlaps`.
 pub fn common_lines(method: Method, first: Pieces, second: Pieces, at: (Size, Size)) -> List<u8> {
   claim result == lines_of_pair(first, second, at)
+  claim intersection.runs_only(method)
 
   ids = intersection.intersect_pieces(method, first.all[at.0], second.all[at.1])
   proof model.only_intersection(ids, first.all[at.0].members(), second.all[at.1].members())
