@@ -151,6 +151,15 @@ fn measure_group(
   time_per_method: Duration,
   edit cells: Map<(Int, Int), Cell>,
 ) {
+  // Every pair is checked, and nothing is timed until they've all passed.
+  claim if succeeds {
+    every pair in members { check_agreement(pair, _) returned _ }
+  }
+
+  claim before time_group(timed, _, _) {
+    every pair in timed { check_agreement(pair, _) returned _ }
+  }
+
   for pair in members {
     check_agreement(
       pair,
