@@ -42,3 +42,9 @@ test "a long file is read in pieces, or whole if a word is too long for that" {
 test "a mistake where a long file's pieces meet is reported on its line" {
   expect read_long_file("70\n\n6") fails InvalidList { line_number: 4, problem: :out_of_order }
 }
+
+// Reading it whole gives the same ids, but takes many times the memory.
+test "an ordinary long file is never read whole" {
+  expect read_long_file("123456") == [5, 123_456, 900_000]
+  expect Fs.read never called
+}
