@@ -4,7 +4,17 @@
 - **Does the time to build a bitset count?** The spec doesn't say. Here it doesn't: each list keeps
   its bitset from when it's loaded, as an index would. Nor does the time to unpack a list's ids,
   which the merge and galloping need. The `query` command loads its lists as bitsets, so it does
-  that unpacking each time that it uses one of those two.
+  that unpacking each time that it uses one of those two. So the table fits `intersect_into`, and
+  not the command: in 16 trial pairs `query --method bitset` was always quickest, and the table's
+  choice took up to a fifth longer. Tuning could time the unpacking too, but then the table would
+  no longer fit a caller who keeps both forms.
+- **Should `tune-on` vary the pairs that it's given?** It repeats them as they are, so with few
+  pairs in a group the processor learns the merge's branches. With one pair at a ratio of 2,000 the
+  merge took 12 us and beat galloping's 23. With 64 such pairs it took 30 us, and lost to 26. It
+  could make up more short lists like yours, but then the times wouldn't be those of your data.
+- **Should `--out` take a pipe?** It refuses one, since a pipe can't be replaced whole, and
+  `/dev/stdout` gets the report after the table. It could write to them, and put the report on
+  standard error.
 - **May an input repeat an id, or be out of order?** The spec only calls the inputs sorted. A
   repeated id counts once. A list that's out of order is refused, since it's probably damaged.
 - **How large is a document id?** Here it's from 0 to 4,294,967,295.
@@ -33,7 +43,8 @@
 - Generated ids are spread evenly at random, and about a quarter of a short list is drawn from the
   long one. To tune for ids that cluster, use `tune-on`.
 - `tune` refuses a `--size` and `--max-spacing` whose product is above two thirds of 2^32.
-- The table is replaced whole or not at all, and `--out` can't be one of the lists.
+- The table is replaced whole or not at all, and `--out` can't be one of the lists. If it can't be
+  written, that's usually only found after the timing, and no report is printed.
 - A file or a pipe is read once, and is the same list however often it's named, by any names. A
   terminal is read each time that it's named.
 - A query prints nothing unless both lists are valid.
