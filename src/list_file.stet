@@ -22,14 +22,22 @@ pub fn read(path: Path) -> Pieces {
   // A pipe can only be read once, and in order.
   if io.stat(path) is some(stat) and stat.kind is :file and stat.size > piece_bytes {
     // If anything goes wrong, reading the file whole will either succeed or say just what's wrong.
-    if (read_in_pieces(path, piece_bytes) catch _ { none }) is some(list) { return list }
+    if (read_in_pieces(io.open(path), piece_bytes) catch _ { none }) is some(list) { return list }
   }
 
   pieces.parse(io.read(path))
 }
 
-fn read_in_pieces(path: Path, piece_size: Size) -> Pieces {
-  file = io.open(path)
+// The same, for an ordinary file that's already open.
+pub fn read_opened(file: io.File) -> Pieces {
+  if file.size() > piece_bytes {
+    if (read_in_pieces(file, piece_bytes) catch _ { none }) is some(list) { return list }
+  }
+
+  pieces.parse(file.read_all())
+}
+
+fn read_in_pieces(file: io.File, piece_size: Size) -> Pieces {
   file.fail_if_changed(() => read_open_file(file, piece_size))
 }
 

@@ -8,7 +8,7 @@ with Fs, Disk, FileInfo, FileControl = FakeDisk.new()
 
 fn ids_in_pieces(text: [u8], piece_size: Size) -> List<u32> {
   Fs.files["list"] = copy text
-  Postings.of_pieces(read_in_pieces("list", piece_size)).ids().list()
+  Postings.of_pieces(read_in_pieces(io.open("list"), piece_size)).ids().list()
 }
 
 test "a file may be cut anywhere" {

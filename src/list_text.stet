@@ -15,6 +15,10 @@ pub table Problem | message: LogLine {
 
 pub data InvalidList { line_number: Int, problem: Problem }
 
+pub fn InvalidList.message(self, file_name: Str) -> Text {
+  "{file_name}: line {@line_number}: {@problem.message}"
+}
+
 // Reads a word at a time. This defines the format, and finds the line that a mistake is on. A
 // repeated id counts once.
 pub fn plain_parse(text: [u8]) -> List<u32> {

@@ -56,7 +56,7 @@ fn load_list(file: cli.File) -> Pieces {
   list_file.read(file.path()) catch e {
     fail Failure.bad_input(match e {
       io.Error(error) => "{error.unquoted()}"
-      InvalidList(invalid) => "{file.text()}: line {invalid.line_number}: {invalid.problem.message}"
+      InvalidList(invalid) => invalid.message(file.text())
     })
   }
 }

@@ -1,0 +1,58 @@
+// A folder that has a list for each word. A list is read when it's first needed, and then kept.
+import io
+import system
+import ./list_file
+import ./list_text { InvalidList }
+import ./postings { Postings }
+
+// What a word turned out to have. A bad list holds the message for the user.
+pub type Entry = list(Frozen<Postings>) | bad(Text)
+
+// All the words that have no file share `empty`. `names` is the folder's latest listing, if any.
+pub type Index {
+  folder: io.Folder,
+  pub readonly entries: Map<List<u8>, Entry>,
+  empty: Frozen<Postings>,
+  names: Set<Text>,
+}
+
+pub fn Index.open(path: Path) -> Index {
+  Index {
+    folder: io.Folder.open_to_read(path),
+    entries: Map(),
+    empty: Frozen.of(Postings.of([])),
+    names: Set(),
+  }
+}
+
+// Gives the word an entry, unless it has one.
+pub fn Index.load(edit self, word: [u8]) {
+  if @entries.has(word) { return }
+  name = system.decode_file_name(word)
+  entry: Entry = :list(@read(name)) catch e {
+    :bad(match e {
+      io.Error(error) => "{error.unquoted()}"
+      InvalidList(invalid) => invalid.message(@folder.name_of(name))
+    })
+  }
+
+  @entries[copy word] = entry
+}
+
+fn Index.read(edit self, name: Str) -> Frozen<Postings> {
+  if name.has('/') or not @has_file(name) { return @empty }
+  Frozen.of(Postings.of_pieces(list_file.read_opened(@folder.open(name))))
+}
+
+// Whether an ordinary file has exactly this name. A link doesn't count, since it can lead anywhere.
+fn Index.has_file(edit self, name: Str) -> Bool {
+  // No file can have a name that's invalid, such as `..` or one that's too long.
+  stat = @folder.stat(name) catch io.Error { reason: :invalid, .. } { none }
+  if stat?.kind != :file { return false }
+
+  // A disk that ignores case also finds `dog` by the name `Dog`. Only a listing can tell, but that
+  // takes too long to do for every word.
+  if not (@folder.exists(name.lower_ascii()) and @folder.exists(name.upper_ascii())) { return true }
+  if not @names.has(name) { @names = Set.of(@folder.list_names()) }
+  @names.has(name)
+}
