@@ -5,6 +5,7 @@ import ./bitset { members_of }
 import ./model { is_ascending }
 import ./order
 import ./pieces { Pieces }
+import ./shape { Extent }
 
 // A block is one line of the processor's cache.
 pub const block_size = 16
@@ -55,6 +56,13 @@ pub fn IdList.of_pieces(list: Pieces) -> IdList {
   })
 
   IdList { ends: ends_of(ids), ids }
+}
+
+pub fn IdList.extent(self) -> Extent {
+  claim result.is_of(@ids)
+
+  first = @ids.first() else return Extent { size: 0, span: 0 }
+  Extent { size: @ids.size, span: Int(@ids[@ids.size - 1]) - first + 1 }
 }
 
 fn ends_of(ids: [u32]) -> List<u32> {

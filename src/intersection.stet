@@ -67,8 +67,17 @@ pub fn intersect_pieces(method: Method, first: Bitset, second: Bitset) -> List<u
     )
   }
 
-  var short = IdList.of(first.ids_within(second)), long = IdList.of(second.ids_within(first))
-  if short.ids.size > long.ids.size { swap(edit short, edit long) }
+  intersect_lists(method, IdList.of(first.ids_within(second)), IdList.of(second.ids_within(first)))
+}
+
+// The same, by a method that needs only the lists' ids.
+pub fn intersect_lists(method: Method, first: IdList, second: IdList) -> List<u32> {
+  require method is not :bitset
+  claim is_intersection(result, first.ids, second.ids)
+  claim runs_only(method)
+
+  short = if first.ids.size <= second.ids.size { first } else { second }
+  long = if first.ids.size <= second.ids.size { second } else { first }
   collect(short.ids.size, (edit out) => if method is :merge {
     search.merge(short, long, edit out)
   } else {

@@ -37,8 +37,7 @@ pub fn Postings.size(self) -> Size { @list.ids.size }
 pub fn Postings.extent(self) -> Extent {
   claim result.is_of(@ids())
 
-  first = @ids().first() else return Extent { size: 0, span: 0 }
-  Extent { size: @size(), span: Int(@ids()[@size() - 1]) - first + 1 }
+  @list.extent()
 }
 
 // Returns the shorter list and then the longer one. If they tie, they keep their order.

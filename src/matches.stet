@@ -1,0 +1,64 @@
+// The ids that match a query so far.
+import ./bitset { Bitset }
+import ./id_list { IdList }
+import ./intersection { Method }
+import ./postings { Postings }
+import ./shape { Extent }
+
+// They stay in the form that the last step gave, and are only converted if the next needs another.
+pub type Matches = whole(Frozen<Postings>) | listed(IdList)
+
+pub fn Matches.extent(self) -> Extent { @with_list(list => list.extent()) }
+
+pub fn Matches.size(self) -> Size { @extent().size }
+
+pub inline fn Matches.with_list<R, E>(self, use: fn(IdList) -> R fails E) -> R {
+  match self {
+    :whole(postings) => use(postings.value.list)
+    :listed(list) => use(list)
+  }
+}
+
+inline fn Matches.with_bits<R: Owned>(self, use: fn(Bitset) -> R) -> R {
+  match self {
+    :whole(postings) => use(postings.value.bits)
+    :listed(list) => use(Bitset.of(list.ids))
+  }
+}
+
+// Returns the matches that are also in `other`.
+pub fn Matches.within(self, method: Method, other: Postings) -> Matches {
+  :listed(
+    IdList.of(
+      if method is :bitset {
+        @with_bits(bits => intersection.intersect_pieces(:bitset, bits, other.bits))
+      } else {
+        @with_list(list => intersection.intersect_lists(method, list, other.list))
+      }
+    )
+  )
+}
+
+// Returns the matches that aren't in `other`. Galloping finds those that are, so it matters little
+// how long `other` is.
+pub fn Matches.without(self, other: Postings) -> Matches {
+  @with_list(list => {
+    common = intersection.intersect_lists(:gallop, list, other.list)
+    Matches.listed(IdList.of(subtract(list.ids, common)))
+  })
+}
+
+// `part` has some of the ids, in the same order. Returns the others.
+fn subtract(ids: [u32], part: [u32]) -> List<u32> {
+  var kept = ids.list(), count: Size = 0, removed: Size = 0
+  for id in ids {
+    // Every id is written, and only the others are kept, so that there's no branch to mispredict.
+    is_removed = removed < part.size and part[removed] == id
+    kept[count] = id
+    count += Int(not is_removed)
+    removed += Int(is_removed)
+  }
+
+  kept.truncate(count)
+  kept
+}

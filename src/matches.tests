@@ -1,0 +1,38 @@
+import random
+import ./samples { list_of, random_pair, spaced }
+
+// The same ids in each form.
+fn forms_of(list: Postings) -> List<Matches> { [:whole(Frozen.of(list)), :listed(list.list)] }
+
+fn check_ids(matches: Matches, expected: [u32]) {
+  expect matches.with_list(list => list.ids.list()) == expected
+  expect matches.with_bits(bits => bits.ids()) == expected
+  expect matches.extent() == list_of(expected).extent()
+}
+
+fn check_steps(first: Postings, second: Postings) {
+  in_second = Set.of(second.ids())
+  for matches in forms_of(first) {
+    check_ids(matches.without(second), first.ids().filter(id => not in_second.has(id)))
+    for method in Method.all {
+      check_ids(matches.within(method, second), first.ids().filter(id => in_second.has(id)))
+    }
+  }
+}
+
+test "empty lists, equal lists, and the lowest and highest ids" {
+  lists = [list_of([]), list_of([0]), list_of([0, 6, 4_294_967_295]), spaced(100, 3)]
+  check_steps(lists[each(0..4)], lists[each(0..4)])
+}
+
+// The steps give each form of bitset: with every word, with a directory, and with neither.
+test "evenly spaced lists that only partly overlap" {
+  check_steps(spaced(700, each(1, 40, 400, 4000), 3000), spaced(600, each(3, 60, 600, 6000)))
+}
+
+test "lists with dense and sparse stretches" (seed: u32) {
+  var rng = random.new(seed)
+  (first, second) = random_pair(edit rng, 600)
+  check_steps(Postings.of(first), Postings.of(second))
+  check_steps(Postings.of(second), Postings.of(first))
+}
