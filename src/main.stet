@@ -4,14 +4,18 @@ import cores
 import io
 import random
 import system
+import ./answer
 import ./dispatch { Table }
 import ./generate { LongSize }
+import ./index { Index }
 import ./intersection { Method }
 import ./list_file
 import ./list_text { InvalidList }
 import ./pieces { Pieces }
+import ./plan { Choice }
 import ./query
 import ./shape { Positive }
+import ./terms
 import ./timings { Row, Timings }
 import ./tuning { Disagreement }
 
@@ -23,9 +27,11 @@ type Command =
   | tune(TuneOptions)  // time generated pairs, and write a dispatch table
   | tune_on(lists: PairedFiles, TuneOnOptions)  // the same, on pairs of your own lists
   | query(first: cli.File, second: cli.File, QueryOptions)  // print the ids that are in both lists
+  | search(folder: cli.File, SearchOptions)  // answer each line of input, as in `cat dog -fox`
 
 type PairedFiles = List<cli.File> where it.size > 0 and it.size % 2 == 0, "must come in pairs"
 type TimePerMethod = Duration where it > 0s, "must be more than 0s"
+type Limit = Int where it >= 0, "must be 0 or more"
 
 data TuneOptions {
   out: cli.File,                 // where to write the dispatch table
@@ -46,8 +52,16 @@ data QueryOptions {
   explain: Bool,          // name the method on standard error
 } where (table_file is none) != (method is none), "give either --table or --method"
 
+data SearchOptions {
+  table_file: cli.File?,  // the dispatch table that chooses each step's method
+  method: Method?,        // the method to use, in place of a table
+  explain: Bool,          // print each query's plan on standard error
+  limit: Limit?,          // print only the first N ids of each answer
+} where (table_file is none) != (method is none), "give either --table or --method"
+
 Command is cli.Cli
 QueryOptions is cli.Cli { table_file as "--table", method as "--method" }
+SearchOptions is cli.Cli { table_file as "--table", method as "--method" }
 
 // The ways that a run can fail. Each one holds the message for the user.
 type Failure = methods_disagree(Text) | bad_input(Text) | write_failed(Text)
@@ -190,12 +204,48 @@ fn run_query(first_file: cli.File, second_file: cli.File, options: QueryOptions)
   print_common_ids(method, first, second)
 }
 
-fn run(command: Command) {
+// Prints the line's answer, and returns false if that's an error.
+fn answer_line(edit index: Index, choice: Choice, line: [u8], options: SearchOptions) -> Bool {
+  reply = answer.of_query(edit index, choice, terms.parse(line))
+  match reply {
+    :found(_, steps) => if options.explain { io.print_error(steps.line()) }
+    :bad_list(_, message) => _ = report_error(2, message)
+    :no_word => {}
+  }
+
+  reply.print(options.limit) catch e { fail incomplete_output(e) }
+  reply is :found(..)
+}
+
+// Returns the exit code, which is 2 if any answer was an error.
+fn run_search(folder: cli.File, options: SearchOptions) -> u8 {
+  var index = Index.open(folder.path()) catch e { fail Failure.bad_input("{e.unquoted()}") }
+  choice: Choice = if options.table_file is some(file) {
+    :by_table(load_table(file))
+  } else {
+    :named(options.method else panic("a search with no table names a method"))
+  }
+
+  var exit_code: u8 = 0
+  io.each_stdin_line(line => {
+    if not answer_line(edit index, choice, line, options) { exit_code = 2 }
+  }) catch io.Error(e) {
+    fail Failure.bad_input("{e.unquoted()}")
+  }
+
+  exit_code
+}
+
+// Returns the exit code of a command that ran to its end.
+fn run(command: Command) -> u8 {
   match command {
     :tune(options) => tune(options)
     :tune_on(files, options) => tune_on(files, options)
     :query(first, second, options) => run_query(first, second, options)
+    :search(folder, options) => return run_search(folder, options)
   }
+
+  0
 }
 
 // Prints the message on standard error, with any control characters escaped, and returns the code.
@@ -206,12 +256,10 @@ fn report_error(exit_code: u8, message: Str) -> u8 {
 fn main() -> u8 {
   command = cli.read<Command>("postings") catch e { return cli.report(e) }
   run(command) catch failure {
-    return match failure {
+    match failure {
       :methods_disagree(message) => report_error(1, message)
       :bad_input(message) => report_error(2, message)
       :write_failed(message) => report_error(3, message)
     }
   }
-
-  0
 }
