@@ -1,9 +1,10 @@
 // These tests run the real main on a simulated machine.
 import random
 import server/scenarios {
-  CommandResult, check_all_or_nothing, main_host, read_file, run_command, write_file,
+  CommandResult, becomes_true, check_all_or_nothing, main_host, read_file, run_command,
+  start_command, write_file,
 }
-import ./samples { random_pair }
+import ./samples { random_ids, random_pair }
 
 const table_text = `
   {"bands": [{"from_spacing": 1, "ranges": [
@@ -337,5 +338,95 @@ test "a bad folder, table or option is refused before any answer" with scenarios
       result = run_command("search {arguments}", "dog\n")
       expect result.exit_code == 2 and result.stdout == "" and result.stderr != ""
     }
+  })
+}
+
+test "an answer is written before more input is waited for" with scenarios {
+  with_index(() => {
+    search = start_command("search index --method merge")
+    search.type_text("cat dog\nfo")
+    expect becomes_true(1s, () => search.stdout() == "2: 6 12\n")
+
+    // A list that's been named is kept, and one that hasn't is yet to be read.
+    write_file("index/cat", "1")
+    write_file("index/fox", "2 3")
+    search.type_text("x cat\n")
+    expect becomes_true(1s, () => search.stdout() == "2: 6 12\n1: 2\n")
+    search.close_input()
+    expect search.wait_for_exit(1s) == 0
+  })
+}
+
+test "a search whose reader has gone exits with 3, even after an error" with scenarios {
+  with_index(() => {
+    search = start_command("search index --method merge")
+    search.type_text("bad\n")
+    expect becomes_true(1s, () => search.stdout() == "error: bad list for bad\n")
+    search.close_output()
+    search.type_text("cat\n")
+    expect search.wait_for_exit(1s) == 3 and search.stderr().contains("the output is incomplete")
+  })
+}
+
+// A line's answer and what goes to standard error, by the ticket's words. It shares no code with
+// the program. The list of `bad` is damaged.
+fn model_answer(lists: Map<Text, List<u32>>, line: Str, limit: Int) -> (Text, Text) {
+  words = line.words().filter(word => word != "-")
+  wanted = Set.of(words.filter(word => not word.starts_with("-")).map(word => "{word}")).keys()
+  if wanted.is_empty() { return ("error: no word to look for\n", "") }
+  if words.has("bad") or words.has("-bad") {
+    return (
+      "error: bad list for bad\n",
+      "postings: index/bad: line 2: the ids aren't in ascending order\n",
+    )
+  }
+
+  order = wanted.map(word => (lists.get(word)?.size else 0, word)).sorted()
+  var ids = copy lists.get(order[0].1) else [], steps = "plan: {order[0].1}"
+  for (_, word) in order[1..] {
+    if ids.is_empty() { break }
+    other = copy lists.get(word) else []
+    steps.add(" {method_for_pair(ids, other).name} {word}")
+    ids.retain(id => other.has(id))
+  }
+
+  for word, other in lists {
+    if words.has("-{word}") { ids.retain(id => not other.has(id)) }
+  }
+
+  shown = ids.first_items(limit).map(id => " {id}").join("")
+  ("{ids.size}:{shown}\n", "{steps}\n")
+}
+
+test "any stream of queries gets a plain model's answers and plans" (seed: u32) with scenarios {
+  var rng = random.new(seed), lists = Map<Text, List<u32>>()
+  all_ids = random_ids(edit rng, 200)
+  for word in ["a", "b", "c", "d", "-a"] {
+    odds = 1 << rng.below(4)
+    lists[word] = all_ids.filter(_ => rng.below(odds) == 0)
+  }
+
+  words = "a b c d a b c d a b c d -a -b -c -d --a - owl -owl bad -bad".words().list()
+  lines = List.filled_by(
+    12,
+    _ => List.filled_by(rng.below(6), _ => words[rng.below(words.size)]).join(" "),
+  )
+  limit = rng.below(1 << rng.below(10))
+  answers = lines.map(line => model_answer(lists, line, limit))
+  expected = CommandResult {
+    exit_code: if answers.any(answer => answer.0.starts_with("error")) { 2 } else { 0 },
+    stdout: answers.map(answer => answer.0).join(""),
+    stderr: answers.map(answer => answer.1).join(""),
+  }
+
+  with_index(() => {
+    for word, ids in lists { write_file("index/{word}", lines_of(ids)) }
+    write_file("checkered", checkered_table())
+    input = lines.join("\n") + "\n"
+    expect run_command("search index --table checkered --explain --limit {limit}", input)
+      == expected
+    method = Method.all[Int(seed % 3)]
+    expect run_command("search index --method {method.name} --limit {limit}", input).stdout
+      == expected.stdout
   })
 }

@@ -1,0 +1,70 @@
+#!/bin/sh
+# Searches a few million ids with the built program, $PROGRAM. It starts in an empty folder.
+set -eu
+
+mkdir index index/sub
+for step in 2 3 5 7; do seq 0 $step 6000000 > index/by$step; done
+
+# Writes the ids on standard input as an answer.
+answer() {
+  cat > ids
+  echo "$(($(wc -l < ids))): $(paste -s -d ' ' ids)"
+}
+
+# Long answers are written in parts.
+{
+  answer < index/by2
+  seq 0 30 6000000 | answer
+  seq 0 6 6000000 | awk '$1 % 5 && $1 % 7' | answer
+} > expected
+for method in merge gallop bitset; do
+  printf 'by2\nby2 by3 by5\n-by5 by3 -by7 by2\n' | "$PROGRAM" search index --method $method > found
+  cmp expected found
+done
+for limit in 16383 16384 16385 32768; do
+  echo by2 | "$PROGRAM" search index --method merge --limit $limit > found
+  head -n 1 expected | cut -d ' ' -f "1-$((limit + 1))" | cmp - found
+done
+
+# Nothing but an ordinary file is opened, so a pipe can't stall a search. A name needn't be UTF-8.
+echo 7 > secret
+echo 7 > index/sub/cat
+echo 9 > "index/$(printf 'caf\351')"
+ln -s ../secret index/outside
+ln -s sub/cat index/below
+mkfifo index/pipe
+printf 'outside\nbelow\npipe\n%s\nby2\0\n%0300d\ncaf\351\n' "$PWD/secret" 0 |
+  timeout 30 "$PROGRAM" search index --method merge > found
+printf '0:\n0:\n0:\n0:\n0:\n0:\n1: 9\n' | cmp - found
+
+# A front end waits for each answer before it asks again.
+mkfifo queries answers
+timeout 30 "$PROGRAM" search index --method bitset --limit 2 < queries > answers &
+exec 3> queries 4< answers
+for step in 3 5; do
+  echo "by2 by$step" >&3
+  read -r line <&4
+  test "$line" = "$((3000000 / step + 1)): 0 $((2 * step))"
+done
+exec 3>&- 4<&-
+wait $!
+
+# These take a second or so. They'd take minutes if each query read, copied or went through a long
+# list.
+echo 1 5999999 6000000 > index/rare
+yes 'rare -by2
+by2
+by2 by3 rare' | head -n 300000 | timeout 30 "$PROGRAM" search index --method gallop --limit 1 > found
+sort found | uniq -c | awk '{ $1 = $1; print }' > counts
+printf '100000 1: 6000000\n100000 2: 1\n100000 3000001: 0\n' | cmp - counts
+
+# Output that can't be written gives exit code 3, whether the disk is full or the reader has gone.
+if [ -w /dev/full ]; then
+  status=0
+  echo rare | "$PROGRAM" search index --method merge > /dev/full 2> message || status=$?
+  test $status -eq 3
+  grep -q "the output is incomplete" message
+fi
+echo by2 | { "$PROGRAM" search index --method merge 2> message || echo $? > status; } |
+  head -c 1 > found
+echo 3 | cmp - status
