@@ -32,9 +32,10 @@ pub fn of_query(edit index: Index, choice: Choice, query: [Term]) -> Answer {
 // Writes the answer's line at once, with no more than `limit` ids.
 pub fn Answer.print(self, limit: Int?) {
   match self {
-    :found(matches, _) => matches.with_list(
-      list => print_ids(list.ids.size, list.ids.first_items(limit else list.ids.size))
-    )
+    :found(matches, _) => {
+      count = matches.size()
+      print_ids(count, matches.first_ids(min(limit else count, count)))
+    }
     :no_word => io.write_stdout("error: no word to look for\n")
     :bad_list(word, _) => io.write_stdout(concat(["error: bad list for ", word, "\n"]))
   }

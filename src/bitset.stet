@@ -1,10 +1,12 @@
 // A set of ids with one bit for each id of the range. If most words have no bit set, those are left
 // out, so that the memory depends on how many ids there are, and not on how far apart they lie.
+import masks
 import ./bit_model {
   are_numbers, counting, first_id_of, is_word_for, number_limit, unpacked, word_ids,
 }
 import ./directory { Directory }
 import ./model { is_ascending }
+import ./shape { Extent }
 import ./words { is_packed, word_bits }
 
 part proofs/bitset
@@ -24,9 +26,13 @@ pub type Bitset {
     :consecutive(first) => @words.size > 0 and first + @words.size <= number_limit
     :listed(numbers, directory) => numbers.size == @words.size
       and are_numbers(numbers)
-      and directory == Directory.of(numbers, @size)
       and if directory is some(found) { found.is_for(numbers) }
   }
+
+// Whether listed words have a directory, unless they're too far apart for one.
+pub spec fn Bitset.has_its_directory(self) -> Bool {
+  if @numbering is :listed(numbers, directory) { directory == Directory.of(numbers, @size) }
+}
 
 // The number of each word.
 pub spec fn Bitset.numbers(self) -> [u32] {
@@ -105,6 +111,7 @@ pub fn Bitset.of(ids: [u32]) -> Bitset {
   proved require is_ascending(ids)
   claim every id: u32 { result.holds(id) == ids.has(id) } by { members_are_held(result) }
   claim result.members() == ids
+  claim result.has_its_directory()
 
   used_words = words.count_words(ids)
   if ids.size > 0 and is_dense(used_words, ids[0], ids[ids.size - 1]) {
@@ -120,6 +127,7 @@ pub fn Bitset.joined(parts: [Bitset]) -> Bitset {
   require every part in parts { part.size > 0 }
   proved require is_ascending(members_of(parts))
   claim result.members() == members_of(parts)
+  claim result.has_its_directory()
 
   spec ids = members_of(parts)
   size = parts.sum(part => part.size)
@@ -192,6 +200,45 @@ fn join_listed(parts: [Bitset], room: Size) -> (List<u32>, List<u64>) {
   (numbers, joined)
 }
 
+// Collects a bitset's words in order, and leaves out the empty ones.
+pub type Builder { numbers: List<u32>, words: List<u64> }
+
+pub fn Builder.new(room: Size) -> Builder {
+  var builder = Builder { numbers: [], words: [] }
+  builder.numbers.reserve_exact(room)
+  builder.words.reserve_exact(room)
+  builder
+}
+
+// Adds `bits`, which stand in for the words of `source` from position `from` on.
+pub simd fn Builder.add(edit self, source: Bitset, from: Size, bits: [u64]) {
+  proved require from + bits.size <= source.words.size
+
+  for start in 0..bits.size by 64 {
+    row = bits[start..]
+    var left = if row.size >= 64 {
+      masks.bitmask_x64(k => row[k] != 0)
+    } else {
+      masks.bitmask_x64(k => k < row.size and row[k] != 0)
+    }
+
+    while left != 0 {
+      k = masks.first_set_bit(left)
+      @numbers.push(source.number_at(from + start + k))
+      @words.push(row[k])
+      left = masks.clear_first_set_bit(left)
+    }
+  }
+}
+
+// It has no directory, which would take as long to make as the rest. A search seldom needs one for
+// its result, since that has fewer ids than the next list.
+pub fn Builder.finish(take self) -> Bitset {
+  Builder { numbers, words: packed } = take self
+  size = words.count_ids(packed)
+  Bitset { words: packed, numbering: :listed(numbers, none), size }
+}
+
 pub fn Bitset.number_at(self, at: Size) -> u32 {
   proved require at < @words.size
   claim result == @numbers()[at]
@@ -222,6 +269,12 @@ pub fn Bitset.last(self) -> u32 {
   proof bit_model.last_of_words(@numbers(), @words)
   at = @words.size - 1
   @number_at(at) * word_bits + u32(@words[at].bit_width() - 1)
+}
+
+pub fn Bitset.extent(self) -> Extent {
+  claim result.is_of(@members())
+
+  Extent { size: @size, span: if @size == 0 { 0 } else { Int(@last()) - @first() + 1 } }
 }
 
 fn Bitset.count_words_below(self, limit: Int) -> Size {
@@ -276,6 +329,22 @@ pub fn Bitset.ids(self) -> List<u32> {
   claim result == @members()
 
   @ids_of_words(0, @words.size)
+}
+
+// Returns the lowest `count` ids, and unpacks only the words that have them.
+pub fn Bitset.first_ids(self, count: Size) -> List<u32> {
+  proved require count <= @size
+  claim result == @members()[..count]
+
+  var end: Size = 0, passed: Size = 0
+  while passed < count {
+    passed += @words[end].count_ones()
+    end += 1
+  }
+
+  var lowest = @ids_of_words(0, end)
+  lowest.truncate(count)
+  lowest
 }
 
 pub fn Bitset.without_first(self) -> Bitset {

@@ -58,6 +58,22 @@ fn intersect_in_order(few: Bitset, many: Bitset, edit out: [u32]) -> Size {
   count
 }
 
+// Returns the common ids as a bitset, which can be ANDed again with no need to pack it.
+pub fn common(first: Bitset, second: Bitset) -> Bitset {
+  few = if first.words.size <= second.words.size { first } else { second }
+  many = if first.words.size <= second.words.size { second } else { first }
+  (from, to) = few.words_within(many)
+  var built = bitset.Builder(to - from)
+  var batch = [u64(0); batch_size], counted = [u32(0); batch_size], walked: Size = 0
+  for at in from..to by batch_size {
+    edit anded = batch[..min(batch_size, to - at)]
+    and_batch(few, at, many, edit counted, edit walked, edit anded)
+    built.add(few, at, anded)
+  }
+
+  built.finish()
+}
+
 // Sets `common` to the words of `few` from position `at` on, each ANDed with its partner. `counted`
 // is scratch space, and `walked` is how many words of `many` have been passed.
 inline fn and_batch(

@@ -1,21 +1,39 @@
 // The ids that match a query so far.
 import ./bitset { Bitset }
+import ./bitset_and
 import ./id_list { IdList }
 import ./intersection { Method }
 import ./postings { Postings }
 import ./shape { Extent }
 
 // They stay in the form that the last step gave, and are only converted if the next needs another.
-pub type Matches = whole(Frozen<Postings>) | listed(IdList)
+pub type Matches = whole(Frozen<Postings>) | listed(IdList) | packed(Bitset)
 
-pub fn Matches.extent(self) -> Extent { @with_list(list => list.extent()) }
+pub fn Matches.extent(self) -> Extent {
+  match self {
+    :whole(postings) => postings.value.extent()
+    :listed(list) => list.extent()
+    :packed(bits) => bits.extent()
+  }
+}
 
 pub fn Matches.size(self) -> Size { @extent().size }
 
-pub inline fn Matches.with_list<R, E>(self, use: fn(IdList) -> R fails E) -> R {
+pub fn Matches.first_ids(self, count: Size) -> List<u32> {
+  require count <= @size()
+
+  if self is :packed(bits) {
+    bits.first_ids(count)
+  } else {
+    @with_list(list => copy list.ids[..count])
+  }
+}
+
+inline fn Matches.with_list<R: Owned>(self, use: fn(IdList) -> R) -> R {
   match self {
     :whole(postings) => use(postings.value.list)
     :listed(list) => use(list)
+    :packed(bits) => use(IdList.of(bits.ids()))
   }
 }
 
@@ -23,20 +41,17 @@ inline fn Matches.with_bits<R: Owned>(self, use: fn(Bitset) -> R) -> R {
   match self {
     :whole(postings) => use(postings.value.bits)
     :listed(list) => use(Bitset.of(list.ids))
+    :packed(bits) => use(bits)
   }
 }
 
 // Returns the matches that are also in `other`.
 pub fn Matches.within(self, method: Method, other: Postings) -> Matches {
-  :listed(
-    IdList.of(
-      if method is :bitset {
-        @with_bits(bits => intersection.intersect_pieces(:bitset, bits, other.bits))
-      } else {
-        @with_list(list => intersection.intersect_lists(method, list, other.list))
-      }
-    )
-  )
+  if method is :bitset {
+    return :packed(@with_bits(bits => bitset_and.common(bits, other.bits)))
+  }
+
+  :listed(IdList.of(@with_list(list => intersection.intersect_lists(method, list, other.list))))
 }
 
 // Returns the matches that aren't in `other`. Galloping finds those that are, so it matters little

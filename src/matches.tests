@@ -2,12 +2,17 @@ import random
 import ./samples { list_of, random_pair, spaced }
 
 // The same ids in each form.
-fn forms_of(list: Postings) -> List<Matches> { [:whole(Frozen.of(list)), :listed(list.list)] }
+fn forms_of(list: Postings) -> List<Matches> {
+  [:whole(Frozen.of(list)), :listed(list.list), :packed(list.bits)]
+}
 
 fn check_ids(matches: Matches, expected: [u32]) {
   expect matches.with_list(list => list.ids.list()) == expected
   expect matches.with_bits(bits => bits.ids()) == expected
   expect matches.extent() == list_of(expected).extent()
+  for count in [0, expected.size / 3, expected.size] {
+    expect matches.first_ids(count) == expected[..count]
+  }
 }
 
 fn check_steps(first: Postings, second: Postings) {
@@ -35,4 +40,9 @@ test "lists with dense and sparse stretches" (seed: u32) {
   (first, second) = random_pair(edit rng, 600)
   check_steps(Postings.of(first), Postings.of(second))
   check_steps(Postings.of(second), Postings.of(first))
+}
+
+test "a result whose first or last words have no id left" {
+  around = list_of([0, 100_000] + spaced(500, 2, each(2, 64, 200)).ids().list())
+  check_steps(spaced(each(1100, 1300), 1, 1), around)
 }

@@ -18,7 +18,7 @@ fn words(line: Str) -> List<Word> {
 // Returns the matches and the plan.
 fn outcome(choice: Choice, wanted: Str, left_out: Str = "") -> (List<u32>, Text) {
   (matches, plan) = run(choice, words(wanted), words(left_out))
-  (matches.with_list(list => list.ids.list()), plan.line())
+  (matches.first_ids(matches.size()), plan.line())
 }
 
 test "lists are taken from the fewest ids to the most" {
