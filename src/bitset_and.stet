@@ -62,15 +62,31 @@ fn intersect_in_order(few: Bitset, many: Bitset, edit out: [u32]) -> Size {
 pub fn common(first: Bitset, second: Bitset) -> Bitset {
   few = if first.words.size <= second.words.size { first } else { second }
   many = if first.words.size <= second.words.size { second } else { first }
-  (from, to) = few.words_within(many)
-  var built = bitset.Builder(to - from)
+  select(few, many, keeps_common: true)
+}
+
+// Returns the ids of `first` that aren't in `second`.
+pub fn difference(first: Bitset, second: Bitset) -> Bitset {
+  select(first, second, keeps_common: false)
+}
+
+// Returns the ids of `own` that are in `other`, or else those that aren't.
+fn select(own: Bitset, other: Bitset, keeps_common: Bool) -> Bitset {
+  (from, to) = own.words_within(other)
+  var built = bitset.Builder(if keeps_common { to - from } else { own.words.size })
   var batch = [u64(0); batch_size], counted = [u32(0); batch_size], walked: Size = 0
+  if not keeps_common { built.add(own, 0, own.words[..from]) }
   for at in from..to by batch_size {
-    edit anded = batch[..min(batch_size, to - at)]
-    and_batch(few, at, many, edit counted, edit walked, edit anded)
-    built.add(few, at, anded)
+    edit kept = batch[..min(batch_size, to - at)]
+    and_batch(own, at, other, edit counted, edit walked, edit kept)
+    if not keeps_common {
+      for k, edit word in kept { word ^= own.words[at + k] }
+    }
+
+    built.add(own, at, kept)
   }
 
+  if not keeps_common { built.add(own, to, own.words[to..]) }
   built.finish()
 }
 

@@ -6,6 +6,9 @@ import ./intersection { Method }
 import ./postings { Postings }
 import ./shape { Extent }
 
+// Above this size ratio, galloping through a very sparse list is quicker than walking its bitset.
+const max_walking_ratio = 512
+
 // They stay in the form that the last step gave, and are only converted if the next needs another.
 pub type Matches = whole(Frozen<Postings>) | listed(IdList) | packed(Bitset)
 
@@ -54,26 +57,16 @@ pub fn Matches.within(self, method: Method, other: Postings) -> Matches {
   :listed(IdList.of(@with_list(list => intersection.intersect_lists(method, list, other.list))))
 }
 
-// Returns the matches that aren't in `other`. Galloping finds those that are, so it matters little
-// how long `other` is.
+// Returns the matches that aren't in `other`.
 pub fn Matches.without(self, other: Postings) -> Matches {
-  @with_list(list => {
-    common = intersection.intersect_lists(:gallop, list, other.list)
-    Matches.listed(IdList.of(subtract(list.ids, common)))
-  })
-}
-
-// `part` has some of the ids, in the same order. Returns the others.
-fn subtract(ids: [u32], part: [u32]) -> List<u32> {
-  var kept = ids.list(), count: Size = 0, removed: Size = 0
-  for id in ids {
-    // Every id is written, and only the others are kept, so that there's no branch to mispredict.
-    is_removed = removed < part.size and part[removed] == id
-    kept[count] = id
-    count += Int(not is_removed)
-    removed += Int(is_removed)
+  // A bitset with no directory is walked from its start, and most of that would be wasted.
+  if other.bits.numbering is :listed(_, none) and other.size() / max_walking_ratio > @size() {
+    return @within(:gallop, other).with_bits(common => @without_bits(common))
   }
 
-  kept.truncate(count)
-  kept
+  @without_bits(other.bits)
+}
+
+fn Matches.without_bits(self, other: Bitset) -> Matches {
+  :packed(@with_bits(bits => bitset_and.difference(bits, other)))
 }

@@ -46,3 +46,9 @@ test "a result whose first or last words have no id left" {
   around = list_of([0, 100_000] + spaced(500, 2, each(2, 64, 200)).ids().list())
   check_steps(spaced(each(1100, 1300), 1, 1), around)
 }
+
+test "a few ids, and a list that's far longer" {
+  step = each(2, 400, 4000)
+  check_steps(list_of([0, 1, 4000, 4001, u32(1999 * step)]), spaced(2000, step))
+  check_steps(list_of([1, 4000, 4001]), spaced(3000, step))
+}

@@ -36,7 +36,10 @@ pub fn run(choice: Choice, wanted: [Word], left_out: [Word]) -> (Matches, Plan) 
     steps.push(Step { method, word: word.text })
   }
 
-  for word in in_order(left_out) { matches = matches.without(word.list.value) }
+  for word in in_order(left_out) {
+    if word.list.value.size() > 0 { matches = matches.without(word.list.value) }
+  }
+
   (matches, Plan { first_word: words[0].text, steps })
 }
 

@@ -49,14 +49,19 @@ done
 exec 3>&- 4<&-
 wait $!
 
-# These take a second or so. They'd take minutes if each query read, copied or went through a long
+# These take a few seconds. They'd take minutes if each query read, copied or went through a long
 # list.
 echo 1 5999999 6000000 > index/rare
+echo 0 4199998600 > index/ends
+seq 0 1400 4199998600 > index/sparse
 yes 'rare -by2
+ends -sparse
 by2
-by2 by3 rare' | head -n 300000 | timeout 30 "$PROGRAM" search index --method gallop --limit 1 > found
-sort found | uniq -c | awk '{ $1 = $1; print }' > counts
-printf '100000 1: 6000000\n100000 2: 1\n100000 3000001: 0\n' | cmp - counts
+by2 by3 rare' | head -n 2000000 |
+  timeout 40 "$PROGRAM" search index --method gallop --limit 1 > found
+head -n 4 found > round
+printf '2: 1\n0:\n3000001: 0\n1: 6000000\n' | cmp - round
+yes "$(cat round)" | head -n 2000000 | cmp - found
 
 # Output that can't be written gives exit code 3, whether the disk is full or the reader has gone.
 if [ -w /dev/full ]; then
