@@ -271,6 +271,24 @@ pub fn Bitset.last(self) -> u32 {
   @number_at(at) * word_bits + u32(@words[at].bit_width() - 1)
 }
 
+// Whether a word can be found from its number, with no search.
+pub fn Bitset.is_direct(self) -> Bool { @numbering is not :listed(_, none) }
+
+// Returns the word that has this number, or 0 if there's none.
+pub inline fn Bitset.word_for(self, number: u32) -> u64 {
+  proved require @is_direct()
+  claim result == bit_model.word_numbered(@numbers(), @words, number)
+
+  match @numbering {
+    :consecutive(first) => @words.get(Int(number) - first) else 0
+    :listed(numbers, some(directory)) if numbers[0] <= number <= numbers[numbers.size - 1] => {
+      (at, is_present) = directory.locate(proof_only(numbers), number)
+      @words[at] & (0 -% u64(is_present))
+    }
+    :listed(..) => 0
+  }
+}
+
 pub fn Bitset.extent(self) -> Extent {
   claim result.is_of(@members())
 

@@ -4,6 +4,7 @@ import ./bitset { Bitset }
 import ./blocks
 import ./directory { Directory }
 import ./model { has_passed_only_lower, is_ascending, is_intersection }
+import ./words { word_bits }
 
 part proofs/bitset_and
 
@@ -88,6 +89,23 @@ fn select(own: Bitset, other: Bitset, keeps_common: Bool) -> Bitset {
 
   if not keeps_common { built.add(own, to, own.words[to..]) }
   built.finish()
+}
+
+// The same for a list of ids, each of which is ANDed with its word. Unless they're very dense,
+// that's quicker than packing them first.
+pub simd fn select_ids(ids: [u32], other: Bitset, keeps_common: Bool) -> List<u32> {
+  proved require other.is_direct()
+
+  var kept = List.filled(ids.size, u32(0)), count: Size = 0
+  for id in ids {
+    // Every id is written, whether or not it's kept, so that there's no branch to mispredict.
+    is_common = (other.word_for(id / word_bits) >> (id % word_bits)) & 1 != 0
+    kept[count] = id
+    count += Int(is_common == keeps_common)
+  }
+
+  kept.truncate(count)
+  kept
 }
 
 // Sets `common` to the words of `few` from position `at` on, each ANDed with its partner. `counted`

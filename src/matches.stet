@@ -50,17 +50,19 @@ inline fn Matches.with_bits<R: Owned>(self, use: fn(Bitset) -> R) -> R {
 
 // Returns the matches that are also in `other`.
 pub fn Matches.within(self, method: Method, other: Postings) -> Matches {
-  if method is :bitset {
-    return :packed(@with_bits(bits => bitset_and.common(bits, other.bits)))
+  if method is not :bitset {
+    :listed(IdList.of(@with_list(list => intersection.intersect_lists(method, list, other.list))))
+  } else if self is :listed(list) and other.bits.is_direct() {
+    :listed(IdList.of(bitset_and.select_ids(list.ids, other.bits, keeps_common: true)))
+  } else {
+    :packed(@with_bits(bits => bitset_and.common(bits, other.bits)))
   }
-
-  :listed(IdList.of(@with_list(list => intersection.intersect_lists(method, list, other.list))))
 }
 
 // Returns the matches that aren't in `other`.
 pub fn Matches.without(self, other: Postings) -> Matches {
-  // A bitset with no directory is walked from its start, and most of that would be wasted.
-  if other.bits.numbering is :listed(_, none) and other.size() / max_walking_ratio > @size() {
+  // A bitset that isn't direct is walked from its start, and most of that would be wasted.
+  if not other.bits.is_direct() and other.size() / max_walking_ratio > @size() {
     return @within(:gallop, other).with_bits(common => @without_bits(common))
   }
 
@@ -68,5 +70,9 @@ pub fn Matches.without(self, other: Postings) -> Matches {
 }
 
 fn Matches.without_bits(self, other: Bitset) -> Matches {
-  :packed(@with_bits(bits => bitset_and.difference(bits, other)))
+  if self is :listed(list) and other.is_direct() {
+    :listed(IdList.of(bitset_and.select_ids(list.ids, other, keeps_common: false)))
+  } else {
+    :packed(@with_bits(bits => bitset_and.difference(bits, other)))
+  }
 }
