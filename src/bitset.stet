@@ -11,6 +11,9 @@ import ./words { is_packed, word_bits }
 
 part proofs/bitset
 
+// A builder looks at this many words at once.
+const row_size = 64
+
 // The number of each word. Bit b of a word stands for the id `number * word_bits + b`.
 pub type Numbering = consecutive(first: u32) | listed(numbers: List<u32>, directory: Directory?)
 
@@ -202,8 +205,20 @@ fn join_listed(parts: [Bitset], room: Size) -> (List<u32>, List<u64>) {
 
 // Collects a bitset's words in order, and leaves out the empty ones.
 pub type Builder { numbers: List<u32>, words: List<u64> }
+  claim is_packed(@numbers, @words, @members())
+
+pub spec fn Builder.members(self) -> [u32] { unpacked(@numbers, @words) }
+
+// Whether the words of `source` can be added from position `at` on.
+pub spec fn Builder.is_before(self, source: Bitset, at: Int) -> Bool {
+  every number in @numbers {
+    every later in max(at, 0)..source.words.size { number < source.numbers()[later] }
+  }
+}
 
 pub fn Builder.new(room: Size) -> Builder {
+  claim result.members().size == 0 and every source: Bitset { result.is_before(source, 0) }
+
   var builder = Builder { numbers: [], words: [] }
   builder.numbers.reserve_exact(room)
   builder.words.reserve_exact(room)
@@ -212,29 +227,53 @@ pub fn Builder.new(room: Size) -> Builder {
 
 // Adds `bits`, which stand in for the words of `source` from position `from` on.
 pub simd fn Builder.add(edit self, source: Bitset, from: Size, bits: [u64]) {
-  proved require from + bits.size <= source.words.size
+  spec numbers = source.numbers()[from..from + bits.size]
+  spec before = (old self).members()
+  proved require from + bits.size <= source.words.size, @is_before(source, from)
+  claim @members() == before + unpacked(numbers, bits) and @is_before(source, from + bits.size)
 
-  for start in 0..bits.size by 64 {
+  for start in 0..bits.size by row_size {
+    spec done = min(start, bits.size)
+
+    invariant is_packed(@numbers, @words, before + unpacked(numbers[..done], bits[..done]))
+    invariant @is_before(source, from + done)
+
     row = bits[start..]
-    var left = if row.size >= 64 {
+    used = if row.size >= row_size {
       masks.bitmask_x64(k => row[k] != 0)
     } else {
       masks.bitmask_x64(k => k < row.size and row[k] != 0)
     }
 
+    prove every k in 0..row_size { has_bit(used, k) == (k < row.size and row[k] != 0) }
+
+    var left = used
+    spec var next = start
     while left != 0 {
-      k = masks.first_set_bit(left)
-      @numbers.push(source.number_at(from + start + k))
-      @words.push(row[k])
+      invariant next <= bits.size and words.are_left(left, used, next - start)
+      invariant is_packed(@numbers, @words, before + unpacked(numbers[..next], bits[..next]))
+      invariant @is_before(source, from + next)
+
+      at = start + masks.first_set_bit(left)
+      proof bit_model.skip_empty_words(numbers, bits, next, at)
+      proof bit_model.unpack_one_more(numbers, bits, at)
+      @numbers.push(source.number_at(from + at))
+      @words.push(bits[at])
       left = masks.clear_first_set_bit(left)
+      spec next = at + 1
     }
+
+    proof bit_model.skip_empty_words(numbers, bits, next, min(start + row_size, bits.size))
   }
 }
 
 // It has no directory, which would take as long to make as the rest. A search seldom needs one for
 // its result, since that has fewer ids than the next list.
 pub fn Builder.finish(take self) -> Bitset {
+  claim result.members() == (old self).members()
+
   Builder { numbers, words: packed } = take self
+  proof bit_model.unpacked_size(numbers, packed)
   size = words.count_ids(packed)
   Bitset { words: packed, numbering: :listed(numbers, none), size }
 }
@@ -355,11 +394,15 @@ pub fn Bitset.first_ids(self, count: Size) -> List<u32> {
   claim result == @members()[..count]
 
   var end: Size = 0, passed: Size = 0
+  proof bit_model.unpacked_prefix(@numbers(), @words, @words.size)
   while passed < count {
+    invariant end <= @words.size and passed == bit_model.ids_before(@words, end)
+
     passed += @words[end].count_ones()
     end += 1
   }
 
+  proof bit_model.unpacked_prefix(@numbers(), @words, end)
   var lowest = @ids_of_words(0, end)
   lowest.truncate(count)
   lowest

@@ -3,7 +3,7 @@ import ./bit_model { unpacked, word_numbered }
 import ./bitset { Bitset }
 import ./blocks
 import ./directory { Directory }
-import ./model { has_passed_only_lower, is_ascending, is_intersection }
+import ./model { has_passed_only_lower, is_ascending, is_intersection, is_selection }
 import ./words { word_bits }
 
 part proofs/bitset_and
@@ -61,6 +61,8 @@ fn intersect_in_order(few: Bitset, many: Bitset, edit out: [u32]) -> Size {
 
 // Returns the common ids as a bitset, which can be ANDed again with no need to pack it.
 pub fn common(first: Bitset, second: Bitset) -> Bitset {
+  claim is_intersection(result.members(), first.members(), second.members())
+
   few = if first.words.size <= second.words.size { first } else { second }
   many = if first.words.size <= second.words.size { second } else { first }
   select(few, many, keeps_common: true)
@@ -68,25 +70,42 @@ pub fn common(first: Bitset, second: Bitset) -> Bitset {
 
 // Returns the ids of `first` that aren't in `second`.
 pub fn difference(first: Bitset, second: Bitset) -> Bitset {
+  claim is_selection(result.members(), first.members(), second.members(), false)
+
   select(first, second, keeps_common: false)
 }
 
 // Returns the ids of `own` that are in `other`, or else those that aren't.
 fn select(own: Bitset, other: Bitset, keeps_common: Bool) -> Bitset {
+  claim is_selection(result.members(), own.members(), other.members(), keeps_common)
+
   (from, to) = own.words_within(other)
   var built = bitset.Builder(if keeps_common { to - from } else { own.words.size })
   var batch = [u64(0); batch_size], counted = [u32(0); batch_size], walked: Size = 0
+  spec all = selected_words(own, other, keeps_common)
+  spec var done = from
+  proof words_give_selection(own, other, keeps_common)
+  proof outside_is_empty(own, other, from, to)
+  proof outside_is_unchanged(own, other, from, to)
   if not keeps_common { built.add(own, 0, own.words[..from]) }
   for at in from..to by batch_size {
+    invariant done == min(at, to) and built.is_before(own, done)
+    invariant built.members() == unpacked(own.numbers()[..done], all[..done])
+    invariant done == to or has_passed_only_lower(other.numbers(), walked, own.numbers()[done])
+
     edit kept = batch[..min(batch_size, to - at)]
     and_batch(own, at, other, edit counted, edit walked, edit kept)
     if not keeps_common {
       for k, edit word in kept { word ^= own.words[at + k] }
     }
 
+    spec done = at + kept.size
+    prove kept == all[at..done]
+    proof bit_model.unpack_more(own.numbers(), all, at, done)
     built.add(own, at, kept)
   }
 
+  proof bit_model.unpack_more(own.numbers(), all, to, all.size)
   if not keeps_common { built.add(own, to, own.words[to..]) }
   built.finish()
 }
@@ -94,12 +113,20 @@ fn select(own: Bitset, other: Bitset, keeps_common: Bool) -> Bitset {
 // The same for a list of ids, each of which is ANDed with its word. Unless they're very dense,
 // that's quicker than packing them first.
 pub simd fn select_ids(ids: [u32], other: Bitset, keeps_common: Bool) -> List<u32> {
-  proved require other.is_direct()
+  proved require other.is_direct(), is_ascending(ids)
+  claim is_selection(result, ids, other.members(), keeps_common)
 
   var kept = List.filled(ids.size, u32(0)), count: Size = 0
-  for id in ids {
+  proof bitset.members_are_held(other)
+  for done, id in ids {
+    invariant count <= done and kept.size == ids.size
+    invariant is_selection(kept[..count], ids[..done], other.members(), keeps_common)
+
+    proof model.extend_ascending(kept[..count], id)
+
     // Every id is written, whether or not it's kept, so that there's no branch to mispredict.
     is_common = (other.word_for(id / word_bits) >> (id % word_bits)) & 1 != 0
+    prove is_common == other.members().has(id)
     kept[count] = id
     count += Int(is_common == keeps_common)
   }

@@ -11,7 +11,14 @@ pub spec fn is_intersection(answer: [u32], first: [u32], second: [u32]) -> Bool 
   is_ascending(answer) and every id: u32 { answer.has(id) == (first.has(id) and second.has(id)) }
 }
 
-// The same, as a list.
+// Whether `answer` has the ids of `own` that are in `other`, or else those that aren't.
+pub spec fn is_selection(answer: [u32], own: [u32], other: [u32], keeps_common: Bool) -> Bool {
+  is_ascending(answer) and every id: u32 {
+    answer.has(id) == (own.has(id) and other.has(id) == keeps_common)
+  }
+}
+
+// The intersection, as a list.
 pub spec fn common_ids(first: [u32], second: [u32]) -> [u32] {
   opaque
 

@@ -66,3 +66,59 @@ proof fn outside_is_empty(few: Bitset, many: Bitset, from: Int, to: Int) {
   bit_model.skip_empty_words(few.numbers(), all, 0, from)
   bit_model.skip_empty_words(few.numbers(), all, to, all.size)
 }
+
+spec fn selected_words(own: Bitset, other: Bitset, keeps_common: Bool) -> [u64] {
+  opaque
+
+  claim result.size == own.words.size
+  claim if keeps_common {
+    result == common_words(own, other)
+  } else {
+    every at in 0..result.size { result[at] == common_words(own, other)[at] ^ own.words[at] }
+  }
+
+  anded = common_words(own, other)
+  if keeps_common {
+    anded
+  } else {
+    range_list(0, anded.size).map(at => anded[at] ^ own.words[at])
+  }
+}
+
+proof fn bits_of_xor(one: u64, other: u64, bit: Int) {
+  claim has_bit(one ^ other, bit) == (has_bit(one, bit) != has_bit(other, bit))
+}
+
+proof fn words_give_selection(own: Bitset, other: Bitset, keeps_common: Bool) {
+  spec ids = unpacked(own.numbers(), selected_words(own, other, keeps_common))
+  claim is_selection(ids, own.members(), other.members(), keeps_common)
+
+  if keeps_common {
+    and_gives_common_ids(own, other)
+    return
+  }
+
+  all = selected_words(own, other, false)
+  bit_model.unpacked_are_held(own.numbers(), all)
+  bitset.members_are_held(own)
+  bitset.members_are_held(other)
+  prove every id: u32 {
+    ids.has(id) == (own.members().has(id) and not other.members().has(id))
+  } by {
+    word = word_numbered(own.numbers(), own.words, id / 64)
+    partner = word_numbered(other.numbers(), other.words, id / 64)
+    prove word_numbered(own.numbers(), all, id / 64) == (word & partner) ^ word
+    bits_of_and(word, partner, id % 64)
+    bits_of_xor(word & partner, word, id % 64)
+  }
+}
+
+proof fn outside_is_unchanged(own: Bitset, other: Bitset, from: Int, to: Int) {
+  spec all = selected_words(own, other, false)
+
+  require own.is_range_within(other, from, to)
+
+  claim all[..from] == own.words[..from] and all[to..] == own.words[to..]
+
+  prove every at in 0..all.size { from <= at < to or common_words(own, other)[at] == 0 }
+}

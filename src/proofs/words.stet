@@ -6,7 +6,7 @@ spec fn are_sizes(sizes: [u8; row_size], row: [u64]) -> Bool {
 }
 
 // Whether `left` has just the bits of `mask` from position `from` on.
-spec fn are_left(left: u64, mask: u64, from: Int) -> Bool {
+pub spec fn are_left(left: u64, mask: u64, from: Int) -> Bool {
   0 <= from <= 64 and every k in 0..64 { has_bit(left, k) == (k >= from and has_bit(mask, k)) }
 }
 
