@@ -4,6 +4,7 @@ import system
 import ./list_file
 import ./list_text { InvalidList }
 import ./postings { Postings }
+import ./text_model { is_list_of }
 
 // What a word turned out to have. A bad list holds the message for the user.
 pub type Entry = list(Frozen<Postings>) | bad(Text)
@@ -27,6 +28,27 @@ pub fn Index.open(path: Path) -> Index {
 
 // Gives the word an entry, unless it has one.
 pub fn Index.load(edit self, word: [u8]) {
+  // What one query has loaded is never changed by another.
+  claim @entries.has(word)
+  claim every other, entry in old @entries {
+    @entries.has(other) and identical(@entries[other], entry)
+  }
+
+  // The only file that's opened has the word's name, which has no slash, in the index's folder.
+  claim never uses files except [
+    io.Folder.stat,
+    io.Folder.exists,
+    io.Folder.list_names,
+    io.Folder.open,
+    list_file.read_opened,
+  ]
+
+  claim before io.Folder.open(folder, opened) {
+    folder.name == (old @folder).name
+      and opened == system.decode_file_name(word)
+      and not opened.has('/')
+  }
+
   if @entries.has(word) { return }
   name = system.decode_file_name(word)
   entry: Entry = :list(@read(name)) catch e {
@@ -40,6 +62,14 @@ pub fn Index.load(edit self, word: [u8]) {
 }
 
 fn Index.read(edit self, name: Str) -> Frozen<Postings> {
+  // If there's such a file and nothing changes it meanwhile, these are its ids.
+  claim never uses files except [files.read]
+  claim every contents: List<u8> {
+    if succeeds and io.Folder.open called and io.holds((old @folder).name_of(name), contents) {
+      is_list_of(contents, result.value.ids())
+    }
+  }
+
   if name.has('/') or not @has_file(name) { return @empty }
   Frozen.of(Postings.of_pieces(list_file.read_opened(@folder.open(name))))
 }

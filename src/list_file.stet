@@ -30,6 +30,11 @@ pub fn read(path: Path) -> Pieces {
 
 // The same, for an ordinary file that's already open.
 pub fn read_opened(file: io.File) -> Pieces {
+  claim never uses files except [files.read]
+  claim every contents: List<u8> {
+    if succeeds and io.holds(file.name, contents) { is_list_of(contents, result.members()) }
+  }
+
   if file.size() > piece_bytes {
     if (read_in_pieces(file, piece_bytes) catch _ { none }) is some(list) { return list }
   }
