@@ -132,7 +132,6 @@ fn add_ids(edit text: List<u8>, ids: [u32]) {
     byte = if byte == '\n' { ' ' } else { byte }
   }
 
-  prove lines == on_one_line(list_text.text_of(ids))
   proof spaces_move(ids)
   text.push(' ')
   text.extend(lines)

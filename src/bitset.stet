@@ -273,7 +273,6 @@ pub fn Builder.finish(take self) -> Bitset {
   claim result.members() == (old self).members()
 
   Builder { numbers, words: packed } = take self
-  proof bit_model.unpacked_size(numbers, packed)
   size = words.count_ids(packed)
   Bitset { words: packed, numbering: :listed(numbers, none), size }
 }
@@ -396,8 +395,6 @@ pub fn Bitset.first_ids(self, count: Size) -> List<u32> {
   var end: Size = 0, passed: Size = 0
   proof bit_model.unpacked_prefix(@numbers(), @words, @words.size)
   while passed < count {
-    invariant end <= @words.size and passed == bit_model.ids_before(@words, end)
-
     passed += @words[end].count_ones()
     end += 1
   }

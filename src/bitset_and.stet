@@ -91,7 +91,6 @@ fn select(own: Bitset, other: Bitset, keeps_common: Bool) -> Bitset {
   for at in from..to by batch_size {
     invariant done == min(at, to) and built.is_before(own, done)
     invariant built.members() == unpacked(own.numbers()[..done], all[..done])
-    invariant done == to or has_passed_only_lower(other.numbers(), walked, own.numbers()[done])
 
     edit kept = batch[..min(batch_size, to - at)]
     and_batch(own, at, other, edit counted, edit walked, edit kept)
@@ -119,14 +118,12 @@ pub simd fn select_ids(ids: [u32], other: Bitset, keeps_common: Bool) -> List<u3
   var kept = List.filled(ids.size, u32(0)), count: Size = 0
   proof bitset.members_are_held(other)
   for done, id in ids {
-    invariant count <= done and kept.size == ids.size
     invariant is_selection(kept[..count], ids[..done], other.members(), keeps_common)
 
     proof model.extend_ascending(kept[..count], id)
 
     // Every id is written, whether or not it's kept, so that there's no branch to mispredict.
     is_common = (other.word_for(id / word_bits) >> (id % word_bits)) & 1 != 0
-    prove is_common == other.members().has(id)
     kept[count] = id
     count += Int(is_common == keeps_common)
   }

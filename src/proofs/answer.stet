@@ -9,10 +9,7 @@ proof fn spaces_move(ids: [u32]) {
   claim [' '] + on_one_line(list_text.text_of(ids)) == spaced(ids) + [' ']
   decreases ids.size
 
-  if ids.last() is some(last) {
-    spaces_move(ids[..ids.size - 1])
-    prove on_one_line(signed_decimal(last)) == signed_decimal(last)
-  }
+  if ids.last() is some(last) { spaces_move(ids[..ids.size - 1]) }
 }
 
 proof fn spaced_joined(one: [u32], other: [u32]) {
