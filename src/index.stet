@@ -40,7 +40,10 @@ pub fn Index.load(edit self, word: [u8]) {
     io.Folder.exists,
     io.Folder.list_names,
     io.Folder.open,
-    list_file.read_opened,
+    io.File.size,
+    io.File.read_at,
+    io.File.read_all,
+    io.File.fail_if_changed,
   ]
 
   claim before io.Folder.open(folder, opened) {

@@ -206,6 +206,8 @@ fn run_query(first_file: cli.File, second_file: cli.File, options: QueryOptions)
 
 // Prints the line's answer, and returns false if that's an error.
 fn answer_line(edit index: Index, choice: Choice, line: [u8], options: SearchOptions) -> Bool {
+  claim never uses files except [Index.load]
+
   reply = answer.of_query(edit index, choice, terms.parse(line))
   match reply {
     :found(_, steps) => if options.explain { io.print_error(steps.line()) }
