@@ -52,6 +52,9 @@
   that's added, mended or changed after a query has named it isn't seen until the next run.
 - A query with bad lists gets one message on standard error, for the word that its answer names.
 - A word is any bytes but spaces, tabs and the line's ending, and needn't be UTF-8. The last line
-  needs no ending, and a byte-order mark at the start of the input is dropped.
-- `search` exits with 3 if its reader stops early, where `query` ends quietly. It exits with 2 if its
-  input can't be read.
+  needs no ending, and a byte-order mark at the start of the input is dropped. `--explain` escapes
+  bytes that aren't text.
+- `search` exits with 3 if its reader stops early, where `query` ends quietly. It exits with 2 if
+  its input can't be read.
+- `search` keeps both the bitset and the ids of every list that's been named, and about 80 bytes for
+  each word that has none. Nothing is dropped until the run ends.
