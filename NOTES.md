@@ -1,11 +1,7 @@
 # Notes
 
 ## Open questions
-- **Is a symbolic link in FOLDER a list?** Here it isn't, wherever it leads, so its word has an
-  empty list, as a pipe's or a device's has. A link could lead a query out of FOLDER. One to another
-  list in FOLDER could be followed, but for now a synonym needs a hard link or a copy.
-- **Is there a step if the first wanted list is empty?** Here there isn't, since the result is
-  empty already. So if `owl` has no list, `fox owl` is explained as `plan: owl`.
+None.
 
 ## Rules that must always hold
 1. Merge, galloping and bitset AND give me the same list, for every pair of inputs.
@@ -17,9 +13,12 @@
 7. Intersecting into my own buffer never allocates or frees memory.
 8. A search's matches are exactly the ids that are in every wanted list and in no left-out one,
    ascending and without duplicates, whatever the method, the table, the order of its words or the
-   queries before it.
+   queries before it. A field's list counts just as any other does, wanted or left out.
 9. Each line of a search's input gets exactly one line of output, in order.
-10. No word of a query can make it read anything but FOLDER's own lists.
+10. No word of a query can make it read anything but FOLDER's own lists, which are the files that
+    are directly in it or in one of its subfolders.
+11. A word with no colon never looks in a subfolder, so fields make no difference to a query that
+    has no colon.
 
 ## Other rules
 - An id is from 0 to 4,294,967,295. A repeated id counts once, and an unsorted list is refused.
@@ -48,6 +47,13 @@
 - A loaded list takes 8 bytes for each 64-id word of its range, or if most of those are empty, 12
   for each that isn't and up to 4 for each id. While its group is timed, it takes that again, and a
   little over 4 bytes for each id. A list from a pipe, or with a mistake in it, is first read whole.
+- A symbolic link is neither a list nor a field's subfolder, wherever it leads, so a synonym needs a
+  hard link or a copy. A pipe or a device isn't a list either. So if FOLDER has one of those, or a
+  folder, under the name `title:cat`, that word's list is still the file `cat` in `title`.
+- Fields don't nest. A word with a slash has an empty list, as has one whose field is `.` or `..`.
+- If a subfolder can't be read, a word of that field has a bad list even if its file isn't there.
+- There's no step if the first wanted list is empty. So if `owl` has no list, `fox owl` is explained
+  as `plan: owl`.
 - `search` keeps what it first finds for a word, even if that's no list or a bad one. So a file
   that's added, mended or changed after a query has named it isn't seen until the next run.
 - A query with bad lists gets one message on standard error, for the word that its answer names.
