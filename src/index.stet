@@ -1,6 +1,6 @@
 // A folder that has a list for each word. A list is read when it's first needed, and then kept.
 import io
-import system
+import system { FileKind }
 import ./list_file
 import ./list_text { InvalidList }
 import ./postings { Postings }
@@ -9,12 +9,15 @@ import ./text_model { is_list_of }
 // What a word turned out to have. A bad list holds the message for the user.
 pub type Entry = list(Frozen<Postings>) | bad(Text)
 
-// All the words that have no file share `empty`. `names` is the folder's latest listing, if any.
+// The latest listing of each folder that has needed one, by the folder's name.
+type Listings { by_folder: Map<Text, Set<Text>> = Map() }
+
+// All the words that have no file share `empty`.
 pub type Index {
   folder: io.Folder,
   pub readonly entries: Map<List<u8>, Entry>,
   empty: Frozen<Postings>,
-  names: Set<Text>,
+  listings: Listings,
 }
 
 pub fn Index.open(path: Path) -> Index {
@@ -22,7 +25,7 @@ pub fn Index.open(path: Path) -> Index {
     folder: io.Folder.open_to_read(path),
     entries: Map(),
     empty: Frozen.of(Postings.of([])),
-    names: Set(),
+    listings: Listings {},
   }
 }
 
@@ -73,19 +76,21 @@ fn Index.read(edit self, name: Str) -> Frozen<Postings> {
     }
   }
 
-  if name.has('/') or not @has_file(name) { return @empty }
+  if name.has('/') or not @listings.finds(@folder, name, :file) { return @empty }
   Frozen.of(Postings.of_pieces(list_file.read_opened(@folder.open(name))))
 }
 
-// Whether an ordinary file has exactly this name. A link doesn't count, since it can lead anywhere.
-fn Index.has_file(edit self, name: Str) -> Bool {
+// Whether the folder has something of this kind under exactly this name. A link doesn't count,
+// since it can lead anywhere.
+fn Listings.finds(edit self, folder: io.Folder, name: Str, kind: FileKind) -> Bool {
   // No file can have a name that's invalid, such as `..` or one that's too long.
-  stat = @folder.stat(name) catch io.Error { reason: :invalid, .. } { none }
-  if stat?.kind != :file { return false }
+  stat = folder.stat(name) catch io.Error { reason: :invalid, .. } { none }
+  if stat?.kind != kind { return false }
 
   // A disk that ignores case also finds `dog` by the name `Dog`. Only a listing can tell, but that
   // takes too long to do for every word.
-  if not (@folder.exists(name.lower_ascii()) and @folder.exists(name.upper_ascii())) { return true }
-  if not @names.has(name) { @names = Set.of(@folder.list_names()) }
-  @names.has(name)
+  if not (folder.exists(name.lower_ascii()) and folder.exists(name.upper_ascii())) { return true }
+  edit names = @by_folder.get_or_insert(folder.name, Set())
+  if not names.has(name) { names = Set.of(folder.list_names()) }
+  names.has(name)
 }
