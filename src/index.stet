@@ -1,4 +1,5 @@
-// A folder that has a list for each word. A list is read when it's first needed, and then kept.
+// A folder that has a list for each word, and a subfolder of lists for each field. A list is read
+// when it's first needed, and then kept.
 import io
 import system { FileKind }
 import ./list_file
@@ -37,47 +38,79 @@ pub fn Index.load(edit self, word: [u8]) {
     @entries.has(other) and identical(@entries[other], entry)
   }
 
-  // The only file that's opened has the word's name, which has no slash, in the index's folder.
+  // A file is only opened by `open_file`, for this word.
   claim never uses files except [
-    io.Folder.stat,
-    io.Folder.exists,
-    io.Folder.list_names,
-    io.Folder.open,
+    Index.open_file,
     io.File.size,
     io.File.read_at,
     io.File.read_all,
     io.File.fail_if_changed,
   ]
 
-  claim before io.Folder.open(folder, opened) {
-    folder.name == (old @folder).name
-      and opened == system.decode_file_name(word)
-      and not opened.has('/')
+  claim before Index.open_file(index, name) {
+    index.folder.name == (old @folder).name and name == system.decode_file_name(word)
   }
 
   if @entries.has(word) { return }
-  name = system.decode_file_name(word)
-  entry: Entry = :list(@read(name)) catch e {
-    :bad(match e {
-      io.Error(error) => "{error.unquoted()}"
-      InvalidList(invalid) => invalid.message(@folder.name_of(name))
-    })
-  }
-
+  entry = @read(system.decode_file_name(word)) catch e { :bad("{e.unquoted()}") }
   @entries[copy word] = entry
 }
 
-fn Index.read(edit self, name: Str) -> Frozen<Postings> {
-  // If there's such a file and nothing changes it meanwhile, these are its ids.
+fn Index.read(edit self, name: Str) -> Entry {
+  // If the word has a file and nothing changes it meanwhile, these are its ids.
   claim never uses files except [files.read]
   claim every contents: List<u8> {
-    if succeeds and io.Folder.open called and io.holds((old @folder).name_of(name), contents) {
-      is_list_of(contents, result.value.ids())
+    if succeeds and result is :list(list) {
+      every io.Folder.open(folder, opened) returned _ {
+        if io.holds(folder.name_of(opened), contents) { is_list_of(contents, list.value.ids()) }
+      }
     }
   }
 
-  if name.has('/') or not @listings.finds(@folder, name, :file) { return @empty }
-  Frozen.of(Postings.of_pieces(list_file.read_opened(@folder.open(name))))
+  file = @open_file(name) else return :list(@empty)
+  pieces = list_file.read_opened(file) catch InvalidList(e) { return :bad(e.message(file.name)) }
+  :list(Frozen.of(Postings.of_pieces(pieces)))
+}
+
+// Opens the list that has the word's whole name, or else, for `title:cat`, `cat` in `title`.
+fn Index.open_file(edit self, name: Str) -> io.File? {
+  claim never uses files except [
+    io.Folder.stat,
+    io.Folder.exists,
+    io.Folder.list_names,
+    io.Folder.subfolder,
+    io.Folder.open,
+  ]
+
+  // The only file that's opened has the word's name in the index's folder, or the name after its
+  // first colon in the subfolder that's named before it. No name has a slash.
+  claim before io.Folder.subfolder(folder, field) {
+    folder.name == (old @folder).name
+      and field == name.cut(':').0
+      and name.has(':')
+      and not field.has('/')
+  }
+
+  claim before io.Folder.open(folder, opened) {
+    not opened.has('/')
+      and if io.Folder.subfolder called {
+        name.cut(':').1 == opened
+          and any io.Folder.subfolder returned subfolder { folder.name == subfolder.name }
+      } else {
+        folder.name == (old @folder).name and opened == name
+      }
+  }
+
+  if name.has('/') { return none }
+  if @listings.finds(@folder, name, :file) { return @folder.open(name) }
+
+  (field, some(rest)) = name.cut(':') else return none
+  if field.is_empty() or rest.is_empty() { return none }
+  if not @listings.finds(@folder, field, :folder) { return none }
+
+  // It isn't kept open, since an index can have more fields than a process has handles.
+  subfolder = @folder.subfolder(field)
+  if @listings.finds(subfolder, rest, :file) { subfolder.open(rest) } else { none }
 }
 
 // Whether the folder has something of this kind under exactly this name. A link doesn't count,

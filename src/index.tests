@@ -81,3 +81,118 @@ test "a long list is read whole if it can't be read in pieces" {
   expect index.look_up("plain") == "5 123456" and index.look_up("padded") == "5 7"
   expect index.look_up("bad") == "index/bad: line 2: the ids aren't in ascending order"
 }
+
+test "a field's list is the file after the first colon, in the subfolder before it" {
+  var index = sample_index()
+  for (path, text) in [("sub/12:30", "4"), ("sub:12/30", "5"), ("sub/:", "6"), ("2027/01", "8")] {
+    Fs.files["index/{path}"] = copy text.bytes
+  }
+
+  latin = system.decode_file_name([0xe9])
+  Fs.files["index/{latin}/{latin}"] = concat(["9"])
+  expect index.look_up("sub:cat") == "2" and index.look_up("cat") == ""
+  expect index.look_up("sub:12:30") == "4" and index.look_up("sub::") == "6"
+  expect index.look_up("2027:01") == "8" and index.look_up([0xe9, ':', 0xe9]) == "9"
+}
+
+test "a list with the whole word's name comes first, even if it's empty or bad" {
+  var index = sample_index()
+  for name in ["own", "empty", "damaged", "denied"] { Fs.files["index/sub/{name}"] = concat(["1"]) }
+  for (name, text) in [("own", "5"), ("empty", ""), ("damaged", "5 4"), ("denied", "5")] {
+    Fs.files["index/sub:{name}"] = copy text.bytes
+  }
+
+  file_details.chmod("index/sub:denied", 0)
+  file_details.chmod("index/sub", each(0o755, 0))
+  expect index.look_up("sub:own") == "5" and index.look_up("sub:empty") == ""
+  expect index.look_up("sub:damaged")
+    == "index/sub:damaged: line 1: the ids aren't in ascending order"
+  expect index.look_up("sub:denied") == "index/sub:denied: access is denied"
+}
+
+test "a folder, a link or a pipe with the whole word's name doesn't hide the field's list" {
+  var index = sample_index()
+  match each("folder", "link", "pipe") {
+    "folder" => io.make_folders("index/sub:cat")
+    "link" => file_details.make_symlink("dog", "index/sub:cat")
+    else => file_details.make_pipe("index/sub:cat", 0o644)
+  }
+
+  expect index.look_up("sub:cat") == "2"
+}
+
+test "a field and its file can each have the longest name" {
+  var index = sample_index()
+  long = "x".repeat(255)
+  Fs.files["index/{long}/{long}"] = concat(["1"])
+  expect index.look_up("{long}:{long}") == "1"
+  expect index.look_up("{long}x:{long}") == "" and index.look_up("{long}:{long}x") == ""
+}
+
+test "any other word with a colon has an empty list" {
+  var index = sample_index()
+  Fs.files["index/sub/deep/cat"] = concat(["4"])
+  for word in [
+    "sub:owl", "sub:dog", "owl:cat", "dog:dog", "sub:", ":dog", ":", "sub:deep", "sub:deep:cat",
+    "sub:deep/cat", "sub/deep:cat", "sub/:cat", "sub:/cat", ".:dog", "..:secret", "/here:secret",
+    "sub:.", "sub:..", "sub:../dog", "sub:../../secret", "sub\0:cat", "sub:cat\0",
+  ] {
+    expect index.look_up(word) == ""
+  }
+}
+
+test "a link is neither a field nor a field's list" {
+  var index = sample_index()
+  file_details.make_symlink(each("..", ".", "sub", "link", "nothing"), "index/link")
+  file_details.make_symlink(each("../../secret", "../dog", "cat"), "index/sub/link")
+  for word in ["link:secret", "link:dog", "link:cat", "sub:link"] {
+    expect index.look_up(word) == ""
+  }
+}
+
+test "case matters in both parts, even on a disk that ignores it" {
+  Fs.ignores_case = each(false, true)
+  var index = sample_index()
+  for path in ["sub/Dog", "other/Cat", "Sub:dog"] { Fs.files["index/{path}"] = concat(["1"]) }
+
+  // Each name is also spelled the other way in a folder that's been listed before.
+  expect index.look_up("dog") == "3 6" and index.look_up("sub:dog") == ""
+  expect index.look_up("sub:Dog") == "1" and index.look_up("Dog") == ""
+  expect index.look_up("sub:cat") == "2" and index.look_up("other:cat") == ""
+  expect index.look_up("other:Cat") == "1" and index.look_up("sub:Cat") == ""
+  expect index.look_up("Sub:cat") == ""
+}
+
+test "a field's list is read when it's first named, and is then kept" {
+  var index = sample_index()
+  expect index.look_up("sub:cat") == "2" and index.look_up("new:owl") == ""
+  for path in ["sub/cat", "sub:cat", "sub/late", "new/owl", "new/late"] {
+    Fs.files["index/{path}"] = concat(["8"])
+  }
+
+  expect index.look_up("sub:cat") == "2" and index.look_up("new:owl") == ""
+  expect index.look_up("sub:late") == "8" and index.look_up("new:late") == "8"
+  expect Fs.open_count() == 1 and index.entries.size == 4
+}
+
+test "a field's list is bad if it's damaged or can't be read" {
+  var index = sample_index()
+  Fs.files["index/sub/bad"] = concat(["5\n4\n"])
+  file_details.chmod("index/sub/cat", 0)
+  expect index.look_up("sub:bad") == "index/sub/bad: line 2: the ids aren't in ascending order"
+  expect index.look_up("sub:cat") == "index/sub/cat: access is denied"
+}
+
+test "a subfolder that can't be read spoils its own lists, and no others" {
+  var index = sample_index()
+  mode = each(0, 0o111, 0o444)
+  file_details.chmod("index/sub", mode)
+  for name in ["cat", "owl"] {
+    // With the last mode it can be opened, but nothing in it can be looked at.
+    path = if mode == 0o444 { "index/sub/{name}" } else { "index/sub" }
+    expect index.look_up("sub:{name}") == "{path}: access is denied"
+  }
+
+  for word in ["sub", "cat", "sub:"] { expect index.look_up(word) == "" }
+  expect index.look_up("dog") == "3 6"
+}
