@@ -454,6 +454,13 @@ test "a field's bad list is named by its whole word, and its file by the subfold
   })
 }
 
+// A word's ids, by the ticket's words. `lists` has each file's, by its path in the folder.
+fn model_list(lists: Map<Text, List<u32>>, word: Str) -> List<u32> {
+  if lists.get(word) is some(ids) { return ids }
+  colon = word.find(':') else return []
+  lists.get("{word[..colon]}/{word[colon + 1..]}") else []
+}
+
 // A line's answer and what goes to standard error, by the ticket's words. It shares no code with
 // the program. The list of `bad` is damaged.
 fn model_answer(lists: Map<Text, List<u32>>, line: Str, limit: Int) -> (Text, Text) {
@@ -467,17 +474,18 @@ fn model_answer(lists: Map<Text, List<u32>>, line: Str, limit: Int) -> (Text, Te
     )
   }
 
-  order = wanted.map(word => (lists.get(word)?.size else 0, word)).sorted()
-  var ids = copy lists.get(order[0].1) else [], steps = "plan: {order[0].1}"
+  order = wanted.map(word => (model_list(lists, word).size, word)).sorted()
+  var ids = model_list(lists, order[0].1), steps = "plan: {order[0].1}"
   for (_, word) in order[1..] {
     if ids.is_empty() { break }
-    other = copy lists.get(word) else []
+    other = model_list(lists, word)
     steps.add(" {method_for_pair(ids, other).name} {word}")
     ids.retain(id => other.has(id))
   }
 
-  for word, other in lists {
-    if words.has("-{word}") { ids.retain(id => not other.has(id)) }
+  for word in words.filter(word => word.starts_with("-")) {
+    other = model_list(lists, word[1..])
+    ids.retain(id => not other.has(id))
   }
 
   shown = ids.first_items(limit).map(id => " {id}").join("")
@@ -487,12 +495,14 @@ fn model_answer(lists: Map<Text, List<u32>>, line: Str, limit: Int) -> (Text, Te
 test "any stream of queries gets a plain model's answers and plans" (seed: u32) with scenarios {
   var rng = random.new(seed), lists = Map<Text, List<u32>>()
   all_ids = random_ids(edit rng, 200)
-  for word in ["a", "b", "c", "d", "-a"] {
+  for path in ["a", "b", "c", "d", "-a", "f/a", "f/b", "f:b", "f/-a", "f/a:b", "-f/a", "g/a"] {
     odds = 1 << rng.below(4)
-    lists[word] = all_ids.filter(_ => rng.below(odds) == 0)
+    lists[path] = all_ids.filter(_ => rng.below(odds) == 0)
   }
 
-  words = "a b c d a b c d a b c d -a -b -c -d --a - owl -owl bad -bad".words().list()
+  plain_words = "a b c d a b c d a b c d -a -b -c -d --a - owl -owl bad -bad"
+  field_words = "f:a f:b f:-a f:a:b g:a -f:a -f:b --f:a -g:a g:b -a:a -f: -:a -f"
+  words = plain_words.words().list() + field_words.words().list()
   lines = List.filled_by(
     12,
     _ => List.filled_by(rng.below(6), _ => words[rng.below(words.size)]).join(" "),
@@ -506,7 +516,7 @@ test "any stream of queries gets a plain model's answers and plans" (seed: u32) 
   }
 
   with_index(() => {
-    for word, ids in lists { write_file("index/{word}", lines_of(ids)) }
+    for path, ids in lists { write_file("index/{path}", lines_of(ids)) }
     write_file("checkered", checkered_table())
     input = lines.join("\n") + "\n"
     expect run_command("search index --table checkered --explain --limit {limit}", input)

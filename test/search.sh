@@ -37,6 +37,26 @@ printf 'outside\nbelow\npipe\n%s\nby2\0\n%0300d\ncaf\351\n' "$PWD/secret" 0 |
   timeout 30 "$PROGRAM" search index --method merge > found
 printf '0:\n0:\n0:\n0:\n0:\n0:\n1: 9\n' | cmp - found
 
+# A field's long list counts as any other does, wanted or left out.
+cp index/by3 index/sub/three
+cp index/by5 index/sub/five
+for method in merge gallop bitset; do
+  printf 'by2\nby2 sub:three sub:five\n-sub:five sub:three -by7 by2\n' |
+    "$PROGRAM" search index --method $method > found
+  cmp expected found
+done
+
+# No field leads through a link or out of the folder. A word can be longer than a file's name.
+long=$(printf '%0255d' 0)
+mkdir "index/$long"
+echo 9 > "index/$long/$long"
+ln -s .. index/above
+ln -s ../../secret index/sub/outside
+mkfifo index/sub/pipe
+printf '%s\n' above:secret ..:secret sub:../../secret sub:outside sub:pipe pipe:cat "$long:$long" |
+  timeout 30 "$PROGRAM" search index --method merge > found
+printf '0:\n0:\n0:\n0:\n0:\n0:\n1: 9\n' | cmp - found
+
 # A front end waits for each answer before it asks again.
 mkfifo queries answers
 timeout 30 "$PROGRAM" search index --method bitset --limit 2 < queries > answers &
