@@ -101,6 +101,19 @@ fn Index.open_file(edit self, name: Str) -> io.File? {
       }
   }
 
+  // A field is only tried once the folder is found to have no list of the whole name.
+  claim before io.Folder.subfolder(_, _) {
+    any Listings.finds(_, folder, sought, kind) returned false {
+      folder.name == (old @folder).name and sought == name and kind is :file
+    }
+  }
+
+  // A word with no colon never looks in a subfolder, by its handle or by a path.
+  claim if not name.has(':') { io.Folder.subfolder never called }
+  claim before Listings.finds(_, folder, sought, _) {
+    name.has(':') or (folder.name == (old @folder).name and sought == name and not name.has('/'))
+  }
+
   if name.has('/') { return none }
   if @listings.finds(@folder, name, :file) { return @folder.open(name) }
 
