@@ -72,3 +72,63 @@ None of these breaks a written rule.
 - A list of 100 million ids, a line of 2 million words, a word of 500 MB and `tune --size 20000000`.
 
 I didn't try a disk that ignores case, or a processor without AVX-512.
+
+## 2027-01-07, second review, at 0c1e19a
+
+One new bug, which ends a run. I saw no wrong answer. The code hasn't changed since the review
+above, so its three bugs are still open, and I didn't try them again.
+
+### Bug
+
+**4. A bad list that's too big for memory crashes a search, even if its mistake is on the first
+line.** So if the documents are kept beside the lists, one query that has that file's name ends the
+run. On a machine with 24 GB, with a file that's padded to stand for them:
+
+    mkdir index; echo 1 2 3 > index/cat
+    echo '{"text": "the cat"}' > index/corpus; truncate -s 30G index/corpus
+    printf 'cat\ncorpus\ncat\n' | postings search index --method merge
+
+- Right: `3: 1 2 3`, `error: bad list for corpus` and `3: 1 2 3`, with exit code 2. README.md says
+  that later queries are still answered, and each line gets an answer (NOTES.md, rule 9). NOTES.md
+  does say that a list with a mistake is first read whole, but not that this can end the run.
+- Seen, on every try: the first answer alone, then `stopped: Memory` with a stack trace, and exit
+  code 102. `query` and `tune-on` also exit with 102. With a file of 8 GB the answers are right, but
+  the one for `corpus` takes 30 s and 8 GB.
+- A list that fits while it's whole does it too, once it's cut short. After `seq 100000000 >
+  index/the`, and under `ulimit -v 1000000`, the word `the` is answered, using 450 MB. After
+  `truncate -s -2 index/the`, it crashes the search in the same way.
+
+### For the owner to decide
+
+None of these gives a wrong id.
+- **Should `--out` refuse to replace a file that isn't a table?** With the table's name forgotten,
+  `tune-on --out index/*` on three lists replaced the first with a table, and exited with 0. That
+  list is lost. Only the lists that are being timed are protected.
+- **Should `tune-on` time a pair in the order that `search` uses?** NOTES.md says that pairs are
+  timed as they're given, and that matters if their sizes are equal. With `a` as `seq 0 2 19999999`
+  and `b` as `seq 20000000 2 39999999`, `tune-on a b` chose bitsets and `tune-on b a` the merge.
+  2,000 searches for `b a` took 0.03 s by the first table, and 10 s by the second.
+- **Will real ids cluster?** Then `tune`'s table can be 100 times slower than the best method, and
+  only NOTES.md warns of clusters. One list had the ids below 2 million and also 2^32 - 1, and the
+  other had 4,000 runs of 500, a million apart. 2,000 searches took 19 s by `tune`'s table, and
+  0.2 s by bitsets or by `tune-on`'s table.
+
+### What I tried
+
+- The code for processors without AVX-512, by `stet build --no-avx512` and under valgrind: about
+  8,800 runs of `query` and 220,000 search lines against a separate model, and 2,200 runs of
+  `tune-on`. The lists were built around the edges of blocks, words and windows. The usual build got
+  half as many again.
+- 2,000 odd names, each as a word, as a field and as a field's word. They had every byte that a
+  name can, broken UTF-8 and lengths up to 255 bytes. Also words with NUL, and names whose twin in
+  the other case is a link or a pipe.
+- 1,100 runs with one system call made to fail, and low limits on open files. Each gave the right
+  answer or an error, and a saved table was always the old one or a whole new one.
+- Asking one query at a time through pipes, sockets and a terminal, blocking or not, and a byte at a
+  time. Slow readers and a full disk.
+- `--out` and `--table` through links and by odd paths, and two tunings that save one table while
+  queries read it. `--out /dev/stdout` does write to a pipe, though NOTES.md says it can't be one.
+- A list of 495 million ids in 5.4 GB, `tune-on` with 40,000 files, and `tune --size 100000000`.
+- Tuned tables against each method's time in a search, on 165 queries of even and clustered lists.
+
+I didn't try a disk that ignores case, or a processor without AVX2.
