@@ -526,3 +526,26 @@ test "any stream of queries gets a plain model's answers and plans" (seed: u32) 
       == expected.stdout
   })
 }
+
+test "a search whose index was replaced has errors for the words that it lost" with scenarios {
+  with_index(() => {
+    search = start_command("search index --method merge")
+    search.type_text("cat\n")
+    expect becomes_true(1s, () => search.stdout() == "6: 2 4 6 8 10 12\n")
+    main_host().run_function(() => {
+      io.make_folders("new")
+      for name in io.list_names("index") { io.copy_file("index/{name}", "new/{name}") }
+      io.rename("index", "old")
+      io.rename("new", "index")
+      io.remove_tree("old")
+    })
+
+    search.type_text("dog\ncat -fox\ncat\n")
+    search.close_input()
+    exit_code = search.wait_for_exit(1s)
+    expect search.stdout()
+      == "6: 2 4 6 8 10 12\nerror: bad list for dog\nerror: bad list for fox\n6: 2 4 6 8 10 12\n"
+    expect search.stderr() == "postings: index: the index was replaced or removed\n".repeat(2)
+    expect exit_code == 2
+  })
+}
