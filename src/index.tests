@@ -196,3 +196,60 @@ test "a subfolder that can't be read spoils its own lists, and no others" {
   for word in ["sub", "cat", "sub:"] { expect index.look_up(word) == "" }
   expect index.look_up("dog") == "3 6"
 }
+
+// What can happen to an index during a search.
+type Event = ask(u8) | move_away | put_back | put_another | put_file | lose_a_list | remove_opened
+
+const lists: List<(Text, Text)> = [("dog", "3 6"), ("404", "4"), ("sub/cat", "2"), ("a:b", "5")]
+const words_with_no_list: List<Text> = ["owl", "sub", "sub:owl", "owl:cat", "sub:", "a/b", ".."]
+
+// `folder` is where the opened one is now, and `left` has the ids of the words that are still in
+// it.
+test "whatever becomes of the folder, a word has its list there, or is empty only if it's in place" (
+  is_link: Bool,
+  events: List<Event>,
+) {
+  home: Path = if is_link { "first" } else { "index" }
+  var folder: Path? = home, is_in_place = true, left = Map<Text, Text>(), known = Map<Text, Text>()
+  for (path, ids) in lists {
+    Fs.files["{home.display()}/{path}"] = copy ids.bytes
+    left[path.replace("/", ":")] = ids
+  }
+
+  if is_link { file_details.make_symlink("first", "index") }
+  words = left.keys() + words_with_no_list
+  var index = Index.open("index")
+  for event in events {
+    match event {
+      :ask(number) => {
+        word = words[number % words.size]
+        otherwise = if is_in_place { "" } else { "index: the index was replaced or removed" }
+        expect index.look_up(word) == known.get_or_insert(word, left.get(word) else otherwise)
+      }
+      :move_away => if is_in_place {
+        io.rename("index", "away")
+        if not is_link { folder = "away" }
+        is_in_place = false
+      }
+      :put_back => if not is_in_place and folder is not none {
+        io.remove_tree("index")
+        io.rename("away", "index")
+        (folder, is_in_place) = (home, true)
+      }
+      :put_another => if io.stat_no_follow("index") is none {
+        if is_link { file_details.make_symlink("second", "index") }
+        other = if is_link { "second" } else { "index" }
+        for path in ["dog", "owl", "sub/cat"] { Fs.files["{other}/{path}"] = concat(["9"]) }
+      }
+      :put_file => if io.stat_no_follow("index") is none { io.save("index", "9") }
+      :lose_a_list => if folder is some(path) {
+        io.remove("{path}/sub/cat")
+        _ = left.swap_remove("sub:cat")
+      }
+      :remove_opened => if folder is some(path) {
+        io.remove_tree(path)
+        (folder, is_in_place, left) = (none, false, Map())
+      }
+    }
+  }
+}

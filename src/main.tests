@@ -1,5 +1,6 @@
 // These tests run the real main on a simulated machine.
 import random
+import sim
 import server/scenarios {
   CommandResult, becomes_true, check_all_or_nothing, main_host, read_file, run_command,
   start_command, write_file,
@@ -547,5 +548,31 @@ test "a search whose index was replaced has errors for the words that it lost" w
       == "6: 2 4 6 8 10 12\nerror: bad list for dog\nerror: bad list for fox\n6: 2 4 6 8 10 12\n"
     expect search.stderr() == "postings: index: the index was replaced or removed\n".repeat(2)
     expect exit_code == 2
+  })
+}
+
+test "whenever the index is replaced, a word gets its own list or an error" with scenarios {
+  with_fields(() => {
+    search = start_command("search index --method merge")
+    search.type_text("cat\n")
+    expect becomes_true(1s, () => search.stdout() != "")
+    operation = each(1..=20)
+    (_, replaced) = sim.pause_at_file_operation(
+      operation,
+      1m,
+      () => {
+        search.type_text("title:dog\n")
+        search.close_input()
+        _ = search.wait_for_exit(1m)
+      },
+      _ => main_host().run_function(() => {
+        io.rename("index", "old")
+        io.remove_tree("old")
+      }),
+    )
+
+    if operation == 20 { expect replaced is none }  // So no operation was left out.
+    expect (search.stdout().lines()[1], search.exit_code()) is ("2: 3 12", some(0))
+      | ("error: bad list for title:dog", some(2))
   })
 }
