@@ -19,6 +19,7 @@ None.
     are directly in it or in one of its subfolders.
 11. A word with no colon never looks in a subfolder, so fields make no difference to a query that
     has no colon.
+12. No word is answered as empty because the index was replaced, or from another name's list.
 
 ## Other rules
 - An id is from 0 to 4,294,967,295. A repeated id counts once, and an unsorted list is refused.
@@ -56,6 +57,8 @@ None.
   as `plan: owl`.
 - `search` keeps what it first finds for a word, even if that's no list or a bad one. So a file
   that's added, mended or changed after a query has named it isn't seen until the next run.
+- If FOLDER can no longer be looked at, a new word with no list is a bad one. If the folder that was
+  opened is put back, new words can be empty again.
 - A query with bad lists gets one message on standard error, for the word that its answer names.
 - A word is any bytes but spaces, tabs and the line's ending, and needn't be UTF-8. The last line
   needs no ending, and a byte-order mark at the start of the input is dropped. `--explain` escapes

@@ -1,7 +1,9 @@
 // A folder that has a list for each word, and a subfolder of lists for each field. A list is read
 // when it's first needed, and then kept.
+import file_details
 import io
 import system { FileKind }
+import unix { Metadata }
 import ./list_file
 import ./list_text { InvalidList }
 import ./postings { Postings }
@@ -13,17 +15,30 @@ pub type Entry = list(Frozen<Postings>) | bad(Text)
 // The latest listing of each folder that has needed one, by the folder's name.
 type Listings { by_folder: Map<Text, Set<Text>> = Map() }
 
-// All the words that have no file share `empty`.
+// No other folder can have an open one's numbers. But a path such as `.` still leads to one that's
+// been removed, so that counts too.
+data Identity { device: Int, inode: Int, is_removed: Bool }
+
+fn Identity.of(folder: Metadata) -> Identity {
+  Identity { device: folder.device, inode: folder.inode, is_removed: folder.links == 0 }
+}
+
+// `folder` is the one that `path` named at first. All the words that have no file share `empty`.
 pub type Index {
+  path: Path,
   folder: io.Folder,
+  identity: Identity,
   pub readonly entries: Map<List<u8>, Entry>,
   empty: Frozen<Postings>,
   listings: Listings,
 }
 
 pub fn Index.open(path: Path) -> Index {
+  folder = io.Folder.open_to_read(path)
   Index {
-    folder: io.Folder.open_to_read(path),
+    path,
+    identity: Identity.of(file_details.metadata_of(folder)),
+    folder,
     entries: Map(),
     empty: Frozen.of(Postings.of([])),
     listings: Listings {},
@@ -41,6 +56,7 @@ pub fn Index.load(edit self, word: [u8]) {
   // A file is only opened by `open_file`, for this word.
   claim never uses files except [
     Index.open_file,
+    file_details.metadata,
     io.File.size,
     io.File.read_at,
     io.File.read_all,
@@ -67,9 +83,17 @@ fn Index.read(edit self, name: Str) -> Entry {
     }
   }
 
-  file = @open_file(name) else return :list(@empty)
+  file = @open_file(name) else return @without_file()
   pieces = list_file.read_opened(file) catch InvalidList(e) { return :bad(e.message(file.name)) }
   :list(Frozen.of(Postings.of_pieces(pieces)))
+}
+
+// The entry of a word whose file has just been looked for. If the index has gone, the file may have
+// gone with it.
+fn Index.without_file(self) -> Entry {
+  named = file_details.metadata(@path, follow: true)
+  if named is some(folder) and Identity.of(folder) == @identity { return :list(@empty) }
+  :bad("{@folder.name}: the index was replaced or removed")
 }
 
 // Opens the list that has the word's whole name, or else, for `title:cat`, `cat` in `title`.

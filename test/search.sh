@@ -69,6 +69,45 @@ done
 exec 3>&- 4<&-
 wait $!
 
+# Asks for `cat` in the folder $2, from the folder $1. Then it runs $3, and asks for new words.
+search_across() {
+  rm -rf live first second old
+  mkdir -p first/title second
+  for folder in first first/title; do echo 1 2 3 > $folder/cat; done
+  echo 2 > first/404
+  echo 9 | tee second/404 > second/owl
+  if [ "$2" = link ]; then ln -sfn first link; else mv first live; fi
+  (cd "$1" && exec timeout 30 "$PROGRAM" search "$2" --method merge) < queries > answers 2> message &
+  exec 3> queries 4< answers
+  echo cat >&3
+  read -r line <&4
+  eval "$3"
+  printf '%s\n' cat 404 title:cat 'cat -owl' >&3
+  exec 3>&-
+  cat <&4 > found
+  exec 4<&-
+  status=0
+  wait $! || status=$?
+  test $status -eq 2
+  test "$(sort -u message)" = "postings: $2: the index was replaced or removed"
+}
+
+# A search stays with the folder that it opened, and what isn't there any more is an error.
+printf '%s\n' '3: 1 2 3' '1: 2' '3: 1 2 3' 'error: bad list for owl' > moved
+{ echo '3: 1 2 3'; printf 'error: bad list for %s\n' 404 title:cat owl; } > removed
+search_across . live 'mv live old; mv second live'
+cmp moved found
+search_across . live 'mv live old; mv second live; rm -r old'
+cmp removed found
+search_across . link 'ln -sfn second link'
+cmp moved found
+search_across . link 'ln -sfn second link; rm -r first'
+cmp removed found
+search_across . live 'rm -r live; mkdir live'
+cmp removed found
+search_across live . 'rm -r live'
+cmp removed found
+
 # These take a few seconds. They'd take minutes if each query read, copied or went through a long
 # list.
 echo 1 5999999 6000000 > index/rare
