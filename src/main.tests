@@ -576,3 +576,28 @@ test "whenever the index is replaced, a word gets its own list or an error" with
       | ("error: bad list for title:dog", some(2))
   })
 }
+
+// Runs the command, and makes the change just before its file operation of that number, if any.
+fn run_with_change(command: Str, operation: Int, change: concurrent fn()) -> CommandResult {
+  (result, _) = sim.pause_at_file_operation(
+    operation,
+    1m,
+    () => run_command(command),
+    _ => main_host().run_function(() => change()),
+  )
+
+  result
+}
+
+test "a query of two files that are being replaced never takes them for one" with scenarios {
+  with_tool(() => {
+    write_file("a", "0 2 4")
+    write_file("b", "1 3 5")
+    result = run_with_change("query a b --method merge", each(1..=30), () => {
+      io.save("a", "0 2 4")
+      io.save("b", "1 3 5")
+    })
+
+    expect result == CommandResult {}
+  })
+}
