@@ -1,4 +1,5 @@
 // These tests run the real main on a simulated machine.
+import file_details
 import random
 import sim
 import server/scenarios {
@@ -601,3 +602,43 @@ test "a query of two files that are being replaced never takes them for one" wit
     expect result == CommandResult {}
   })
 }
+
+// Each file has its own power of two of ids. Paired with a list of one id, that's its ratio, so the
+// report shows which lists were loaded.
+test "however files are replaced, each name gets a list that it had" (seed: u32) with scenarios {
+  var rng = random.new(seed), sizes = [1, 2, 4], had = sizes.map(size => Set.of([size]))
+  before = copy sizes
+  var changes = List<(Size, Size?, Int)>()
+  for turn in 0..rng.between(1, 5) {
+    (name, other) = (rng.below(3), rng.below(3))
+    is_link = name != other and rng.below(3) == 0
+    sizes[name] = if is_link { sizes[other] } else { 8 << turn }
+    had[name].add(sizes[name])
+    changes.push((name, if is_link { other } else { none }, sizes[name]))
+  }
+
+  named = List.filled_by(rng.between(2, 5), _ => rng.below(3))
+  operation = rng.between(1, 30)
+  with_tool(() => {
+    for name, size in before { write_file("list{name}", first_ids(size)) }
+    pairs = named.map(name => "list{name} seven").join(" ")
+    report = run_with_change("tune-on {pairs} --out new", operation, () => {
+      for (name, linked, size) in changes {
+        match linked {
+          some(other) => file_details.make_hard_link("list{other}", "draft")
+          none => io.save("draft", first_ids(size))
+        }
+
+        io.rename("draft", "list{name}")
+        io.remove("draft")
+      }
+    })
+
+    expect report.exit_code == 0
+    loaded = Set.of(report.stdout.lines()[1..].filter_map(line => line.words().get(1)?.to_int()))
+    expect named.all(name => had[name].has_any(loaded))
+    expect loaded.all(size => named.any(name => had[name].has(size)))
+  })
+}
+
+fn first_ids(size: Int) -> Text { lines_of(List.filled_by(size, id => u32(id))) }
