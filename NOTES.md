@@ -43,7 +43,8 @@ None.
 - The table is replaced whole or not at all, and `--out` can't be a pipe or one of the lists. If it
   can't be written, that's usually only found after the timing, and no report is printed.
 - `query` and `tune-on` read a file or a pipe once, and it's the same list however often it's named,
-  by any names. A terminal is read each time that it's named.
+  by any names. A terminal is read each time that it's named. If files are replaced during the run,
+  each name's list is one that it had, though not always at the same moment as the others.
 - `query` prints nothing unless both lists are valid.
 - A loaded list takes 8 bytes for each 64-id word of its range, or if most of those are empty, 12
   for each that isn't and up to 4 for each id. While its group is timed, it takes that again, and a

@@ -57,6 +57,7 @@ pub fn Index.load(edit self, word: [u8]) {
   claim never uses files except [
     Index.open_file,
     file_details.metadata,
+    io.File.stat,
     io.File.size,
     io.File.read_at,
     io.File.read_all,
@@ -84,7 +85,7 @@ fn Index.read(edit self, name: Str) -> Entry {
   }
 
   file = @open_file(name) else return @without_file()
-  pieces = list_file.read_opened(file) catch InvalidList(e) { return :bad(e.message(file.name)) }
+  pieces = list_file.read(file) catch InvalidList(e) { return :bad(e.message(file.name)) }
   :list(Frozen.of(Postings.of_pieces(pieces)))
 }
 

@@ -18,24 +18,16 @@ const job_count = 48
 // The text is invalid, or has a word that's longer than the margin.
 type Unusual {}
 
-pub fn read(path: Path) -> Pieces {
-  // A pipe can only be read once, and in order.
-  if io.stat(path) is some(stat) and stat.kind is :file and stat.size > piece_bytes {
-    // If anything goes wrong, reading the file whole will either succeed or say just what's wrong.
-    if (read_in_pieces(io.open(path), piece_bytes) catch _ { none }) is some(list) { return list }
-  }
-
-  pieces.parse(io.read(path))
-}
-
-// The same, for an ordinary file that's already open.
-pub fn read_opened(file: io.File) -> Pieces {
+pub fn read(file: io.File) -> Pieces {
   claim never uses files except [files.read]
   claim every contents: List<u8> {
     if succeeds and io.holds(file.name, contents) { is_list_of(contents, result.members()) }
   }
 
-  if file.size() > piece_bytes {
+  // A pipe can only be read once, and in order.
+  stat = file.stat()
+  if stat.kind is :file and stat.size > piece_bytes {
+    // If anything goes wrong, reading the file whole will either succeed or say just what's wrong.
     if (read_in_pieces(file, piece_bytes) catch _ { none }) is some(list) { return list }
   }
 

@@ -32,7 +32,7 @@ test "a word that's longer than the margin isn't cut in two" {
 // A file of two real pieces, with `middle` starting three bytes before they meet.
 fn read_long_file(middle: Str) -> List<u32> {
   Fs.files["list"] = concat(["5\n", " ".repeat(piece_bytes - 5), middle, "\n900000\n"])
-  Postings.of_pieces(read("list")).ids().list()
+  Postings.of_pieces(read(io.open("list"))).ids().list()
 }
 
 test "a long file is read in pieces, or whole if a word is too long for that" {
@@ -46,5 +46,14 @@ test "a mistake where a long file's pieces meet is reported on its line" {
 // Reading it whole gives the same ids, but takes many times the memory.
 test "an ordinary long file is never read whole" {
   expect read_long_file("123456") == [5, 123_456, 900_000]
-  expect Fs.read never called
+  expect piece_bytes < bytes_read() < 2 * piece_bytes
+}
+
+fn bytes_read() -> Int {
+  Disk.read_at.calls.sum(call => if call.result is some(:ok(count)) { count } else { 0 })
+    + Disk.read_at_yielding.calls.sum(call => if call.result is some(:ok(count)) {
+      count
+    } else {
+      0
+    })
 }

@@ -66,38 +66,49 @@ SearchOptions is cli.Cli { table_file as "--table", method as "--method" }
 // The ways that a run can fail. Each one holds the message for the user.
 type Failure = methods_disagree(Text) | bad_input(Text) | write_failed(Text)
 
-fn load_list(file: cli.File) -> Pieces {
-  list_file.read(file.path()) catch e {
-    fail Failure.bad_input(match e {
-      io.Error(error) => "{error.unquoted()}"
-      InvalidList(invalid) => invalid.message(file.text())
-    })
-  }
+// Returns what identifies the file or pipe that has this name now, if it can be looked at.
+fn identity_of(file: cli.File) -> (Int, Int)? {
+  stat = try (io.stat(file.path()) catch _ { none })
+  (stat.device, stat.inode)
 }
 
-// Returns what identifies a file or a pipe by any of its names. A device has none, since another
-// list can be typed at a terminal each time that it's read.
-fn identity_of(file: cli.File) -> (Int, Int)? {
-  stat = try (io.stat(file.path()) catch e { fail Failure.bad_input("{e.unquoted()}") })
-  if stat.kind is :char_device { none } else { (stat.device, stat.inode) }
+// Returns the list of the file at `at`, and the later positions in `alike` that name the same file
+// or pipe. They're compared while it's open, since a new file can get the identity of one that has
+// gone.
+fn load_list(files: [cli.File], at: Size, alike: [Size]) -> (Pieces, List<Size>) {
+  file = io.open(files[at].path())
+  stat = file.stat()
+
+  // Another list can be typed at a terminal each time that it's read.
+  if stat.kind is :char_device { return (list_file.read(file), []) }
+  same =
+    alike.filter(other => other > at and identity_of(files[other]) == (stat.device, stat.inode))
+  (list_file.read(file), same)
 }
 
 // Returns the lists, and each file's position among them. One that's named several times is read
 // once. That saves time, and a pipe would have nothing left to give.
 fn load_lists(files: [cli.File]) -> (List<Pieces>, List<Size>) {
-  var lists = List<Pieces>(), positions = List<Size>(), loaded = Map<(Int, Int), Size>()
-  for file in files {
-    at = if identity_of(file) is some(identity) {
-      loaded.get_or_insert(identity, lists.size)
-    } else {
-      lists.size
+  // There can be too many files to keep them all open, or to compare each with every other. So a
+  // first look finds the names that are worth comparing.
+  identities = files.map(file => identity_of(file))
+  alike = List.filled_by(files.size, at => Size(at)).group_by(at => identities[at])
+
+  var lists = List<Pieces>(), positions = Map<Size, Size>()
+  for at, file in files {
+    if positions.has(at) { continue }
+    (list, same) = load_list(files, at, alike[identities[at]]) catch e {
+      fail Failure.bad_input(match e {
+        io.Error(error) => "{error.unquoted()}"
+        InvalidList(invalid) => invalid.message(file.text())
+      })
     }
 
-    if at == lists.size { lists.push(load_list(file)) }
-    positions.push(at)
+    for name in [at] + same { positions[name] = lists.size }
+    lists.push(list)
   }
 
-  (lists, positions)
+  (lists, List.filled_by(files.size, at => positions[at]))
 }
 
 fn load_table(file: cli.File) -> Table {

@@ -47,3 +47,9 @@ for first in $names; do
     groups_in report | cmp expected - || { echo "$tuning"; exit 1; }
   done
 done
+
+# There can be more files than a process may have open, each of them named twice.
+mkdir many
+for id in $(seq 300); do echo "$id" > "many/$id"; done
+(ulimit -n 100 && "$PROGRAM" tune-on many/* many/* --time 1us --out table > report)
+test "$(wc -l < report)" -eq 2
