@@ -642,3 +642,22 @@ test "however files are replaced, each name gets a list that it had" (seed: u32)
 }
 
 fn first_ids(size: Int) -> Text { lines_of(List.filled_by(size, id => u32(id))) }
+
+fn not_a_table(name: Str) -> CommandResult {
+  refusal("{name}: --out can only replace a table or an empty file")
+}
+
+test "tuning doesn't replace a list, other JSON or a table with a gap" with scenarios {
+  with_tool(() => {
+    gap = table_text.replace(`"from_ratio": 1`, `"from_ratio": 2`)
+    for (name, text, command) in [
+      ("index/cat", "1 2 3\n", "tune-on --out index/cat odd primes"),
+      ("notes.json", `{"text": "the cat"}`, "tune --size 2 --out notes.json"),
+      ("gap.json", gap[..], "tune-on odd primes --out gap.json"),
+    ] {
+      write_file(name, text)
+      result = run_command(command)
+      expect read_file(name) == text and result == not_a_table(name)
+    }
+  })
+}
