@@ -3,8 +3,8 @@ import file_details
 import random
 import sim
 import server/scenarios {
-  CommandResult, becomes_true, check_all_or_nothing, main_host, read_file, run_command,
-  start_command, write_file,
+  CommandResult, becomes_true, check_all_or_nothing, main_host, read_file, read_file_bytes,
+  run_command, start_command, write_file,
 }
 import ./samples { random_ids, random_pair }
 
@@ -658,6 +658,65 @@ test "tuning doesn't replace a list, other JSON or a table with a gap" with scen
       write_file(name, text)
       result = run_command(command)
       expect read_file(name) == text and result == not_a_table(name)
+    }
+  })
+}
+
+// A table of any length and layout, with any amount of whitespace at one place.
+fn random_table(edit rng: random.Rng) -> Text {
+  ranges = List.filled_by(rng.between(1, 1 << rng.below(8)), at => {
+    members = [`"from_ratio":` + "{1 + at * at}", `"method":"` + "{method_in(0, at).name}\""]
+    "\{{(if rng.below(2) == 0 { members.list() } else { members.reversed() }).join(",")}}"
+  })
+
+  bands = List.filled_by(rng.between(1, 1 << rng.below(4)), at => {
+    members = [`"from_spacing":` + "{1 + at}", `"r\u0061nges":[` + "{ranges.join(",")}]"]
+    "\{{(if rng.below(2) == 0 { members.list() } else { members.reversed() }).join(",")}}"
+  })
+
+  text = `{"bands":[` + bands.join(",") + "]}"
+  gap = " \r\n\t".repeat(rng.below(1 << rng.below(15)))
+  match rng.below(4) {
+    0 => gap + text
+    1 => text + gap
+    2 => text.replace(`"bands":`, `"bands":` + gap)
+    else => "\u{feff}" + text.replace(",", ",\n  ")
+  }
+}
+
+// A table, or something that's nearly one, or isn't at all.
+fn random_out(edit rng: random.Rng) -> List<u8> {
+  var text = random_table(edit rng).into_bytes()
+  at = rng.below(text.size)
+  others = " \n\t\u{b}\u{c}\0}]\",0x".bytes
+  match rng.below(10) {
+    0 => text.truncate(at)
+    1 => text.insert(at, others[rng.below(others.size)])
+    2 => text[at] = others[rng.below(others.size)]
+    3 => text.extend(random_table(edit rng))
+    4 => text = concat([" ".repeat(rng.below(2))])
+    5 => text = concat([first_ids(at)])
+    else => {}
+  }
+
+  text
+}
+
+test "tuning replaces a file just if it's empty or --table accepts it" (seed: u32) with scenarios {
+  var rng = random.new(seed)
+  text = random_out(edit rng)
+  command = ["tune --size 2 --max-spacing 1", "tune-on odd primes"][rng.below(2)]
+  out = ["file", "link"][rng.below(2)]
+  with_tool(() => {
+    write_file("file", text)
+    main_host().run_function(() => file_details.make_symlink("file", "link"))
+    may_replace = text.is_empty() or run_command("query odd odd --table file").exit_code == 0
+    result = run_command("{command} --out {out}")
+    if may_replace {
+      expect result.exit_code == 0 and run_command("{command} --out new").exit_code == 0
+      expect read_file("file") == read_file("new")
+    } else {
+      expect result == not_a_table(out) and read_file_bytes("file") == text
     }
   })
 }
