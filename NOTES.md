@@ -20,6 +20,7 @@ None.
 11. A word with no colon never looks in a subfolder, so fields make no difference to a query that
     has no colon.
 12. No word is answered as empty because the index was replaced, or from another name's list.
+13. Tuning never replaces a file that holds anything but a table.
 
 ## Other rules
 - An id is from 0 to 4,294,967,295. A repeated id counts once, and an unsorted list is refused.
@@ -42,6 +43,9 @@ None.
 - `tune` refuses a `--size` and `--max-spacing` whose product is above two thirds of 2^32.
 - The table is replaced whole or not at all, and `--out` can't be a pipe or one of the lists. If it
   can't be written, that's usually only found after the timing, and no report is printed.
+- `--out` is judged by the file that it leads to, even by a link or as `/dev/stdout`. One with only
+  whitespace isn't empty, and one that can't be read is refused even if it is. It's judged again
+  after the timing, so only a file that's put there during the save itself can be lost.
 - `query` and `tune-on` read a file or a pipe once, and it's the same list however often it's named,
   by any names. A terminal is read each time that it's named. If files are replaced during the run,
   each name's list is one that it had, though not always at the same moment as the others.

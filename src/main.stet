@@ -15,9 +15,21 @@ import ./pieces { Pieces }
 import ./plan { Choice }
 import ./query
 import ./shape { Positive }
+import ./table_file
 import ./terms
 import ./timings { Row, Timings }
 import ./tuning { Disagreement }
+
+// A file is only ever changed by a save, just after it has passed `check_out`. So has --out before
+// anything is timed.
+claim never uses files except [files.read, io.save]
+
+claim before io.save(path, _, _) inside save_and_report {
+  any check_out(out) returned _ { out.path() == path }
+}
+
+claim before tuning.measure(_, _) { check_out returned _ }
+claim before tuning.measure_pieces(_, _, _) { check_out returned _ }
 
 // An answer that can't have more ids than this is printed all at once.
 const max_held_ids = 250_000
@@ -150,9 +162,30 @@ fn disagreement(e: Disagreement) -> Failure {
   )
 }
 
+// Fails if `out` is an ordinary file that may hold anything but a table.
+fn check_out(out: cli.File) {
+  claim if succeeds {
+    any io.stat(path) returned stat {
+      path == out.path() and (stat?.kind != :file or table_file.is_replaceable returned true)
+    }
+  }
+
+  stat = io.stat(out.path()) catch e { fail Failure.write_failed("{e.unquoted()}") }
+  if stat?.kind != :file { return }
+  is_replaceable = table_file.is_replaceable(io.open(out.path())) catch e {
+    fail Failure.bad_input("{e.unquoted()}")
+  }
+
+  if not is_replaceable {
+    fail Failure.bad_input("{out.text()}: --out can only replace a table or an empty file")
+  }
+}
+
 // Saves the table first, so that it isn't lost if nobody reads the report.
-fn save_and_report(measured: Timings, out: Path) {
-  io.save(out, measured.dispatch_table().file_text()) catch e {
+fn save_and_report(measured: Timings, out: cli.File) {
+  // Something else may have been put there during the timing.
+  check_out(out)
+  io.save(out.path(), measured.dispatch_table().file_text()) catch e {
     fail Failure.write_failed("{e.unquoted()}")
   }
 
@@ -161,13 +194,14 @@ fn save_and_report(measured: Timings, out: Path) {
 
 // Only one density's lists are in memory at a time.
 fn tune(options: TuneOptions) {
+  check_out(options.out)
   var rng = random.new(options.seed), rows = List<Row>()
   for spacing in generate.powers_of_two(options.max_spacing) {
     pairs = generate.pairs(edit rng, options.size, spacing)
     rows.append(tuning.measure(pairs, options.time) catch e { fail disagreement(e) })
   }
 
-  save_and_report(Timings { rows }, options.out.path())
+  save_and_report(Timings { rows }, options.out)
 }
 
 fn tune_on(files: [cli.File], options: TuneOnOptions) {
@@ -178,16 +212,19 @@ fn tune_on(files: [cli.File], options: TuneOnOptions) {
       fail Failure.write_failed("{e.unquoted()}")
     }
 
-    if is_out { fail Failure.bad_input("--out is one of the lists") }
+    if is_out {
+      fail Failure.bad_input("{options.out.text()}: --out is one of the lists")
+    }
   }
 
+  check_out(options.out)
   pairs = positions.chunks(2).map(two => (two[0], two[1]))
   rows = tuning.measure_pieces(lists, pairs, options.time) catch e { fail disagreement(e) }
   if rows.is_empty() {
     fail Failure.bad_input("every pair has an empty list, so there's nothing to time")
   }
 
-  save_and_report(Timings { rows }, options.out.path())
+  save_and_report(Timings { rows }, options.out)
 }
 
 fn run_query(first_file: cli.File, second_file: cli.File, options: QueryOptions) {

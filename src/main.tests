@@ -6,7 +6,7 @@ import server/scenarios {
   CommandResult, becomes_true, check_all_or_nothing, main_host, read_file, read_file_bytes,
   run_command, start_command, write_file,
 }
-import ./samples { random_ids, random_pair }
+import ./samples { random_ids, random_pair, random_table }
 
 const table_text = `
   {"bands": [{"from_spacing": 1, "ranges": [
@@ -191,7 +191,8 @@ test "a tuning that's refused changes no file" with scenarios {
     expect unpaired.exit_code == 2 and unpaired.stderr.contains("must come in pairs")
     expect run_command("tune-on odd empty --out table")
       == refusal("every pair has an empty list, so there's nothing to time")
-    expect run_command("tune-on odd seven --out ./seven") == refusal("--out is one of the lists")
+    expect run_command("tune-on odd seven --out ./seven")
+      == refusal("./seven: --out is one of the lists")
     expect read_file("table") == table_text and read_file("seven") == "7"
   })
 }
@@ -662,28 +663,6 @@ test "tuning doesn't replace a list, other JSON or a table with a gap" with scen
   })
 }
 
-// A table of any length and layout, with any amount of whitespace at one place.
-fn random_table(edit rng: random.Rng) -> Text {
-  ranges = List.filled_by(rng.between(1, 1 << rng.below(8)), at => {
-    members = [`"from_ratio":` + "{1 + at * at}", `"method":"` + "{method_in(0, at).name}\""]
-    "\{{(if rng.below(2) == 0 { members.list() } else { members.reversed() }).join(",")}}"
-  })
-
-  bands = List.filled_by(rng.between(1, 1 << rng.below(4)), at => {
-    members = [`"from_spacing":` + "{1 + at}", `"r\u0061nges":[` + "{ranges.join(",")}]"]
-    "\{{(if rng.below(2) == 0 { members.list() } else { members.reversed() }).join(",")}}"
-  })
-
-  text = `{"bands":[` + bands.join(",") + "]}"
-  gap = " \r\n\t".repeat(rng.below(1 << rng.below(15)))
-  match rng.below(4) {
-    0 => gap + text
-    1 => text + gap
-    2 => text.replace(`"bands":`, `"bands":` + gap)
-    else => "\u{feff}" + text.replace(",", ",\n  ")
-  }
-}
-
 // A table, or something that's nearly one, or isn't at all.
 fn random_out(edit rng: random.Rng) -> List<u8> {
   var text = random_table(edit rng).into_bytes()
@@ -718,5 +697,16 @@ test "tuning replaces a file just if it's empty or --table accepts it" (seed: u3
     } else {
       expect result == not_a_table(out) and read_file_bytes("file") == text
     }
+  })
+}
+
+test "tuning doesn't replace a file that it can't read" with scenarios {
+  with_tool(() => {
+    main_host().run_function(() => file_details.chmod("table", 0o200))
+    for command in ["tune --size 2", "tune-on odd primes"] {
+      expect run_command("{command} --out table") == refusal("table: access is denied")
+    }
+
+    expect read_file("table") == table_text
   })
 }

@@ -1,5 +1,6 @@
-// Lists for the tests of several modules.
+// Lists and tables for the tests of several modules.
 import random { Rng }
+import ./intersection { Method }
 import ./postings { Postings }
 
 // The ids may be in any order, and may repeat.
@@ -55,4 +56,26 @@ pub fn random_text(edit rng: Rng, max_size: Size) -> (List<u32>, List<u8>) {
   }
 
   (ids, concat([if rng.below(2) == 0 { text.trim_end() } else { text[..] }]))
+}
+
+// A table of any length and layout, with any amount of whitespace at one place.
+pub fn random_table(edit rng: Rng) -> Text {
+  ranges = List.filled_by(rng.between(1, 1 << rng.below(8)), at => {
+    members = [`"from_ratio":` + "{1 + at * at}", `"method":"` + "{Method.all[at % 3].name}\""]
+    "\{{(if rng.below(2) == 0 { members.list() } else { members.reversed() }).join(",")}}"
+  })
+
+  bands = List.filled_by(rng.between(1, 1 << rng.below(4)), at => {
+    members = [`"from_spacing":` + "{1 + at}", `"r\u0061nges":[` + "{ranges.join(",")}]"]
+    "\{{(if rng.below(2) == 0 { members.list() } else { members.reversed() }).join(",")}}"
+  })
+
+  text = `{"bands":[` + bands.join(",") + "]}"
+  gap = " \r\n\t".repeat(rng.below(1 << rng.below(15)))
+  match rng.below(4) {
+    0 => gap + text
+    1 => text + gap
+    2 => text.replace(`"bands":`, `"bands":` + gap)
+    else => "\u{feff}" + text.replace(",", ",\n  ")
+  }
 }

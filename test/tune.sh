@@ -25,3 +25,26 @@ expect_method bitset even odd
 test ! -s found
 expect_method gallop last sparse
 cmp last found
+
+expect_refusal() {
+  status=0
+  timeout 30 "$PROGRAM" tune --out "$@" > report 2> message || status=$?
+  test $status -eq 2
+  test ! -s report
+  echo "postings: $1: --out can only replace a table or an empty file" | diff - message
+}
+
+# A file of a terabyte, nearly all of it a hole, is refused at once, even if it starts as a table.
+for start in even loaded.json; do
+  cp $start huge
+  truncate -s 1T huge
+  expect_refusal huge --time 1h
+  rm huge
+done
+
+# So is a list that turns up during the timing, which takes about six seconds.
+expect_refusal late --size 2 --max-spacing 1 --time 1s &
+sleep 1
+echo 1 2 3 > late
+wait $!
+echo 1 2 3 | cmp - late
