@@ -104,3 +104,11 @@ test "every four digits are written right" {
     expect four_digits(u32(number)) == number.zero_pad(4).bytes.load_le32(0)
   }
 }
+
+test "a vertical tab separates ids, and starts no new line" {
+  expect parse("1\u{b}2") == [1, 2] and parse("\u{b}").is_empty()
+  expect parse("1\u{b}2\u{b}3\n5\u{b}4") fails InvalidList {
+    line_number: 2,
+    problem: :out_of_order,
+  }
+}

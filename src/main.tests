@@ -710,3 +710,23 @@ test "tuning doesn't replace a file that it can't read" with scenarios {
     expect read_file("table") == table_text
   })
 }
+
+test "a vertical tab separates a list's ids, but not a query's words" with scenarios {
+  with_index(() => {
+    write_file("a", "1\u{b}2\n3\u{b}\u{b}4\u{c}5\r\n4294967295\u{b}")
+    write_file("b", "\u{b}2\u{b}2\t4 \u{b}6\u{b}4294967295")
+    expect run_command("query a b --method gallop")
+      == CommandResult { stdout: "2\n4\n4294967295\n" }
+
+    write_file("index/cat", "1\u{b}2\u{b}3\n")
+    write_file("index/dog", "2\n")
+    write_file("index/blank", "\u{b}")
+    write_file("index/bad", "1\u{b}2\u{b}3\n5\u{b}4\n")
+    expect run_command("search index --method merge", "cat dog\ncat\u{b}dog\ncat -blank\nbad\n")
+      == CommandResult {
+        exit_code: 2,
+        stdout: "1: 2\n0:\n3: 1 2 3\nerror: bad list for bad\n",
+        stderr: "postings: index/bad: line 2: the ids aren't in ascending order\n",
+      }
+  })
+}
