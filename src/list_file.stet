@@ -5,7 +5,7 @@ import ./bitset { Bitset }
 import ./list_text
 import ./model { is_ascending }
 import ./pieces { Pieces, can_follow, followed, piece_bytes, word_end }
-import ./text_model { is_cut, is_list_of }
+import ./text_model { end_of_word, is_cut, is_list_of }
 
 part proofs/list_file
 

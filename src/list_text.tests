@@ -112,3 +112,16 @@ test "a vertical tab separates ids, and starts no new line" {
     problem: :out_of_order,
   }
 }
+
+test "just six bytes separate ids, and only a line feed starts a line" {
+  byte = u8(each(0..256))
+  if byte.is_digit() { return }
+  ids = List.filled_by(100, at => u32(1000 + at))
+  text = ids.flat_map(id => concat(["{id}", [byte]]))
+  if byte is 9 | 10 | 11 | 12 | 13 | 32 {
+    expect parse(text) == ids
+    expect mistake_in(concat([text, "7"]))?.line_number == if byte == 10 { 101 } else { 1 }
+  } else {
+    expect mistake_in(text) == InvalidList { line_number: 1, problem: :not_an_id }
+  }
+}

@@ -5,7 +5,7 @@
 // whitespace, and is read as the end of a *slot* of 16 bytes. In a run, the records differ only in
 // their last 8 digits.
 import masks
-import ./text_model { has_only_ids, is_cut, numbers_in }
+import ./text_model { end_of_gap, has_only_ids, is_cut, numbers_in }
 
 part proofs/number_runs
 

@@ -1,7 +1,7 @@
 // The other tests would pass even if every word were left to be read singly.
 test "ordinary lists are read in batches" {
   first = each(100, 1_000_000, 20_000_000, 300_000_000, 4_000_000_000)
-  gap = each("\n", "\r\n", " ")
+  gap = each("\n", "\r\n", " ", "\u{b}")
   text = " ".repeat(16) + List.filled_by(70, at => "{gap}{first + 7 * at}").join("")
 
   var numbers = List<u32>()

@@ -44,7 +44,7 @@ pub fn random_pair(edit rng: Rng, max_size: Size) -> (List<u32>, List<u32>) {
 // Random ids, and a valid text for them. Its layout changes now and then, and it may repeat ids.
 pub fn random_text(edit rng: Rng, max_size: Size) -> (List<u32>, List<u8>) {
   ids = random_ids(edit rng, max_size)
-  gaps = ["\n", " ", "\r\n", "\t ", "\n\n     ", "                 "]
+  gaps = ["\n", " ", "\r\n", "\t ", "\n\n     ", "                 ", "\u{b}", "\u{c}\u{b}"]
   var text = "", gap = 0, width = 1
   for at, id in ids {
     if at == 0 or rng.below(150) == 0 {

@@ -1,6 +1,40 @@
 // What a list's text means. The claims of both readers are stated in these terms.
 import ./model { is_ascending }
 
+// A space, a tab, a line feed, a vertical tab, a form feed or a carriage return.
+pub spec fn separates(byte: u8) -> Bool { byte is ' ' | '\t' | '\n' | 0x0b | 0x0c | '\r' }
+
+// Where the run of whitespace from `from` ends.
+pub spec fn end_of_gap(text: [u8], from: Int) -> Int {
+  require 0 <= from <= text.size
+  claim from <= result <= text.size and (result == text.size or not separates(text[result]))
+  claim every at in from..result { separates(text[at]) }
+  decreases text.size - from
+
+  if from == text.size or not separates(text[from]) { return from }
+  end_of_gap(text, from + 1)
+}
+
+// Where the run of other bytes from `from` ends.
+pub spec fn end_of_word(text: [u8], from: Int) -> Int {
+  require 0 <= from <= text.size
+  claim from <= result <= text.size and (result == text.size or separates(text[result]))
+  claim every at in from..result { not separates(text[at]) }
+  decreases text.size - from
+
+  if from == text.size or separates(text[from]) { return from }
+  end_of_word(text, from + 1)
+}
+
+pub spec fn words_in(text: [u8]) -> List<List<u8>> {
+  decreases text.size
+
+  start = end_of_gap(text, 0)
+  if start == text.size { return [] }
+  end = end_of_word(text, start + 1)
+  [text[start..end]] + words_in(text[end..])
+}
+
 // Whether the word is a decimal number that fits in 32 bits.
 pub spec fn is_id(word: [u8]) -> Bool {
   word.size > 0
@@ -11,14 +45,14 @@ pub spec fn is_id(word: [u8]) -> Bool {
 pub spec fn has_only_ids(text: [u8]) -> Bool {
   opaque
 
-  every word in text.word_list() { is_id(word) }
+  every word in words_in(text) { is_id(word) }
 }
 
 // The number that each word stands for, if it's an id.
 pub spec fn numbers_in(text: [u8]) -> [u32] {
   opaque
 
-  text.word_list().map(word => u32.wrap(value_of_digits(word, 10)))
+  words_in(text).map(word => u32.wrap(value_of_digits(word, 10)))
 }
 
 pub spec fn never_descends(numbers: [u32]) -> Bool {
@@ -43,17 +77,17 @@ pub spec fn is_list_of(text: [u8], ids: [u32]) -> Bool {
 // Whether this position isn't in the middle of a word.
 pub spec fn is_cut(text: [u8], at: Int) -> Bool {
   0 <= at <= text.size
-    and (at == 0 or at == text.size or text[at].is_space() or text[at - 1].is_space())
+    and (at == 0 or at == text.size or separates(text[at]) or separates(text[at - 1]))
 }
 
 pub proof fn words_of_parts(text: [u8], at: Int) {
   require is_cut(text, at)
-  claim text.word_list() == text[..at].word_list() + text[at..].word_list()
+  claim words_in(text) == words_in(text[..at]) + words_in(text[at..])
   decreases text.size
 
-  start = text.word_start(0)
+  start = end_of_gap(text, 0)
   if start < at {
-    end = text.word_end(start + 1)
+    end = end_of_word(text, start + 1)
     words_of_parts(text[end..], at - end)
   }
 }
@@ -77,11 +111,11 @@ pub proof fn read_more(text: [u8], from: Int, to: Int) {
 
 // The text is `gap` bytes of whitespace, and then one word.
 pub proof fn read_word(text: [u8], gap: Int) {
-  require 0 <= gap < text.size, every at in 0..text.size { text[at].is_space() == (at < gap) }
+  require 0 <= gap < text.size, every at in 0..text.size { separates(text[at]) == (at < gap) }
   claim has_only_ids(text) == is_id(text[gap..])
   claim numbers_in(text) == [u32.wrap(value_of_digits(text[gap..], 10))]
 
-  prove text.word_start(0) == gap and text.word_end(gap + 1) == text.size
+  prove end_of_gap(text, 0) == gap and end_of_word(text, gap + 1) == text.size
 }
 
 // Two lists can be joined if the second doesn't start below the first one's end.

@@ -5,7 +5,7 @@ part of list_file
 spec fn cut_at(contents: [u8], start: Int) -> Int {
   claim is_cut(contents, result)
 
-  if start <= 0 { 0 } else { contents.word_end(min(start, contents.size)) }
+  if start <= 0 { 0 } else { end_of_word(contents, min(start, contents.size)) }
 }
 
 spec fn piece_text(contents: [u8], start: Int, piece_size: Int) -> [u8] {

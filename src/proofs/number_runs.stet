@@ -13,7 +13,7 @@ spec fn is_test_for(byte: u8, place: Int, zero: u8, mask: u8, limit: u8) -> Bool
 
 // Whether this is the layout of that record, which is some whitespace and then a number.
 spec fn Layout.is_for(self, record: [u8]) -> Bool {
-  gap = record.word_start(0)
+  gap = end_of_gap(record, 0)
   number = value_of_digits(record[gap..], 10)
   record.size == @record_size
     and 0 < gap < record.size
@@ -231,7 +231,7 @@ proof fn tested_byte(byte: u8, like: u8) {
 // A record that fits the layout has the first one's whitespace, and all but 8 of its digits.
 proof fn like_first(layout: Layout, first: [u8], text: [u8], end: Int) {
   spec record = text[end - first.size..end]
-  spec gap = first.word_start(0)
+  spec gap = end_of_gap(first, 0)
 
   require layout.is_for(first), slot_bytes <= end <= text.size, layout.fits(text, end)
 
@@ -259,7 +259,7 @@ proof fn read_record(layout: Layout, first: [u8], text: [u8], end: Int) {
 
   claim has_only_ids(record) and numbers_in(record).size == 1 and numbers_in(record)[0] == number
 
-  gap = first.word_start(0)
+  gap = end_of_gap(first, 0)
   word = record[gap..]
   like_first(layout, first, text, end)
 
