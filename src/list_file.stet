@@ -4,8 +4,9 @@ import io
 import ./bitset { Bitset }
 import ./list_text
 import ./model { is_ascending }
-import ./pieces { Pieces, can_follow, followed, piece_bytes, word_end }
+import ./pieces { Pieces, can_follow, followed, piece_bytes }
 import ./text_model { end_of_word, is_cut, is_list_of }
+import ./whitespace { word_end }
 
 part proofs/list_file
 

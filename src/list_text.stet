@@ -3,8 +3,9 @@ import ./model { is_ascending }
 import ./number_runs
 import ./order
 import ./text_model {
-  has_only_ids, is_cut, is_id, is_list, is_list_of, is_set_of, never_descends, numbers_in,
+  has_only_ids, is_cut, is_id, is_list, is_list_of, never_descends, numbers_in, separates,
 }
+import ./whitespace { is_whitespace, word_end }
 
 part proofs/list_text
 
@@ -25,32 +26,29 @@ pub fn plain_parse(text: [u8]) -> List<u32> {
   claim succeeds == is_list(text)
   claim if succeeds { is_list_of(text, result) }
 
-  var ids = List<u32>(), line_number = 0
-  spec all_lines = text.parts('\n')
-  spec var done = 0
-  proof words_by_line(text)
-  for line in text.split('\n') {
-    invariant 0 <= line_number <= all_lines.size and _rest.remaining() == all_lines[line_number..]
-    invariant done == words_of(all_lines[..line_number]).size and are_read(text, done, ids)
+  var ids = List<u32>(), line_number = 1, at: Size = 0
+  while at < text.size {
+    invariant is_cut(text, at) and is_list_of(text[..at], ids)
 
-    line_number += 1
-    spec line_end = words_of(all_lines[..line_number]).size
-    for word in line.words() {
-      invariant 0 <= done <= line_end and _rest.remaining() == text.word_list()[done..line_end]
-
-      proof read_next_word(text, done, ids)
-      spec done += 1
-      id = parse_id(word) else fail InvalidList { line_number, problem: :not_an_id }
-      if ids.last() is some(last) {
-        if id < last { fail InvalidList { line_number, problem: :out_of_order } }
-        if id == last { continue }
-      }
-
-      ids.push(id)
+    if is_whitespace(text[at]) {
+      proof scan_word(text, at, at + 1, at + 1)
+      line_number += Int(text[at] == '\n')
+      at += 1
+      continue
     }
+
+    end = word_end(text, at)
+    proof read_next_word(text, at, end, ids)
+    id = parse_id(text[at..end]) else fail InvalidList { line_number, problem: :not_an_id }
+    at = end
+    if ids.last() is some(last) {
+      if id < last { fail InvalidList { line_number, problem: :out_of_order } }
+      if id == last { continue }
+    }
+
+    ids.push(id)
   }
 
-  proof all_words_read(text, ids)
   ids
 }
 
@@ -81,9 +79,9 @@ pub fn scan(text: [u8], edit ids: List<u32>) -> Bool {
       invariant is_cut(text, at) and has_only_ids(text[..at]) and ids == numbers_in(text[..at])
 
       spec from = at
-      while at < text.size and text[at].is_space() { at += 1 }
+      while at < text.size and is_whitespace(text[at]) { at += 1 }
       start = at
-      while at < text.size and not text[at].is_space() { at += 1 }
+      while at < text.size and not is_whitespace(text[at]) { at += 1 }
       proof scan_word(text, from, start, at)
       if at == start { break }
       ids.push(parse_id(text[start..at]) else return false)

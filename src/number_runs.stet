@@ -6,6 +6,7 @@
 // their last 8 digits.
 import masks
 import ./text_model { end_of_gap, has_only_ids, is_cut, numbers_in }
+import ./whitespace { is_whitespace }
 
 part proofs/number_runs
 
@@ -37,7 +38,7 @@ inline fn layout_at(text: [u8], at: Size) -> Layout? {
   if at < slot_bytes or at + slot_bytes > text.size { return none }
 
   record = text[at..at + slot_bytes]
-  gap = try record.find_where(byte => not byte.is_space())
+  gap = try record.find_where(byte => not is_whitespace(byte))
   size = gap + (record[gap..].find_where(byte => not byte.is_digit()) else record.size - gap)
   if gap == 0 or size == gap { return none }
 
@@ -79,7 +80,7 @@ pub simd fn read(text: [u8], from: Size, edit numbers: List<u32>) -> Size {
   }
 
   var at = from
-  while at + batch_size * step < text.size and text[at + batch_size * step].is_space() {
+  while at + batch_size * step < text.size and is_whitespace(text[at + batch_size * step]) {
     // A batch is kept only if all of it fits the layout, so `numbers` has just the words so far.
     invariant has_only_ids(text[..at]) and numbers == numbers_in(text[..at])
 

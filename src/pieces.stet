@@ -5,6 +5,7 @@ import ./list_text
 import ./model { common_ids, id_before, is_ascending }
 import ./shape { Extent }
 import ./text_model { is_cut, is_list, is_list_of }
+import ./whitespace { word_end }
 
 part proofs/pieces
 
@@ -109,16 +110,6 @@ pub fn overlaps(first: Pieces, second: Pieces) -> List<(Size, Size)> {
 
   proof all_passed(common_to_pairs(first, second, found), first, first_at, second, second_at)
   found
-}
-
-// Returns the first position from `from` on that isn't in a word. Text can be cut there.
-pub fn word_end(text: [u8], from: Size) -> Size {
-  claim min(from, text.size) <= result <= text.size
-    and (result == text.size or text[result].is_space())
-  claim every at in from..result { not text[at].is_space() }
-
-  if from >= text.size { return text.size }
-  from + (text[from..].find_where(byte => byte.is_space()) else text.size - from)
 }
 
 // Reads a list's whole text, about `piece_size` bytes at a time.

@@ -36,6 +36,10 @@ cat twos | "$PROGRAM" query /dev/stdin threes --method bitset | cmp sixes -
 { printf '%0300000d\n' 0; cat twos; } > padded
 "$PROGRAM" query padded threes --method bitset | cmp sixes -
 
+# Vertical tabs separate the ids of a long file too.
+tr '\n' '\v' < twos > tabbed
+"$PROGRAM" query tabbed threes --method bitset | cmp sixes -
+
 # A mistake far into a long file is reported on its line, and nothing is printed.
 sed '2000000s/.*/5/' twos > unsorted
 status=0

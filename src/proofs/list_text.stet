@@ -63,48 +63,23 @@ proof fn shifted_bytes(word: u64, count: Int) {
   claim every k in 0..8 - count { byte_of(word >> (8 * count), k) == byte_of(word, count + k) }
 }
 
-spec fn words_of(lines: [List<u8>]) -> List<List<u8>> { lines.flat_map(line => line.word_list()) }
-
-proof fn words_by_line(text: [u8]) {
-  claim words_of(text.parts('\n')) == text.word_list()
-  decreases text.size
-
-  end = text.find_or_end('\n')
-  if end < text.size {
-    words_by_line(text[end + 1..])
-    text_model.words_of_parts(text, end)
-  }
-}
-
-// Whether the first `count` words are a valid list, and these are its ids.
-spec fn are_read(text: [u8], count: Int, ids: [u32]) -> Bool {
-  opaque
-
-  0 <= count <= min(text.word_list().size, numbers_in(text).size)
-    and (every at in 0..count { is_id(text.word_list()[at]) })
-    and never_descends(numbers_in(text)[..count])
-    and is_set_of(ids, numbers_in(text)[..count])
-}
-
-proof fn read_next_word(text: [u8], done: Int, ids: [u32]) {
-  spec word = text.word_list()[done]
+// There's a word at `start..end`, and `ids` is the list before it.
+proof fn read_next_word(text: [u8], start: Int, end: Int, ids: [u32]) {
+  spec word = text[start..end]
   spec id = u32.wrap(value_of_digits(word, 10))
 
-  require 0 <= done < text.word_list().size, are_read(text, done, ids)
+  require is_cut(text, start), start < end, is_cut(text, end), is_list_of(text[..start], ids)
+  require every at in start..end { not separates(text[at]) }
 
   claim if not is_id(word) or ids.size > 0 and id < ids[ids.size - 1] {
     not is_list(text)
   } else {
-    are_read(text, done + 1, if ids.last() == id { ids } else { ids + [id] })
+    is_list_of(text[..end], if ids.last() == id { ids } else { ids + [id] })
   }
 
-  numbers = numbers_in(text)
-  text_model.join_numbers(ids, numbers[..done], [id], [id])
-}
-
-proof fn all_words_read(text: [u8], ids: [u32]) {
-  require are_read(text, text.word_list().size, ids)
-  claim is_list_of(text, ids)
+  scan_word(text, start, start, end)
+  text_model.part_of_list(text, start, end)
+  text_model.join_numbers(ids, numbers_in(text[..start]), [id], [id])
 }
 
 // There's whitespace at `from..start`, and then a word up to `end`, unless the text ends first.
@@ -112,7 +87,7 @@ proof fn scan_word(text: [u8], from: Int, start: Int, end: Int) {
   spec word = text[start..end]
 
   require is_cut(text, from), from <= start <= end, is_cut(text, end), has_only_ids(text[..from])
-  require every at in from..end { text[at].is_space() == (at < start) }
+  require every at in from..end { separates(text[at]) == (at < start) }
 
   claim if start == end {
     has_only_ids(text[..end]) and numbers_in(text[..end]) == numbers_in(text[..from])
