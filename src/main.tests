@@ -730,3 +730,18 @@ test "a vertical tab separates a list's ids, but not a query's words" with scena
       }
   })
 }
+
+test "a search goes on after a file of documents, or a list that's cut in an id" with scenarios {
+  with_index(() => {
+    write_file("index/cat", "1 2 3\n")
+    write_file("index/corpus", `{"text": "the cat"}` + "\n1\n2\n")
+    write_file("index/the", "1\n2\n98\n99\n10")
+    expect run_command("search index --method bitset", "cat\ncorpus\ncat -the\ncat\n")
+      == CommandResult {
+        exit_code: 2,
+        stdout: "3: 1 2 3\nerror: bad list for corpus\nerror: bad list for the\n3: 1 2 3\n",
+        stderr: "postings: index/corpus: line 1: expected an id from 0 to 4294967295\n"
+          + "postings: index/the: line 5: the ids aren't in ascending order\n",
+      }
+  })
+}

@@ -132,3 +132,15 @@ fi
 echo by2 | { "$PROGRAM" search index --method merge 2> message || echo $? > status; } |
   head -c 1 > found
 echo 3 | cmp - status
+
+# A bad list doesn't end a search, though it's far too big for memory. This one is mostly a hole.
+echo 1 2 3 > index/cat
+echo '{"text": "the cat"}' > index/corpus
+truncate -s 1T index/corpus
+status=0
+printf 'cat\ncorpus\ncat\n' |
+  timeout 30 "$PROGRAM" search index --method merge > found 2> message || status=$?
+rm index/corpus
+printf '3: 1 2 3\nerror: bad list for corpus\n3: 1 2 3\n' | diff - found
+echo 'postings: index/corpus: line 1: expected an id from 0 to 4294967295' | diff - message
+test $status -eq 2
