@@ -19,7 +19,8 @@ const job_count = 48
 // The text is invalid, or has a word that's longer than the margin.
 type Unusual {}
 
-pub fn read(file: io.File) -> Pieces {
+pub fn read(file: io.File, piece_size: Size = piece_bytes) -> Pieces {
+  require piece_size > 0
   claim never uses files except [files.read]
   claim every contents: List<u8> {
     if succeeds and io.holds(file.name, contents) { is_list_of(contents, result.members()) }
@@ -27,9 +28,9 @@ pub fn read(file: io.File) -> Pieces {
 
   // A pipe can only be read once, and in order.
   stat = file.stat()
-  if stat.kind is :file and stat.size > piece_bytes {
+  if stat.kind is :file and stat.size > piece_size {
     // If anything goes wrong, reading the file whole will either succeed or say just what's wrong.
-    if (read_in_pieces(file, piece_bytes) catch _ { none }) is some(list) { return list }
+    if (read_in_pieces(file, piece_size) catch _ { none }) is some(list) { return list }
   }
 
   pieces.parse(file.read_all())

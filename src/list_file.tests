@@ -46,14 +46,54 @@ test "a mistake where a long file's pieces meet is reported on its line" {
 // Reading it whole gives the same ids, but takes many times the memory.
 test "an ordinary long file is never read whole" {
   expect read_long_file("123456") == [5, 123_456, 900_000]
-  expect piece_bytes < bytes_read() < 2 * piece_bytes
+  expect piece_bytes < reads().sum(((_, size)) => size) < 2 * piece_bytes
 }
 
-fn bytes_read() -> Int {
-  Disk.read_at.calls.sum(call => if call.result is some(:ok(count)) { count } else { 0 })
-    + Disk.read_at_yielding.calls.sum(call => if call.result is some(:ok(count)) {
-      count
-    } else {
-      0
+// Where each read so far began, and how many bytes it got.
+fn reads() -> List<(Int, Int)> {
+  Disk.read_at.calls.map(call => (call.args.at, if call.result is some(:ok(n)) { n } else { 0 }))
+    + Disk.read_at_yielding.calls.map(call => {
+      (call.args.at, if call.result is some(:ok(n)) { n } else { 0 })
     })
+}
+
+// A valid text that may have a long stretch of zeros or of whitespace in front.
+fn random_start(edit rng: random.Rng) -> List<u8> {
+  padding = ["0", " ", "\n", "0 "][rng.below(4)].repeat(rng.below(1 << rng.below(14)))
+  concat([padding, random_text(edit rng, 1 << rng.below(12)).1])
+}
+
+test "a bad list is refused on its line, and little is read past its mistake" (seed: u32) {
+  var rng = random.new(seed)
+  piece_size = rng.between(20, 200)
+  var text = concat([random_start(edit rng), "\n4294967295"])
+
+  // The mistake may be the first word of a piece, where only the piece before shows that it's one.
+  text.extend(
+    " ".repeat(if rng.below(2) == 0 { 1 } else { piece_size - text.size % piece_size + 1 })
+  )
+  text.extend("0".repeat(rng.below(2) * rng.below(1000)))
+  text.extend(["7 ", "7x", "x", "\0", "4294967296", "+7"][rng.below(6)])
+  mistake_end = text.size
+  rest = ["\0", "0", "9", " ", "\n", " 8", " x"][rng.below(7)]
+  text.extend(rest.repeat(200_000))
+  Fs.files["list"] = text
+
+  mistake = mistake_of(() => { _ = list_text.plain_parse(text) })
+  expect mistake is not none
+  expect mistake_of(() => { _ = read(io.open("list"), piece_size) }) == mistake
+  expect reads().all(((at, size)) => at + size <= 2 * mistake_end + 100 * piece_size)
+}
+
+fn mistake_of(reading: fn() fails InvalidList | io.Error) -> InvalidList? {
+  reading() catch InvalidList(e) { return e }
+  none
+}
+
+test "a valid list is never refused, however it's padded and cut" (seed: u32) {
+  var rng = random.new(seed)
+  text = random_start(edit rng)
+  Fs.files["list"] = text
+  list = read(io.open("list"), rng.between(1, 200))
+  expect Postings.of_pieces(list).ids() == list_text.plain_parse(text)
 }
