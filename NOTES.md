@@ -21,6 +21,7 @@ None.
     has no colon.
 12. No word is answered as empty because the index was replaced, or from another name's list.
 13. Tuning never replaces a file that holds anything but a table.
+14. However large a bad list's file is, the text after its mistake never ends a search.
 
 ## Other rules
 - An id is from 0 to 4,294,967,295. A repeated id counts once, and an unsorted list is refused.
@@ -52,7 +53,8 @@ None.
 - `query` prints nothing unless both lists are valid.
 - A loaded list takes 8 bytes for each 64-id word of its range, or if most of those are empty, 12
   for each that isn't and up to 4 for each id. While its group is timed, it takes that again, and a
-  little over 4 bytes for each id. A list from a pipe, or with a mistake in it, is first read whole.
+  little over 4 bytes for each id. A list from a pipe is first read whole, and so is a valid one
+  whose file changes while it's read.
 - A symbolic link is neither a list nor a field's subfolder, wherever it leads, so a synonym needs a
   hard link or a copy. A pipe or a device isn't a list either. So if FOLDER has one of those, or a
   folder, under the name `title:cat`, that word's list is still the file `cat` in `title`.

@@ -61,7 +61,7 @@ pub fn Index.load(edit self, word: [u8]) {
     io.File.size,
     io.File.read_at,
     io.File.read_all,
-    io.File.fail_if_changed,
+    io.File.read_with,
   ]
 
   claim before Index.open_file(index, name) {

@@ -72,7 +72,7 @@ test "a list that can't be read is a bad one, and not an empty one" {
   expect index.look_up("dog") == "index/dog: access is denied"
 }
 
-test "a long list is read whole if it can't be read in pieces" {
+test "a long list is read in order if it can't be read in pieces" {
   var index = sample_index()
   start = "5" + " ".repeat(piece_bytes - 4)
   Fs.files["index/plain"] = concat([start, "123456"])

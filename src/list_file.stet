@@ -2,10 +2,11 @@
 import cores
 import io
 import ./bitset { Bitset }
+import ./list_stream { has_read }
 import ./list_text
 import ./model { is_ascending }
 import ./pieces { Pieces, can_follow, followed, piece_bytes }
-import ./text_model { end_of_word, is_cut, is_list_of }
+import ./text_model { cut_at, is_list, is_list_of }
 import ./whitespace { word_end }
 
 part proofs/list_file
@@ -16,6 +17,10 @@ const margin = 64
 // A job reads a run of pieces with one set of buffers. With this many, the cores finish together.
 const job_count = 48
 
+// The jobs are run in rounds, so that little is read past a mistake. The rounds start with a piece
+// for each job, and double up to this many pieces.
+const max_round = 8 * job_count
+
 // The text is invalid, or has a word that's longer than the margin.
 type Unusual {}
 
@@ -23,75 +28,147 @@ pub fn read(file: io.File, piece_size: Size = piece_bytes) -> Pieces {
   require piece_size > 0
   claim never uses files except [files.read]
   claim every contents: List<u8> {
-    if succeeds and io.holds(file.name, contents) { is_list_of(contents, result.members()) }
+    if io.holds(file.name, contents) {
+      if succeeds {
+        is_list_of(contents, result.members())
+      } else {
+        fails io.Error or not is_list(contents)
+      }
+    }
   }
 
   // A pipe can only be read once, and in order.
   stat = file.stat()
-  if stat.kind is :file and stat.size > piece_size {
-    // If anything goes wrong, reading the file whole will either succeed or say just what's wrong.
-    if (read_in_pieces(file, piece_size) catch _ { none }) is some(list) { return list }
+  if stat.kind is not :file { return pieces.parse(file.read_all()) }
+  if stat.size > piece_size and read_if_unchanged(file, stat, piece_size) is some(list) {
+    return list
   }
 
-  pieces.parse(file.read_all())
+  // A file that's short or changing is read whole, but a long one only once it's been found valid.
+  var max_size = piece_size
+  loop {
+    text = file.read_all(max_size) catch io.Error { reason: :too_large, .. } {
+      max_size = 2 * max(max_size, file.size())
+      _ = read_long(file, piece_size)
+      continue
+    }
+
+    return pieces.parse(text)
+  }
 }
 
-fn read_in_pieces(file: io.File, piece_size: Size) -> Pieces {
-  file.fail_if_changed(() => read_open_file(file, piece_size))
+// Returns none if the file has changed since `stat`, since then even a mistake may not be real.
+fn read_if_unchanged(file: io.File, stat: io.Stat, piece_size: Size) -> Pieces? {
+  list = read_long(file, piece_size) catch e {
+    if file.stat() == stat { fail e }
+    return none
+  }
+
+  if file.stat() == stat { list } else { none }
 }
 
-fn read_open_file(file: io.File, piece_size: Size) -> Pieces {
+// Reads pieces on all cores for as long as that works, and any of the file that's left in order.
+fn read_long(file: io.File, piece_size: Size) -> Pieces {
   require piece_size > 0
 
   // If nothing changes the file meanwhile, these are its ids, wherever the pieces meet.
   claim never uses files except [files.read]
   claim every contents: List<u8> {
-    if succeeds and io.holds(file.name, contents) { is_list_of(contents, result.members()) }
+    if io.holds(file.name, contents) {
+      if succeeds {
+        is_list_of(contents, result.members())
+      } else {
+        fails io.Error or not is_list(contents)
+      }
+    }
   }
 
   size = file.size()
-  starts = List.filled_by(size.ceil_div(piece_size), at => at * piece_size)
-  jobs = starts.chunks(starts.size / job_count + 1).list()
-  parts = cores.map(jobs, job => read_pieces(file, job, piece_size))
+  var list = Pieces(), start = 0
+  while start < size {
+    invariant start >= 0 and every contents: List<u8> {
+      if io.holds(file.name, contents) { has_read(contents, start, list) }
+    }
+
+    count =
+      min((start / piece_size).clamp(job_count, max_round), (size - start).ceil_div(piece_size))
+    added = add_round(file, start, count, piece_size, edit list)
+    start += added * piece_size
+    if added < count {
+      list_stream.read_rest(file, start, piece_size + margin, edit list)
+      return list
+    }
+  }
+
+  list
+}
+
+// Reads `count` pieces from `start` on, and returns how many of them it could add to the list.
+fn add_round(file: io.File, start: Int, count: Size, piece_size: Size, edit list: Pieces) -> Size {
+  require start >= 0, count > 0, piece_size > 0
+  claim never uses files except [files.read]
+  claim every contents: List<u8> {
+    if io.holds(file.name, contents) and has_read(contents, start, old list) {
+      result <= count and has_read(contents, start + result * piece_size, list)
+    }
+  }
+
+  starts = List.filled_by(count, at => start + at * piece_size)
+  jobs = starts.chunks(count.ceil_div(job_count)).list()
+
+  // If anything goes wrong, reading in order will either succeed or say just what's wrong.
+  parts = cores.map(jobs, job => read_pieces(file, job, piece_size)) catch _ { return 0 }
   spec read = parts
+  spec before = list.members()
   prove every contents: List<u8> {
     if io.holds(file.name, contents) {
       every at in 0..jobs.size { are_pieces(contents, jobs[at], piece_size, read[at]) }
     }
   }
 
-  list = join(parts)
+  added = join(edit list, parts)
   prove jobs.flat_map(job => job) == starts
-  prove starts.size * piece_size >= size
   prove every contents: List<u8> {
-    if io.holds(file.name, contents) { is_list_of(contents, list.members()) }
+    if io.holds(file.name, contents) and has_read(contents, start, old list) {
+      added <= count and has_read(contents, start + added * piece_size, list)
+    }
   } by {
     pieces_of_jobs(contents, jobs, piece_size, read)
-    whole_file(contents, starts, piece_size, in_turn(read), list.members())
+    read_so_far(contents, start, piece_size, before, in_turn(read)[..added], list.members())
   }
 
-  list
+  added
 }
 
-fn join(take jobs: List<List<Bitset>>) -> Pieces {
-  claim if succeeds { is_chain(in_turn(old jobs), result.members()) }
+// Adds the pieces up to any that's out of order, and returns how many that is.
+fn join(edit list: Pieces, take jobs: List<List<Bitset>>) -> Size {
+  claim result <= in_turn(old jobs).size
+  claim is_chain((old list).members(), in_turn(old jobs)[..result], list.members())
 
-  var list = Pieces()
+  var count: Size = 0
   spec all = jobs
+  spec before = list.members()
   spec var added = in_turn(all[..0])
   for done, job in take jobs {
-    invariant added == in_turn(all[..done]) and is_chain(added, list.members())
+    invariant added == in_turn(all[..done])
+    invariant count == added.size and is_chain(before, added, list.members())
 
     for at, piece in take job {
-      invariant added == in_turn(all[..done]) + all[done][..at] and is_chain(added, list.members())
+      invariant added == in_turn(all[..done]) + all[done][..at]
+      invariant count == added.size and is_chain(before, added, list.members())
 
       spec next = added + [piece]
-      if not list.add(piece) { fail Unusual {} }
+      if not list.add(piece) {
+        prove in_turn(all) == in_turn(all[..done]) + all[done] + in_turn(all[done + 1..])
+        return count
+      }
+
       spec added = next
+      count += 1
     }
   }
 
-  list
+  count
 }
 
 // A word that crosses the start of a piece, or begins right there, belongs to the piece before.

@@ -8,7 +8,10 @@ with Fs, Disk, FileInfo, FileControl = FakeDisk.new()
 
 fn ids_in_pieces(text: [u8], piece_size: Size) -> List<u32> {
   Fs.files["list"] = copy text
-  Postings.of_pieces(read_in_pieces(io.open("list"), piece_size)).ids().list()
+  var list = Pieces()
+  count = text.size.ceil_div(piece_size)
+  if add_round(io.open("list"), 0, count, piece_size, edit list) < count { fail Unusual {} }
+  Postings.of_pieces(list).ids().list()
 }
 
 test "a file may be cut anywhere" {
@@ -35,7 +38,7 @@ fn read_long_file(middle: Str) -> List<u32> {
   Postings.of_pieces(read(io.open("list"))).ids().list()
 }
 
-test "a long file is read in pieces, or whole if a word is too long for that" {
+test "a long file is read in pieces, or in order if a word is too long for that" {
   expect read_long_file(each("", "0".repeat(100)) + "123456") == [5, 123_456, 900_000]
 }
 
@@ -96,4 +99,14 @@ test "a valid list is never refused, however it's padded and cut" (seed: u32) {
   Fs.files["list"] = text
   list = read(io.open("list"), rng.between(1, 200))
   expect Postings.of_pieces(list).ids() == list_text.plain_parse(text)
+}
+
+test "a bad list that has grown since it was looked at is still refused early" {
+  Fs.files["list"] = concat([each("1", "1 ".repeat(40))])
+  file = io.open("list")
+  earlier = file.stat()
+  Fs.files["list"].extend("\nx" + " 2".repeat(100_000))
+  Disk.stat_file.answer_next(:ok(earlier))
+  expect read(file, 50) fails InvalidList { line_number: 2, problem: :not_an_id }
+  expect reads().all(((at, size)) => at + size <= 5000)
 }

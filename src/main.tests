@@ -745,3 +745,16 @@ test "a search goes on after a file of documents, or a list that's cut in an id"
       }
   })
 }
+
+// The old list's start and the new one's end don't make a list.
+test "a long list that's rewritten in place as it's read isn't refused" with scenarios {
+  gap = " ".repeat(pieces.piece_bytes + 100)
+  with_tool(() => {
+    write_file("long", "5{gap}7")
+    result = run_with_change("query long odd --method merge", each(1..=30), () => {
+      io.open_to_write("long").write_at(0, "1{gap}3\n")
+    })
+
+    expect result is CommandResult { exit_code: 0, stdout: "5\n7\n" | "1\n3\n", stderr: "" }
+  })
+}

@@ -80,6 +80,13 @@ pub spec fn is_cut(text: [u8], at: Int) -> Bool {
     and (at == 0 or at == text.size or separates(text[at]) or separates(text[at - 1]))
 }
 
+// Where a piece that's read from `start` really begins.
+pub spec fn cut_at(text: [u8], start: Int) -> Int {
+  claim is_cut(text, result)
+
+  if start <= 0 { 0 } else { end_of_word(text, min(start, text.size)) }
+}
+
 pub proof fn words_of_parts(text: [u8], at: Int) {
   require is_cut(text, at)
   claim words_in(text) == words_in(text[..at]) + words_in(text[at..])

@@ -31,7 +31,7 @@ for method in merge gallop bitset; do
   cmp both found
 done
 
-# A pipe is read in order, and a file with a very long word is read whole.
+# A pipe is read in order, and so is a file with a very long word.
 cat twos | "$PROGRAM" query /dev/stdin threes --method bitset | cmp sixes -
 { printf '%0300000d\n' 0; cat twos; } > padded
 "$PROGRAM" query padded threes --method bitset | cmp sixes -
@@ -47,6 +47,28 @@ status=0
 test $status -eq 2
 test ! -s found
 echo "postings: unsorted: line 2000000: the ids aren't in ascending order" | diff - message
+
+# So is one that has a terabyte after it, nearly all of it a hole, and by tuning too.
+truncate -s 1T unsorted
+for command in "query threes unsorted --method merge" "tune-on threes unsorted --out table"; do
+  status=0
+  timeout 30 "$PROGRAM" $command > found 2> message || status=$?
+  test $status -eq 2
+  test ! -s found
+  echo "postings: unsorted: line 2000000: the ids aren't in ascending order" | diff - message
+done
+rm unsorted
+
+# This list takes several rounds of the longest kind. Then it's cut short in its last id.
+seq 30000000 > long
+"$PROGRAM" query long threes --method merge > found
+tail -n +2 threes | cmp - found
+truncate -s -2 long
+status=0
+"$PROGRAM" query long threes --method merge 2> message || status=$?
+test $status -eq 2
+echo "postings: long: line 30000000: the ids aren't in ascending order" | diff - message
+rm long
 
 # Output that can't be written is reported, and a reader that stops early ends the query quietly.
 if [ -w /dev/full ]; then

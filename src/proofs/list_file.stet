@@ -1,13 +1,6 @@
 // The steps that show that a file can be read in pieces.
 part of list_file
 
-// Where the piece that's read from `start` really begins.
-spec fn cut_at(contents: [u8], start: Int) -> Int {
-  claim is_cut(contents, result)
-
-  if start <= 0 { 0 } else { end_of_word(contents, min(start, contents.size)) }
-}
-
 spec fn piece_text(contents: [u8], start: Int, piece_size: Int) -> [u8] {
   from = cut_at(contents, start)
   contents[from..max(from, cut_at(contents, start + piece_size))]
@@ -30,18 +23,18 @@ spec fn are_pieces(contents: [u8], starts: [Int], piece_size: Int, parts: [Bitse
 
 spec fn in_turn(jobs: [List<Bitset>]) -> List<Bitset> { jobs.flat_map(job => job) }
 
-// The ids of a list that these pieces are added to in turn, or none if one is out of order.
-spec fn chained(parts: [Bitset]) -> List<u32>? {
+// The ids of a list after these pieces are added to it in turn, or none if one is out of order.
+spec fn chained(first: [u32], parts: [Bitset]) -> List<u32>? {
   decreases parts.size
 
-  last = parts.last() else return some([])
-  before = try chained(parts[..parts.size - 1])
+  last = parts.last() else return some(first)
+  before = try chained(first, parts[..parts.size - 1])
   ids = followed(before, last.members())
   if can_follow(before, last.members()) and is_ascending(ids) { some(ids) } else { none }
 }
 
-spec fn is_chain(parts: [Bitset], ids: [u32]) -> Bool {
-  chained(parts) is some(found) and found == ids
+spec fn is_chain(first: [u32], parts: [Bitset], ids: [u32]) -> Bool {
+  chained(first, parts) is some(found) and found == ids
 }
 
 proof fn pieces_of_jobs(contents: [u8], jobs: [List<Int>], piece_size: Int, read: [List<Bitset>]) {
@@ -57,26 +50,28 @@ proof fn pieces_of_jobs(contents: [u8], jobs: [List<Int>], piece_size: Int, read
 }
 
 // Pieces that follow each other give the ids of the text up to where the next one would begin.
-proof fn read_so_far(contents: [u8], starts: [Int], piece_size: Int, parts: [Bitset], ids: [u32]) {
-  require piece_size > 0, every at in 0..starts.size { starts[at] == at * piece_size }
-  require are_pieces(contents, starts, piece_size, parts), is_chain(parts, ids)
-  claim is_list_of(contents[..cut_at(contents, starts.size * piece_size)], ids)
-  decreases starts.size
+proof fn read_so_far(
+  contents: [u8],
+  start: Int,
+  piece_size: Int,
+  first: [u32],
+  parts: [Bitset],
+  ids: [u32],
+) {
+  require start >= 0, piece_size > 0, is_list_of(contents[..cut_at(contents, start)], first)
+  require every at, piece in parts {
+    is_piece(contents, start + at * piece_size, piece_size, piece)
+  }
 
-  last = starts.size - 1
-  if last < 0 {} else if chained(parts[..last]) is some(before) {
-    read_so_far(contents, starts[..last], piece_size, parts[..last], before)
-    from = cut_at(contents, starts[last])
-    to = cut_at(contents, starts[last] + piece_size)
+  require is_chain(first, parts, ids)
+  claim is_list_of(contents[..cut_at(contents, start + parts.size * piece_size)], ids)
+  decreases parts.size
+
+  last = parts.size - 1
+  if last < 0 {} else if chained(first, parts[..last]) is some(before) {
+    read_so_far(contents, start, piece_size, first, parts[..last], before)
+    from = cut_at(contents, start + last * piece_size)
+    to = cut_at(contents, start + last * piece_size + piece_size)
     pieces.add_text(contents, from, to, before, parts[last].members(), ids)
   }
-}
-
-proof fn whole_file(contents: [u8], starts: [Int], piece_size: Int, parts: [Bitset], ids: [u32]) {
-  require piece_size > 0, every at in 0..starts.size { starts[at] == at * piece_size }
-  require starts.size * piece_size >= contents.size
-  require are_pieces(contents, starts, piece_size, parts), is_chain(parts, ids)
-  claim is_list_of(contents, ids)
-
-  read_so_far(contents, starts, piece_size, parts, ids)
 }

@@ -91,7 +91,7 @@ pub proof fn add_text(text: [u8], from: Int, to: Int, ids: [u32], more: [u32], b
   text_model.join_numbers(ids, numbers, more, more_numbers)
 }
 
-proof fn refuse_text(text: [u8], from: Int, to: Int, ids: [u32], more: [u32]) {
+pub proof fn refuse_text(text: [u8], from: Int, to: Int, ids: [u32], more: [u32]) {
   require from <= to, is_cut(text, from), is_cut(text, to), is_list_of(text[..from], ids)
   require not is_list(text[from..to])
     or is_list_of(text[from..to], more) and not can_follow(ids, more)
