@@ -127,7 +127,6 @@ fn add_round(file: io.File, start: Int, count: Size, piece_size: Size, edit list
   }
 
   added = join(edit list, parts)
-  prove jobs.flat_map(job => job) == starts
   prove every contents: List<u8> {
     if io.holds(file.name, contents) and has_read(contents, start, old list) {
       added <= count and has_read(contents, start + added * piece_size, list)

@@ -31,7 +31,6 @@ pub fn plain_parse(text: [u8]) -> List<u32> {
     invariant is_cut(text, at) and is_list_of(text[..at], ids)
 
     if is_whitespace(text[at]) {
-      proof scan_word(text, at, at + 1, at + 1)
       line_number += Int(text[at] == '\n')
       at += 1
       continue

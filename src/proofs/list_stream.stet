@@ -33,7 +33,6 @@ proof fn skip_zeros(contents: [u8], from: Int, at: Int, to: Int, ids: [u32]) {
   if from < at {
     zeros = at - from
     end = end_of_word(text, 0)
-    prove padded[zeros + end..] == text[end..] and padded[..zeros + end][zeros..] == text[..end]
     text_model.read_in_parts(padded, zeros + end)
     text_model.read_in_parts(text, end)
     text_model.read_word(padded[..zeros + end], 0)
@@ -68,7 +67,6 @@ proof fn refuse_word(from: Int, at: Int, text: [u8], ids: [u32]) {
     end = end_of_word(contents, at)
     word = contents[at..end]
     if is_id(word) { least_value(word, max_digits) }
-    text_model.read_word(word, 0)
     skip_zeros(contents, from, at, end, ids)
     text_model.part_of_list(contents, from, end)
   }
