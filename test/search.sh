@@ -77,7 +77,8 @@ search_across() {
   echo 2 > first/404
   echo 9 | tee second/404 > second/owl
   if [ "$2" = link ]; then ln -sfn first link; else mv first live; fi
-  (cd "$1" && exec timeout 30 "$PROGRAM" search "$2" --method merge) < queries > answers 2> message &
+  (cd "$1" && exec timeout 30 "$PROGRAM" search "$2" --method merge) \
+    < queries > answers 2> message &
   exec 3> queries 4< answers
   echo cat >&3
   read -r line <&4
