@@ -1,27 +1,21 @@
 # Notes
 
-## Open questions
-None.
-
 ## Rules that must always hold
-1. Merge, galloping and bitset AND give me the same list, for every pair of inputs.
-2. That list is sorted, has no duplicates, and has exactly the ids that are in both inputs.
-3. If either input is empty, so is the result.
-4. A galloping probe never reads past the end of either list.
-5. The dispatch table has exactly one method for every size ratio from 1 upward, at every density.
-6. For each size ratio and density that was timed, the table names the method that was fastest.
-7. Intersecting into my own buffer never allocates or frees memory.
-8. A search's matches are exactly the ids that are in every wanted list and in no left-out one,
+1. For every pair of lists, merge, galloping and bitset AND give the same answer: exactly the ids
+   that are in both, ascending and without duplicates. So it's empty if either list is.
+2. A galloping probe never reads past the end of either list.
+3. Intersecting into the caller's buffer never allocates or frees memory.
+4. The dispatch table has exactly one method for every size ratio from 1 upward, at every density.
+   Where that ratio and density were timed, it's the method that was fastest.
+5. A search's matches are exactly the ids that are in every wanted list and in no left-out one,
    ascending and without duplicates, whatever the method, the table, the order of its words or the
-   queries before it. A field's list counts just as any other does, wanted or left out.
-9. Each line of a search's input gets exactly one line of output, in order.
-10. No word of a query can make it read anything but FOLDER's own lists, which are the files that
-    are directly in it or in one of its subfolders.
-11. A word with no colon never looks in a subfolder, so fields make no difference to a query that
-    has no colon.
-12. No word is answered as empty because the index was replaced, or from another name's list.
-13. Tuning never replaces a file that holds anything but a table.
-14. However large a bad list's file is, the text after its mistake never ends a search.
+   queries before it. A field's list counts just as any other does.
+6. Each line of a search's input gets exactly one line of output, in order, even if it names a bad
+   list with any amount of text after its mistake.
+7. No word of a query can make it read anything but FOLDER's own lists. Those are the files that
+   are directly in it, and only for a word with a colon, those in one of its subfolders.
+8. No word is answered as empty because the index was replaced, or from another name's list.
+9. Tuning never replaces a file that holds anything but a table.
 
 ## Other rules
 - An id is from 0 to 4,294,967,295. A repeated id counts once, and an unsorted list is refused.
@@ -42,11 +36,12 @@ None.
 - Generated ids are spread evenly at random, and about a quarter of a short list is drawn from the
   long one. To tune for ids that cluster, use `tune-on`.
 - `tune` refuses a `--size` and `--max-spacing` whose product is above two thirds of 2^32.
-- The table is replaced whole or not at all, and `--out` can't be a pipe or one of the lists. If it
-  can't be written, that's usually only found after the timing, and no report is printed.
-- `--out` is judged by the file that it leads to, even by a link or as `/dev/stdout`. One with only
-  whitespace isn't empty, and one that can't be read is refused even if it is. It's judged again
-  after the timing, so only a file that's put there during the save itself can be lost.
+- `--out` is judged by the file that it leads to, even by a link or as `/dev/stdout`, and that file
+  is replaced whole or not at all. It can't be one of the lists or a named pipe, though
+  `/dev/stdout` does write to a pipe. A file with only whitespace isn't empty, and one that can't be
+  read is refused even if it is. It's judged again after the timing, so only a file that's put there
+  during the save itself can be lost. If it can't be written, that's usually only found after the
+  timing, and no report is printed.
 - `query` and `tune-on` read a file or a pipe once, and it's the same list however often it's named,
   by any names. A terminal is read each time that it's named. If files are replaced during the run,
   each name's list is one that it had, though not always at the same moment as the others.
