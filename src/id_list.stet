@@ -1,4 +1,4 @@
-// Ascending ids, with the last of each block also kept in a list of its own. A search can then pass
+// Ascending ids, with the last of each block also kept in a list of its own. A lookup can then pass
 // a block without reading it from memory.
 import parallel
 import ./bitset { members_of }
@@ -10,11 +10,11 @@ import ./shape { Extent }
 // A block is one line of the processor's cache.
 pub const block_size = 16
 
-// A search looks at this many blocks' ends at once.
+// A lookup compares this many blocks' ends at once.
 pub const window_size = 32
 
 // `ends` has the last id of each whole block, and then a window of the highest id there can be,
-// which stops every search.
+// which stops every lookup.
 pub type IdList { pub readonly ids: List<u32>, pub readonly ends: List<u32> }
   claim is_ascending(@ids)
   claim are_ends(@ends, @ids)

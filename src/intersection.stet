@@ -3,7 +3,7 @@ import ./bitset { Bitset }
 import ./bitset_and
 import ./id_list { IdList }
 import ./model { is_intersection }
-import ./search
+import ./merge_gallop
 import ./postings { Postings, by_size }
 
 pub type Method = merge | gallop | bitset
@@ -12,12 +12,15 @@ pub type Method = merge | gallop | bitset
 // that would notice if they were mixed up.
 pub spec fn runs_only(method: Method) -> Bool {
   match method {
-    :merge =>
-      search.merge called and search.gallop never called and bitset_and.intersect never called
-    :gallop =>
-      search.gallop called and search.merge never called and bitset_and.intersect never called
-    :bitset =>
-      bitset_and.intersect called and search.merge never called and search.gallop never called
+    :merge => merge_gallop.merge called
+      and merge_gallop.gallop never called
+      and bitset_and.intersect never called
+    :gallop => merge_gallop.gallop called
+      and merge_gallop.merge never called
+      and bitset_and.intersect never called
+    :bitset => bitset_and.intersect called
+      and merge_gallop.merge never called
+      and merge_gallop.gallop never called
   }
 }
 
@@ -35,8 +38,8 @@ pub fn intersect_into(method: Method, first: Postings, second: Postings, edit ou
 
   (short, long) = by_size(first, second)
   count = match method {
-    :merge => search.merge(short.list, long.list, edit out)
-    :gallop => search.gallop(short.list, long.list, edit out)
+    :merge => merge_gallop.merge(short.list, long.list, edit out)
+    :gallop => merge_gallop.gallop(short.list, long.list, edit out)
     :bitset => bitset_and.intersect(short.bits, long.bits, edit out)
   }
 
@@ -79,9 +82,9 @@ pub fn intersect_lists(method: Method, first: IdList, second: IdList) -> List<u3
   short = if first.ids.size <= second.ids.size { first } else { second }
   long = if first.ids.size <= second.ids.size { second } else { first }
   collect(short.ids.size, (edit out) => if method is :merge {
-    search.merge(short, long, edit out)
+    merge_gallop.merge(short, long, edit out)
   } else {
-    search.gallop(short, long, edit out)
+    merge_gallop.gallop(short, long, edit out)
   })
 }
 

@@ -5,7 +5,7 @@ import ./id_list { IdList }
 import ./intersection { Method }
 import ./model { is_ascending, is_intersection, is_selection }
 import ./postings { Postings }
-import ./search
+import ./merge_gallop
 import ./shape { Extent }
 
 // Above this size ratio, galloping through a very sparse list is quicker than walking its bitset.
@@ -67,7 +67,7 @@ inline fn Matches.with_bits<R: Owned>(self, use: fn(Bitset) -> R) -> R {
 pub spec fn runs_only(method: Method) -> Bool {
   has_anded = bitset_and.common called or bitset_and.select_ids called
   if method is :bitset {
-    has_anded and search.merge never called and search.gallop never called
+    has_anded and merge_gallop.merge never called and merge_gallop.gallop never called
   } else {
     intersection.runs_only(method) and not has_anded
   }

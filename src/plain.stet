@@ -1,4 +1,4 @@
-// The merge that looks at one id at a time. The faster searches are defined by what it does.
+// The merge that looks at one id at a time. The faster methods are defined by what it does.
 import ./model { has_passed_only_lower, is_ascending, is_intersection }
 
 // Writes the common ids to the start of `out`, and returns how many there are. What it leaves in

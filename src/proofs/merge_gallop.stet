@@ -1,7 +1,7 @@
-// The steps that show that the searches find just the common ids.
-part of search
+// The steps that show that the merge and galloping find just the common ids.
+part of merge_gallop
 
-// The block after the whole ones, where every search stops.
+// The block after the whole ones, where every lookup stops.
 spec fn last_block(long: IdList) -> Int { long.ids.size / block_size }
 
 // Whether the blocks before this one have only ids below `id`.

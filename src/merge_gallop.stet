@@ -1,13 +1,13 @@
-// The methods that search the longer list for the ids of the shorter one. They differ in how they
-// get across the gap from one id to the next. Where there's no gap to speak of, both compare the
-// lists a row at a time.
+// The merge and galloping, which both look through the longer list for the ids of the shorter one.
+// They differ in how they get across the gap from one id to the next. Where there's no gap to speak
+// of, both compare the lists a row at a time.
 import masks
 import ./id_list { IdList, block_size, window_size }
 import ./model { is_ascending, is_intersection }
 import ./plain
 import ./rows
 
-part proofs/search
+part proofs/merge_gallop
 
 // The blocks for this many ids are found before any is read, so that their reads from memory
 // overlap.
@@ -16,7 +16,7 @@ const batch_size = 32
 // The lists are close if a row of the shorter one lies within this many blocks of the longer one.
 const close_blocks = 20
 
-// How a search gets from one batch of ids to the next.
+// How a method gets from one batch of ids to the next.
 type Stride = walking | galloping
 
 // What the step-by-step merge finds.
@@ -133,7 +133,7 @@ inline fn gallop_span(ends: [u32], id: u32) -> Size {
   claim result == ends.size - window_size + 1 or id <= ends[result - 1]
   claim never panics
 
-  // The last window's ends are only there to stop a search, so one of them is enough.
+  // The last window's ends are only there to stop a lookup, so one of them is enough.
   limit = ends.size - window_size + 1
   var span: Size = window_size
   while span < limit and ends[span - 1] < id { span *= 2 }
