@@ -1,7 +1,7 @@
 // The method that ANDs two lists' bitsets, and so compares 64 ids at once.
 import ./bit_model { unpacked, word_numbered }
 import ./bitset { Bitset }
-import ./blocks
+import ./bitset_walk
 import ./directory { Directory }
 import ./model { has_passed_only_lower, is_ascending, is_intersection, is_selection }
 import ./words { word_bits }
@@ -268,8 +268,8 @@ simd fn and_by_walking(
       common[done] == own[done] & word_numbered(other_numbers, others, numbers[done])
     }
 
-    at = blocks.walk(other_numbers, at, number)
-    common[k] = if blocks.find(other_numbers, at, number) is some(partner) {
+    at = bitset_walk.walk(other_numbers, at, number)
+    common[k] = if bitset_walk.find(other_numbers, at, number) is some(partner) {
       own[k] & others[partner]
     } else {
       0
