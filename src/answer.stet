@@ -1,7 +1,7 @@
 // Answers one line of a search's input.
 import io
 import ./index { Index }
-import ./list_text
+import ./list_printer
 import ./matches { Matches }
 import ./plan { Choice, Plan, Word }
 import ./terms { Term }
@@ -127,7 +127,7 @@ fn print_ids(count: Size, ids: [u32]) {
 fn add_ids(edit text: List<u8>, ids: [u32]) {
   claim text == old text + spaced(ids)
 
-  var lines = list_text.lines(ids)
+  var lines = list_printer.lines(ids)
   for edit byte in lines {
     byte = if byte == '\n' { ' ' } else { byte }
   }

@@ -5,7 +5,7 @@ import io
 import system { FileKind }
 import unix { Metadata }
 import ./list_file
-import ./list_text { InvalidList }
+import ./list_parser { InvalidList }
 import ./postings { Postings }
 import ./text_model { is_list_of }
 

@@ -3,7 +3,7 @@ import cores
 import io
 import ./bitset { Bitset }
 import ./list_stream { has_read }
-import ./list_text
+import ./list_parser
 import ./model { is_ascending }
 import ./pieces { Pieces, can_follow, followed, piece_bytes }
 import ./text_model { cut_at, is_list, is_list_of }
@@ -200,6 +200,9 @@ fn read_piece(text: [u8], start: Int, piece_size: Size, edit ids: List<u32>) -> 
 
   from = if start == 0 { 0 } else { word_end(text, 0) }
   end = word_end(text, piece_size)
-  if end == piece_size + margin or not list_text.scan(text[from..end], edit ids) { fail Unusual {} }
+  if end == piece_size + margin or not list_parser.scan(text[from..end], edit ids) {
+    fail Unusual {}
+  }
+
   Bitset.of(ids)
 }

@@ -1,6 +1,6 @@
 import random
 import system { FakeDisk }
-import ./list_text { InvalidList }
+import ./list_parser { InvalidList }
 import ./postings { Postings }
 import ./samples { random_text }
 
@@ -82,7 +82,7 @@ test "a bad list is refused on its line, and little is read past its mistake" (s
   text.extend(rest.repeat(200_000))
   Fs.files["list"] = text
 
-  mistake = mistake_of(() => { _ = list_text.plain_parse(text) })
+  mistake = mistake_of(() => { _ = list_parser.plain_parse(text) })
   expect mistake is not none
   expect mistake_of(() => { _ = read(io.open("list"), piece_size) }) == mistake
   expect reads().all(((at, size)) => at + size <= 2 * mistake_end + 100 * piece_size)
@@ -98,7 +98,7 @@ test "a valid list is never refused, however it's padded and cut" (seed: u32) {
   text = random_start(edit rng)
   Fs.files["list"] = text
   list = read(io.open("list"), rng.between(1, 200))
-  expect Postings.of_pieces(list).ids() == list_text.plain_parse(text)
+  expect Postings.of_pieces(list).ids() == list_parser.plain_parse(text)
 }
 
 test "a bad list that has grown since it was looked at is still refused early" {

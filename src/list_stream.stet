@@ -3,7 +3,7 @@
 import cores
 import io
 import ./bitset { Bitset }
-import ./list_text { InvalidList }
+import ./list_parser { InvalidList }
 import ./model { is_ascending }
 import ./pieces { Pieces, can_follow, followed }
 import ./text_model {
@@ -67,7 +67,7 @@ pub fn read_rest(file: io.File, start: Int, window_size: Size, edit list: Pieces
       continue
     }
 
-    if not (list_text.scan(window[..end], edit ids) and list.add(Bitset.of(ids))) {
+    if not (list_parser.scan(window[..end], edit ids) and list.add(Bitset.of(ids))) {
       proof refuse_words(from, at, window[..end], before, ids)
       fail mistake_in(file, at, window[..end], list)
     }
@@ -112,7 +112,7 @@ fn whole_words(window: [u8]) -> Size {
 // `text` is what the file has at `at`. It's known to have a mistake, when it follows `list`.
 fn mistake_in(file: io.File, at: Int, text: [u8], list: Pieces) -> InvalidList {
   last_id = list.all.last()?.last() else 0
-  _ = list_text.plain_parse(concat(["{last_id} ", text])) catch e {
+  _ = list_parser.plain_parse(concat(["{last_id} ", text])) catch e {
     return InvalidList { ..e, line_number: count_line_feeds(file, at) + e.line_number }
   }
 

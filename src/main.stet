@@ -10,7 +10,7 @@ import ./generate { LongSize }
 import ./index { Index }
 import ./intersection { Method }
 import ./list_file
-import ./list_text { InvalidList }
+import ./list_parser { InvalidList }
 import ./pieces { Pieces }
 import ./plan { Choice }
 import ./query

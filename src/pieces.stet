@@ -1,7 +1,7 @@
 // A list in the form that it's loaded in: a bitset for each piece of its text. The pieces can be
 // read side by side, and a dense list takes a small fraction of the memory that its ids would.
 import ./bitset { Bitset, members_of }
-import ./list_text
+import ./list_parser
 import ./model { common_ids, id_before, is_ascending }
 import ./shape { Extent }
 import ./text_model { is_cut, is_list, is_list_of }
@@ -128,11 +128,11 @@ pub fn parse(text: [u8], piece_size: Size = piece_bytes) -> Pieces {
 
     end = word_end(rest, piece_size)
     spec before = list.members()
-    if not (list_text.scan(rest[..end], edit ids) and list.add(Bitset.of(ids))) {
+    if not (list_parser.scan(rest[..end], edit ids) and list.add(Bitset.of(ids))) {
       // A valid list is never refused, so the plain parser fails here, and the panic can't happen.
       prove not is_list(text) by { refuse_text(text, done, done + end, before, ids) }
 
-      _ = list_text.plain_parse(text)
+      _ = list_parser.plain_parse(text)
       panic("the plain parser refuses what the scan does")
     }
 

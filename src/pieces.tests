@@ -1,5 +1,5 @@
 import random
-import ./list_text { InvalidList }
+import ./list_parser { InvalidList }
 import ./postings { Postings }
 import ./samples { random_text }
 

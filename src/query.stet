@@ -1,7 +1,7 @@
 // The text that a query prints. It's worked out for each two pieces that overlap.
 import cores
 import ./intersection { Method }
-import ./list_text { text_of }
+import ./list_printer { text_of }
 import ./model { common_ids }
 import ./pieces { Pieces }
 
@@ -28,7 +28,7 @@ pub fn common_lines(method: Method, first: Pieces, second: Pieces, at: (Size, Si
 
   ids = intersection.intersect_pieces(method, first.all[at.0], second.all[at.1])
   proof model.only_intersection(ids, first.all[at.0].members(), second.all[at.1].members())
-  list_text.lines(ids)
+  list_printer.lines(ids)
 }
 
 spec fn lines_of_pair(first: Pieces, second: Pieces, at: (Size, Size)) -> [u8] {
@@ -53,7 +53,7 @@ proof fn lines_of_pairs(first: Pieces, second: Pieces, pairs: [(Size, Size)]) {
   if pairs.last() is some(at) {
     before = pairs[..pairs.size - 1]
     lines_of_pairs(first, second, before)
-    list_text.text_of_joined(
+    list_printer.text_of_joined(
       pieces.common_to_pairs(first, second, before),
       common_ids(first.all[at.0].members(), second.all[at.1].members()),
     )

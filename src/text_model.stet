@@ -1,4 +1,4 @@
-// What a list's text means. The claims of both readers are stated in these terms.
+// What a list's text means. The claims about reading a list are stated in these terms.
 import ./model { is_ascending }
 
 // A space, a tab, a line feed, a vertical tab, a form feed or a carriage return.

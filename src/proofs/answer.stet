@@ -6,7 +6,7 @@ spec fn on_one_line(text: [u8]) -> [u8] {
 }
 
 proof fn spaces_move(ids: [u32]) {
-  claim [' '] + on_one_line(list_text.text_of(ids)) == spaced(ids) + [' ']
+  claim [' '] + on_one_line(list_printer.text_of(ids)) == spaced(ids) + [' ']
   decreases ids.size
 
   if ids.last() is some(last) { spaces_move(ids[..ids.size - 1]) }

@@ -91,20 +91,6 @@ test "a run that passes the highest id is refused" {
   expect parse(text) fails InvalidList { line_number: 97, problem: :not_an_id }
 }
 
-test "ids are written as they'd be printed" (others: List<u32>) {
-  edges = List.filled_by(20, at => u32(10.pow(at / 2) - at % 2))
-  for chosen in [others, others + edges + [4_294_967_295]] {
-    ids = Set.of(chosen).keys().sorted()
-    expect lines(ids) == ids.map(id => "{id}\n").join("").bytes
-  }
-}
-
-test "every four digits are written right" {
-  for number in 0..10_000 {
-    expect four_digits(u32(number)) == number.zero_pad(4).bytes.load_le32(0)
-  }
-}
-
 test "a vertical tab separates ids, and starts no new line" {
   expect parse("1\u{b}2") == [1, 2] and parse("\u{b}").is_empty()
   expect parse("1\u{b}2\u{b}3\n5\u{b}4") fails InvalidList {
