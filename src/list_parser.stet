@@ -20,6 +20,11 @@ pub fn InvalidList.message(self, file_name: Str) -> Text {
   "{file_name}: line {@line_number}: {@problem.message}"
 }
 
+// The same mistake, in a text that has this many more lines in front.
+pub fn InvalidList.after_lines(self, count: Int) -> InvalidList {
+  InvalidList { ..self, line_number: count + @line_number }
+}
+
 // Reads a word at a time. This defines the format, and finds the line that a mistake is on. A
 // repeated id counts once.
 pub fn plain_parse(text: [u8]) -> List<u32> {
@@ -49,6 +54,14 @@ pub fn plain_parse(text: [u8]) -> List<u32> {
   }
 
   ids
+}
+
+// Returns the first mistake of a text that's known to have one, when it comes after `last_id`.
+pub fn first_mistake(text: [u8], last_id: u32) -> InvalidList {
+  // The mistake may be that the text starts below `last_id`, which the parser can only see with
+  // that id in front. It goes on the text's first line, so that no line's number changes.
+  _ = plain_parse(concat(["{last_id} ", text])) catch mistake { return mistake }
+  panic("the text has a mistake")
 }
 
 fn parse_id(word: [u8]) -> u32? {

@@ -9,7 +9,7 @@ import ./pieces { Pieces, can_follow, followed }
 import ./text_model {
   cut_at, end_of_word, has_only_ids, is_cut, is_id, is_list, is_list_of, numbers_in, separates,
 }
-import ./whitespace { is_whitespace, word_end }
+import ./whitespace { count_line_feeds, is_whitespace, word_end }
 
 part proofs/list_stream
 
@@ -62,14 +62,17 @@ pub fn read_rest(file: io.File, start: Int, window_size: Size, edit list: Pieces
     if end == 0 and not is_last {
       zeros = window[..window.size - 1].find_where(byte => byte != '0') else window.size - 1
       proof refuse_word(from, at, window, before)
-      if zeros == 0 { fail mistake_in(file, at, window, list) }
+      if zeros == 0 {
+        fail InvalidList { line_number: lines_before(file, at) + 1, problem: :not_an_id }
+      }
+
       at += zeros
       continue
     }
 
-    if not (list_parser.scan(window[..end], edit ids) and list.add(Bitset.of(ids))) {
+    list.parse_more(window[..end], edit ids) catch mistake {
       proof refuse_words(from, at, window[..end], before, ids)
-      fail mistake_in(file, at, window[..end], list)
+      fail mistake.after_lines(lines_before(file, at))
     }
 
     proof add_words(from, at, window[..end], before, ids, list.members())
@@ -109,22 +112,12 @@ fn whole_words(window: [u8]) -> Size {
   1 + (window.find_last_where(byte => is_whitespace(byte)) else return 0)
 }
 
-// `text` is what the file has at `at`. It's known to have a mistake, when it follows `list`.
-fn mistake_in(file: io.File, at: Int, text: [u8], list: Pieces) -> InvalidList {
-  last_id = list.all.last()?.last() else 0
-  _ = list_parser.plain_parse(concat(["{last_id} ", text])) catch e {
-    return InvalidList { ..e, line_number: count_line_feeds(file, at) + e.line_number }
-  }
-
-  panic("the plain parser refuses what the scan does")
-}
-
-// Counts those before `end`, on all cores. That's left until a list is known to be bad.
-fn count_line_feeds(file: io.File, end: Int) -> Int {
+// Counts the line feeds before `end`, on all cores. That's left until a list is known to be bad.
+fn lines_before(file: io.File, end: Int) -> Int {
   parts = List.filled_by(job_count, at => (end * at / job_count, end * (at + 1) / job_count))
   counts = cores.map(parts, ((from, to)) => {
     var count = 0
-    file.read_with(from, to - from, chunk => { count += chunk.count(byte => byte == '\n') })
+    file.read_with(from, to - from, chunk => { count += count_line_feeds(chunk) })
     count
   })
 

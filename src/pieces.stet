@@ -1,11 +1,11 @@
 // A list in the form that it's loaded in: a bitset for each piece of its text. The pieces can be
 // read side by side, and a dense list takes a small fraction of the memory that its ids would.
 import ./bitset { Bitset, members_of }
-import ./list_parser
+import ./list_parser { InvalidList }
 import ./model { common_ids, id_before, is_ascending }
 import ./shape { Extent }
 import ./text_model { is_cut, is_list, is_list_of }
-import ./whitespace { word_end }
+import ./whitespace { count_line_feeds, word_end }
 
 part proofs/pieces
 
@@ -52,6 +52,18 @@ pub fn Pieces.add(edit self, take piece: Bitset) -> Bool {
 
   @all.push(piece)
   true
+}
+
+// Adds a piece for the list's next stretch of text, which has only whole words. A mistake's line is
+// counted from the start of that text. `ids` is scratch space.
+pub fn Pieces.parse_more(edit self, text: [u8], edit ids: List<u32>) {
+  spec before = (old self).members()
+  claim if is_list(text) { is_list_of(text, ids) }
+  claim succeeds == (is_list(text) and can_follow(before, ids))
+  claim if succeeds { @members() == followed(before, ids) }
+
+  if list_parser.scan(text, edit ids) and @add(Bitset.of(ids)) { return }
+  fail list_parser.first_mistake(text, last_id: @all.last()?.last() else 0)
 }
 
 pub fn Pieces.extent(self) -> Extent {
@@ -128,12 +140,9 @@ pub fn parse(text: [u8], piece_size: Size = piece_bytes) -> Pieces {
 
     end = word_end(rest, piece_size)
     spec before = list.members()
-    if not (list_parser.scan(rest[..end], edit ids) and list.add(Bitset.of(ids))) {
-      // A valid list is never refused, so the plain parser fails here, and the panic can't happen.
-      prove not is_list(text) by { refuse_text(text, done, done + end, before, ids) }
-
-      _ = list_parser.plain_parse(text)
-      panic("the plain parser refuses what the scan does")
+    list.parse_more(rest[..end], edit ids) catch mistake {
+      proof refuse_text(text, done, done + end, before, ids)
+      fail mistake.after_lines(count_line_feeds(text[..text.size - rest.size]))
     }
 
     proof add_text(text, done, done + end, before, ids, list.members())

@@ -17,3 +17,5 @@ pub fn word_end(text: [u8], from: Size) -> Size {
   if from >= text.size { return text.size }
   from + (text[from..].find_where(byte => is_whitespace(byte)) else text.size - from)
 }
+
+pub fn count_line_feeds(text: [u8]) -> Size { text.count(byte => byte == '\n') }
