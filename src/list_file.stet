@@ -1,8 +1,11 @@
-// Reads a list's file, on all cores if it's a long one.
+// Reads a list's file, in one of two ways:
+// - A long file is read in pieces on all cores, so its text is never all in memory. From any piece
+//   that can't be read like that, list_stream reads the rest in order.
+// - A pipe, a short file, or one that has changed while its pieces were read, is read whole.
 import cores
 import io
 import ./bitset { Bitset }
-import ./list_stream { has_read }
+import ./list_stream { has_read, job_count }
 import ./list_parser
 import ./model { is_ascending }
 import ./pieces { Pieces, can_follow, followed, piece_bytes }
@@ -14,28 +17,31 @@ part proofs/list_file
 // How far past its end a piece is read, to finish its last word.
 const margin = 64
 
-// A job reads a run of pieces with one set of buffers. With this many, the cores finish together.
-const job_count = 48
-
 // The jobs are run in rounds, so that little is read past a mistake. The rounds start with a piece
 // for each job, and double up to this many pieces.
 const max_round = 8 * job_count
 
-// The text is invalid, or has a word that's longer than the margin.
-type Unusual {}
+// A piece's text is invalid, or has a word that's longer than the margin.
+type MustReadInOrder {}
+
+// Whether these are the file's ids, if nothing has changed it while it was read.
+spec fn has_ids(file: io.File, ids: [u32]) -> Bool {
+  every contents: List<u8> {
+    if io.holds(file.name, contents) { is_list_of(contents, ids) }
+  }
+}
+
+// Whether it has a mistake, on the same condition.
+spec fn has_mistake(file: io.File) -> Bool {
+  every contents: List<u8> {
+    if io.holds(file.name, contents) { not is_list(contents) }
+  }
+}
 
 pub fn read(file: io.File, piece_size: Size = piece_bytes) -> Pieces {
   require piece_size > 0
   claim never uses files except [files.read]
-  claim every contents: List<u8> {
-    if io.holds(file.name, contents) {
-      if succeeds {
-        is_list_of(contents, result.members())
-      } else {
-        fails io.Error or not is_list(contents)
-      }
-    }
-  }
+  claim if succeeds { has_ids(file, result.members()) } else { fails io.Error or has_mistake(file) }
 
   // A pipe can only be read once, and in order.
   stat = file.stat()
@@ -44,18 +50,28 @@ pub fn read(file: io.File, piece_size: Size = piece_bytes) -> Pieces {
     return list
   }
 
-  // A file that's short or changing is read whole, but a long one only once it's been found valid.
+  pieces.parse(whole_text(file, piece_size))
+}
+
+// Returns a file's text as it was at one moment. The file may have grown to any size, and a bad
+// list mustn't fill the memory. So a long text is only held once the file has passed a check.
+fn whole_text(file: io.File, piece_size: Size) -> List<u8> {
   var max_size = piece_size
   loop {
-    text = file.read_all(max_size) catch io.Error { reason: :too_large, .. } {
-      max_size = 2 * max(max_size, file.size())
-      _ = read_long(file, piece_size)
-      continue
-    }
-
-    return pieces.parse(text)
+    if text_up_to(file, max_size) is some(text) { return text }
+    max_size = 2 * max(max_size, file.size())
+    check_is_list(file, piece_size)
   }
 }
+
+// Returns none if the file is longer than `max_size`.
+fn text_up_to(file: io.File, max_size: Int) -> List<u8>? {
+  file.read_all(max_size) catch io.Error { reason: :too_large, .. } { return none }
+}
+
+// Fails at the file's first mistake. The ids are dropped, since a changing file's pieces may come
+// from different versions of it.
+fn check_is_list(file: io.File, piece_size: Size) { _ = read_long(file, piece_size) }
 
 // Returns none if the file has changed since `stat`, since then even a mistake may not be real.
 fn read_if_unchanged(file: io.File, stat: io.Stat, piece_size: Size) -> Pieces? {
@@ -70,18 +86,8 @@ fn read_if_unchanged(file: io.File, stat: io.Stat, piece_size: Size) -> Pieces? 
 // Reads pieces on all cores for as long as that works, and any of the file that's left in order.
 fn read_long(file: io.File, piece_size: Size) -> Pieces {
   require piece_size > 0
-
-  // If nothing changes the file meanwhile, these are its ids, wherever the pieces meet.
   claim never uses files except [files.read]
-  claim every contents: List<u8> {
-    if io.holds(file.name, contents) {
-      if succeeds {
-        is_list_of(contents, result.members())
-      } else {
-        fails io.Error or not is_list(contents)
-      }
-    }
-  }
+  claim if succeeds { has_ids(file, result.members()) } else { fails io.Error or has_mistake(file) }
 
   size = file.size()
   var list = Pieces(), start = 0
@@ -170,7 +176,8 @@ fn join(edit list: Pieces, take jobs: List<List<Bitset>>) -> Size {
   count
 }
 
-// A word that crosses the start of a piece, or begins right there, belongs to the piece before.
+// One job, which reads a run of pieces with one set of buffers. A word that crosses the start of a
+// piece, or begins right there, belongs to the piece before.
 fn read_pieces(file: io.File, starts: [Int], piece_size: Size) -> List<Bitset> {
   require piece_size > 0
   claim never uses files except [files.read]
@@ -201,7 +208,7 @@ fn read_piece(text: [u8], start: Int, piece_size: Size, edit ids: List<u32>) -> 
   from = if start == 0 { 0 } else { word_end(text, 0) }
   end = word_end(text, piece_size)
   if end == piece_size + margin or not list_parser.scan(text[from..end], edit ids) {
-    fail Unusual {}
+    fail MustReadInOrder {}
   }
 
   Bitset.of(ids)

@@ -10,7 +10,7 @@ fn ids_in_pieces(text: [u8], piece_size: Size) -> List<u32> {
   Fs.files["list"] = copy text
   var list = Pieces()
   count = text.size.ceil_div(piece_size)
-  if add_round(io.open("list"), 0, count, piece_size, edit list) < count { fail Unusual {} }
+  if add_round(io.open("list"), 0, count, piece_size, edit list) < count { fail MustReadInOrder {} }
   Postings.of_pieces(list).ids().list()
 }
 
@@ -25,11 +25,11 @@ test "generated files read back, in pieces of any size" (seed: u32) {
 }
 
 test "a mistake is noticed wherever the file is cut" {
-  expect ids_in_pieces(each("10 30 20 40", "10 20 3x 40"), each(1..12)) fails Unusual {}
+  expect ids_in_pieces(each("10 30 20 40", "10 20 3x 40"), each(1..12)) fails MustReadInOrder {}
 }
 
 test "a word that's longer than the margin isn't cut in two" {
-  expect ids_in_pieces("0".repeat(100) + "7 8", 10) fails Unusual {}
+  expect ids_in_pieces("0".repeat(100) + "7 8", 10) fails MustReadInOrder {}
 }
 
 // A file of two real pieces, with `middle` starting three bytes before they meet.

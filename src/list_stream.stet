@@ -16,8 +16,8 @@ part proofs/list_stream
 // An id has no more digits than this, after any zeros in front.
 const max_digits = 10
 
-// Lines are counted in this many parts.
-const job_count = 48
+// Work on a file is split into this many jobs, which is enough for the cores to finish together.
+pub const job_count = 48
 
 // Whether the list has the ids before `start`, and that of any word that's there. At 0 it has none.
 pub spec fn has_read(contents: [u8], start: Int, list: Pieces) -> Bool {
