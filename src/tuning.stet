@@ -91,8 +91,8 @@ fn median_ns(report: timing.Report, method: Method) -> Int {
 
 // Checks every pair, and times those that have a size ratio. The rows are in order of spacing.
 pub fn measure(pairs: [Pair], time_per_method: Duration) -> List<Row> {
-  var cells = Map<(Int, Int), Cell>()
-  for group, members in pairs.group_by(pair => key_of(pair.group())) {
+  var cells = Map<Shape, Cell>()
+  for group, members in pairs.group_by(pair => pair.group()) {
     measure_group(group, members, time_per_method, edit cells)
   }
 
@@ -107,14 +107,13 @@ pub fn measure_pieces(
   time_per_method: Duration,
 ) -> List<Row> {
   extents = lists.map(list => list.extent())
-  var groups = pairs
-    .group_by(((first, second)) => key_of(group_of(extents[first], extents[second])))
-    .entry_list()
+  var groups =
+    pairs.group_by(((first, second)) => group_of(extents[first], extents[second])).entry_list()
 
   // Groups that have the same longest list follow each other, so that it's unpacked once.
   groups.sort_by(group => lists_in(group.value).map(at => (extents[at].size, at)).max() else (0, 0))
 
-  var cells = Map<(Int, Int), Cell>(), ready = Map<Size, Frozen<Postings>>()
+  var cells = Map<Shape, Cell>(), ready = Map<Size, Frozen<Postings>>()
   for group in groups {
     needed = lists_in(group.value)
     ready.retain((at, _) => needed.has(at))
@@ -140,16 +139,13 @@ fn lists_in(pairs: [(Size, Size)]) -> Set<Size> {
   lists
 }
 
-// A group's spacing and ratio, which is the order of the report.
-fn key_of(group: Shape?) -> (Int, Int)? { group.map(shape => (shape.spacing, shape.ratio)) }
-
 // Nothing else runs while a group is timed. Timing a group on each core made the methods take about
 // half as long again, and changed which of them won.
 fn measure_group(
-  key: (Int, Int)?,
+  group: Shape?,
   members: [Pair],
   time_per_method: Duration,
-  edit cells: Map<(Int, Int), Cell>,
+  edit cells: Map<Shape, Cell>,
 ) {
   // Every pair is checked, and nothing is timed until they've all passed.
   claim if succeeds {
@@ -167,14 +163,15 @@ fn measure_group(
     )
   }
 
-  if key is some((spacing, ratio)) {
-    cells[(spacing, ratio)] = time_group(members, ratio, time_per_method)
+  if group is some(rounded) {
+    cells[rounded] = time_group(members, rounded.ratio, time_per_method)
   }
 }
 
-fn rows_of(cells: Map<(Int, Int), Cell>) -> List<Row> {
+// The report goes by spacing, and then by ratio.
+fn rows_of(cells: Map<Shape, Cell>) -> List<Row> {
   cells.entry_list()
-    .sorted_by(entry => entry.key)
-    .chunks_by(entry => entry.key.0)
-    .map(row => Row { spacing: row[0].key.0, cells: row.map(entry => entry.value) })
+    .sorted_by(entry => (entry.key.spacing, entry.key.ratio))
+    .chunks_by(entry => entry.key.spacing)
+    .map(row => Row { spacing: row[0].key.spacing, cells: row.map(entry => entry.value) })
 }
