@@ -330,7 +330,7 @@ pub inline fn Bitset.word_for(self, number: u32) -> u64 {
 pub fn Bitset.extent(self) -> Extent {
   claim result.is_of(@members())
 
-  Extent { size: @size, span: if @size == 0 { 0 } else { Int(@last()) - @first() + 1 } }
+  if @size == 0 { Extent.empty() } else { Extent.between(@first(), @last(), @size) }
 }
 
 fn Bitset.count_words_below(self, limit: Int) -> Size {

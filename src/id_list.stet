@@ -61,8 +61,8 @@ pub fn IdList.of_pieces(list: Pieces) -> IdList {
 pub fn IdList.extent(self) -> Extent {
   claim result.is_of(@ids)
 
-  first = @ids.first() else return Extent { size: 0, span: 0 }
-  Extent { size: @ids.size, span: Int(@ids[@ids.size - 1]) - first + 1 }
+  first = @ids.first() else return Extent.empty()
+  Extent.between(first, @ids[@ids.size - 1], @ids.size)
 }
 
 fn ends_of(ids: [u32]) -> List<u32> {

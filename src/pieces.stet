@@ -71,8 +71,8 @@ pub fn Pieces.extent(self) -> Extent {
 
   proof bitset.size_of_parts(@all)
   proof if @all.size > 0 { bitset.ends_of_parts(@all) }
-  first = @all.first()?.first() else return Extent { size: 0, span: 0 }
-  Extent { size: @all.sum(piece => piece.size), span: Int(@all[@all.size - 1].last()) - first + 1 }
+  first = @all.first()?.first() else return Extent.empty()
+  Extent.between(first, @all[@all.size - 1].last(), @all.sum(piece => piece.size))
 }
 
 // The common ids of each of these pairs of pieces, one pair after another.

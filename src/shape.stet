@@ -5,6 +5,13 @@ pub type Positive = Int where it >= 1
 // How many ids a list has, and how many there could be from its first id to its last.
 pub data Extent { size: Size, span: Size } where size <= span
 
+pub fn Extent.empty() -> Extent { Extent { size: 0, span: 0 } }
+
+// The extent of a list that has `size` ids, from `first` to `last`.
+pub fn Extent.between(first: u32, last: u32, size: Size) -> Extent {
+  Extent { size, span: Int(last) - first + 1 }
+}
+
 pub spec fn Extent.is_of(self, ids: [u32]) -> Bool {
   @size == ids.size and @span == if ids.size == 0 { 0 } else { Int(ids[ids.size - 1]) - ids[0] + 1 }
 }
