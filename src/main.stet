@@ -3,9 +3,9 @@ import cli
 import cores
 import io
 import random
-import system
 import ./answer
 import ./dispatch { Table }
+import ./failure { Cause, Failure }
 import ./generate { LongSize }
 import ./index { Index }
 import ./intersection { Method }
@@ -75,9 +75,6 @@ Command is cli.Cli
 QueryOptions is cli.Cli { table_file as "--table", method as "--method" }
 SearchOptions is cli.Cli { table_file as "--table", method as "--method" }
 
-// The ways that a run can fail. Each one holds the message for the user.
-type Failure = methods_disagree(Text) | bad_input(Text) | write_failed(Text)
-
 // Returns what identifies the file or pipe that has this name now, if it can be looked at.
 fn identity_of(file: cli.File) -> (Int, Int)? {
   stat = try (io.stat(file.path()) catch _ { none })
@@ -110,10 +107,10 @@ fn load_lists(files: [cli.File]) -> (List<Pieces>, List<Size>) {
   for at, file in files {
     if positions.has(at) { continue }
     (list, same) = load_list(files, at, alike[identities[at]]) catch e {
-      fail Failure.bad_input(match e {
-        io.Error(error) => "{error.unquoted()}"
-        InvalidList(invalid) => invalid.message(file.text())
-      })
+      match e {
+        io.Error(error) => fail failure.unreadable(error)
+        InvalidList(mistake) => fail failure.bad_input(mistake.message(file.text()))
+      }
     }
 
     for name in [at] + same { positions[name] = lists.size }
@@ -124,19 +121,15 @@ fn load_lists(files: [cli.File]) -> (List<Pieces>, List<Size>) {
 }
 
 fn load_table(file: cli.File) -> Table {
-  text = io.read(file.path()) catch e { fail Failure.bad_input("{e.unquoted()}") }
-  dispatch.parse(text) catch e { fail Failure.bad_input("{file.text()}: {e}") }
-}
-
-fn incomplete_output(error: io.Error) -> Failure {
-  :write_failed("the output is incomplete: {error.unquoted()}")
+  text = io.read(file.path()) catch e { fail failure.unreadable(e) }
+  dispatch.parse(text) catch e { fail failure.bad_input("{file.text()}: {e}") }
 }
 
 fn print(text: [u8]) {
   claim if succeeds { io.printed() == text }
 
   if text.size > 0 {
-    io.with_stdout(add => add(text)) catch e { fail incomplete_output(e) }
+    io.with_stdout(add => add(text)) catch e { fail failure.incomplete_output(e) }
   }
 }
 
@@ -157,9 +150,10 @@ fn print_common_ids(method: Method, first: Pieces, second: Pieces) {
 }
 
 fn disagreement(e: Disagreement) -> Failure {
-  :methods_disagree(
-    "{e.method.name} and merge disagree on lists of {e.first_size} and {e.second_size} ids"
-  )
+  Failure {
+    cause: :methods_disagree,
+    message: "{e.method.name} and merge disagree on lists of {e.first_size} and {e.second_size} ids",
+  }
 }
 
 // Fails if `out` is an ordinary file that may hold anything but a table.
@@ -170,14 +164,14 @@ fn check_out(out: cli.File) {
     }
   }
 
-  stat = io.stat(out.path()) catch e { fail Failure.write_failed("{e.unquoted()}") }
+  stat = io.stat(out.path()) catch e { fail failure.unwritable(e) }
   if stat?.kind != :file { return }
   is_replaceable = table_file.is_replaceable(io.open(out.path())) catch e {
-    fail Failure.bad_input("{e.unquoted()}")
+    fail failure.unreadable(e)
   }
 
   if not is_replaceable {
-    fail Failure.bad_input("{out.text()}: --out can only replace a table or an empty file")
+    fail failure.bad_input("{out.text()}: --out can only replace a table or an empty file")
   }
 }
 
@@ -185,11 +179,9 @@ fn check_out(out: cli.File) {
 fn save_and_report(measured: Timings, out: cli.File) {
   // Something else may have been put there during the timing.
   check_out(out)
-  io.save(out.path(), measured.dispatch_table().file_text()) catch e {
-    fail Failure.write_failed("{e.unquoted()}")
-  }
+  io.save(out.path(), measured.dispatch_table().file_text()) catch e { fail failure.unwritable(e) }
 
-  io.write_stdout(measured.report()) catch e { fail incomplete_output(e) }
+  io.write_stdout(measured.report()) catch e { fail failure.incomplete_output(e) }
 }
 
 // Only one density's lists are in memory at a time.
@@ -208,12 +200,10 @@ fn tune_on(files: [cli.File], options: TuneOnOptions) {
   (lists, positions) = load_lists(files)
   for file in files {
     // The list has just been read, so it's --out that can't be looked at.
-    is_out = io.is_same_file(file.path(), options.out.path()) catch e {
-      fail Failure.write_failed("{e.unquoted()}")
-    }
+    is_out = io.is_same_file(file.path(), options.out.path()) catch e { fail failure.unwritable(e) }
 
     if is_out {
-      fail Failure.bad_input("{options.out.text()}: --out is one of the lists")
+      fail failure.bad_input("{options.out.text()}: --out is one of the lists")
     }
   }
 
@@ -221,7 +211,7 @@ fn tune_on(files: [cli.File], options: TuneOnOptions) {
   pairs = positions.chunks(2).map(two => (two[0], two[1]))
   rows = tuning.measure_pieces(lists, pairs, options.time) catch e { fail disagreement(e) }
   if rows.is_empty() {
-    fail Failure.bad_input("every pair has an empty list, so there's nothing to time")
+    fail failure.bad_input("every pair has an empty list, so there's nothing to time")
   }
 
   save_and_report(Timings { rows }, options.out)
@@ -259,17 +249,17 @@ fn answer_line(edit index: Index, choice: Choice, line: [u8], options: SearchOpt
   reply = answer.of_query(edit index, choice, terms.parse(line))
   match reply {
     :found(_, steps) => if options.explain { io.print_error(steps.line()) }
-    :bad_list(_, message) => _ = report_error(2, message)
+    :bad_list(_, message) => _ = failure.bad_input(message).report()
     :no_word => {}
   }
 
-  reply.print(options.limit) catch e { fail incomplete_output(e) }
+  reply.print(options.limit) catch e { fail failure.incomplete_output(e) }
   reply is :found(..)
 }
 
-// Returns the exit code, which is 2 if any answer was an error.
+// Returns the exit code. An answer that's an error counts as bad input.
 fn run_search(folder: cli.File, options: SearchOptions) -> u8 {
-  var index = Index.open(folder.path()) catch e { fail Failure.bad_input("{e.unquoted()}") }
+  var index = Index.open(folder.path()) catch e { fail failure.unreadable(e) }
   choice: Choice = if options.table_file is some(file) {
     :by_table(load_table(file))
   } else {
@@ -278,9 +268,9 @@ fn run_search(folder: cli.File, options: SearchOptions) -> u8 {
 
   var exit_code: u8 = 0
   io.each_stdin_line(line => {
-    if not answer_line(edit index, choice, line, options) { exit_code = 2 }
+    if not answer_line(edit index, choice, line, options) { exit_code = Cause.bad_input.exit_code }
   }) catch io.Error(e) {
-    fail Failure.bad_input("{e.unquoted()}")
+    fail failure.unreadable(e)
   }
 
   exit_code
@@ -298,18 +288,7 @@ fn run(command: Command) -> u8 {
   0
 }
 
-// Prints the message on standard error, with any control characters escaped, and returns the code.
-fn report_error(exit_code: u8, message: Str) -> u8 {
-  io.report(exit_code, "postings: {system.unquoted_line(message)}")
-}
-
 fn main() -> u8 {
   command = cli.read<Command>("postings") catch e { return cli.report(e) }
-  run(command) catch failure {
-    match failure {
-      :methods_disagree(message) => report_error(1, message)
-      :bad_input(message) => report_error(2, message)
-      :write_failed(message) => report_error(3, message)
-    }
-  }
+  run(command) catch e { e.report() }
 }
