@@ -15,19 +15,12 @@ pub type Entry = list(Frozen<Postings>) | bad(Text)
 // The latest listing of each folder that has needed one, by the folder's name.
 type Listings { by_folder: Map<Text, Set<Text>> = Map() }
 
-// No other folder can have an open one's numbers. But a path such as `.` still leads to one that's
-// been removed, so that counts too.
-data Identity { device: Int, inode: Int, is_removed: Bool }
-
-fn Identity.of(folder: Metadata) -> Identity {
-  Identity { device: folder.device, inode: folder.inode, is_removed: folder.links == 0 }
-}
-
-// `folder` is the one that `path` named at first. All the words that have no file share `empty`.
+// `folder` is the one that `path` named at first, and `opened` describes it as it was then. All the
+// words that have no file share `empty`.
 pub type Index {
   path: Path,
   folder: io.Folder,
-  identity: Identity,
+  opened: Metadata,
   pub readonly entries: Map<List<u8>, Entry>,
   empty: Frozen<Postings>,
   listings: Listings,
@@ -37,7 +30,7 @@ pub fn Index.open(path: Path) -> Index {
   folder = io.Folder.open_to_read(path)
   Index {
     path,
-    identity: Identity.of(file_details.metadata_of(folder)),
+    opened: file_details.metadata_of(folder),
     folder,
     entries: Map(),
     empty: Frozen.of(Postings.of([])),
@@ -92,10 +85,18 @@ fn Index.read(edit self, name: Str) -> Entry {
 // The entry of a word whose file has just been looked for. If the index has gone, the file may have
 // gone with it.
 fn Index.without_file(self) -> Entry {
-  named = file_details.metadata(@path, follow: true)
-  if named is some(folder) and Identity.of(folder) == @identity { return :list(@empty) }
+  if @is_in_place() { return :list(@empty) }
   :bad("{@folder.name}: the index was replaced or removed")
 }
+
+// Whether `path` still names the folder. No other can be taken for it while it's open. But a path
+// such as `.` still leads to one that's been removed, so that's compared too.
+fn Index.is_in_place(self) -> Bool {
+  named = file_details.metadata(@path, follow: true) else return false
+  named.is_same_file(@opened) and is_removed(named) == is_removed(@opened)
+}
+
+fn is_removed(folder: Metadata) -> Bool { folder.links == 0 }
 
 // Opens the list that has the word's whole name, or else, for `title:cat`, `cat` in `title`.
 fn Index.open_file(edit self, name: Str) -> io.File? {

@@ -9,8 +9,7 @@ import ./failure { Cause, Failure }
 import ./generate { LongSize }
 import ./index { Index }
 import ./intersection { Method }
-import ./list_file
-import ./list_parser { InvalidList }
+import ./named_lists
 import ./pieces { Pieces }
 import ./plan { Choice }
 import ./query
@@ -74,51 +73,6 @@ data SearchOptions {
 Command is cli.Cli
 QueryOptions is cli.Cli { table_file as "--table", method as "--method" }
 SearchOptions is cli.Cli { table_file as "--table", method as "--method" }
-
-// Returns what identifies the file or pipe that has this name now, if it can be looked at.
-fn identity_of(file: cli.File) -> (Int, Int)? {
-  stat = try (io.stat(file.path()) catch _ { none })
-  (stat.device, stat.inode)
-}
-
-// Returns the list of the file at `at`, and the later positions in `alike` that name the same file
-// or pipe. They're compared while it's open, since a new file can get the identity of one that has
-// gone.
-fn load_list(files: [cli.File], at: Size, alike: [Size]) -> (Pieces, List<Size>) {
-  file = io.open(files[at].path())
-  stat = file.stat()
-
-  // Another list can be typed at a terminal each time that it's read.
-  if stat.kind is :char_device { return (list_file.read(file), []) }
-  same =
-    alike.filter(other => other > at and identity_of(files[other]) == (stat.device, stat.inode))
-  (list_file.read(file), same)
-}
-
-// Returns the lists, and each file's position among them. One that's named several times is read
-// once. That saves time, and a pipe would have nothing left to give.
-fn load_lists(files: [cli.File]) -> (List<Pieces>, List<Size>) {
-  // There can be too many files to keep them all open, or to compare each with every other. So a
-  // first look finds the names that are worth comparing.
-  identities = files.map(file => identity_of(file))
-  alike = List.filled_by(files.size, at => Size(at)).group_by(at => identities[at])
-
-  var lists = List<Pieces>(), positions = Map<Size, Size>()
-  for at, file in files {
-    if positions.has(at) { continue }
-    (list, same) = load_list(files, at, alike[identities[at]]) catch e {
-      match e {
-        io.Error(error) => fail failure.unreadable(error)
-        InvalidList(mistake) => fail failure.bad_input(mistake.message(file.text()))
-      }
-    }
-
-    for name in [at] + same { positions[name] = lists.size }
-    lists.push(list)
-  }
-
-  (lists, List.filled_by(files.size, at => positions[at]))
-}
 
 fn load_table(file: cli.File) -> Table {
   text = io.read(file.path()) catch e { fail failure.unreadable(e) }
@@ -197,7 +151,7 @@ fn tune(options: TuneOptions) {
 }
 
 fn tune_on(files: [cli.File], options: TuneOnOptions) {
-  (lists, positions) = load_lists(files)
+  (lists, positions) = named_lists.load(files)
   for file in files {
     // The list has just been read, so it's --out that can't be looked at.
     is_out = io.is_same_file(file.path(), options.out.path()) catch e { fail failure.unwritable(e) }
@@ -229,7 +183,7 @@ fn run_query(first_file: cli.File, second_file: cli.File, options: QueryOptions)
     }
   }
 
-  (lists, positions) = load_lists([first_file, second_file])
+  (lists, positions) = named_lists.load([first_file, second_file])
   first = lists[positions[0]]
   second = lists[positions[1]]
   method = if options.table_file is some(file) {
