@@ -1,9 +1,10 @@
 // Answers one line of a search's input.
 import io
+import ./dispatch { Choice }
 import ./index { Index }
 import ./list_printer
 import ./matches { Matches }
-import ./plan { Choice, Plan, Word }
+import ./plan { Plan, Word }
 import ./terms { Term }
 
 part proofs/answer

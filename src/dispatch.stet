@@ -92,6 +92,16 @@ pub proof fn order_of_pair_is_ignored(dispatch: Table, first: Extent, second: Ex
   claim dispatch.choose(first, second) == dispatch.choose(second, first)
 }
 
+// How a pair of lists gets its method.
+pub type Choice = named(Method) | by_table(Table)
+
+pub fn Choice.method_for(self, first: Extent, second: Extent) -> Method {
+  match self {
+    :named(method) => method
+    :by_table(dispatch) => dispatch.choose(first, second)
+  }
+}
+
 pub fn parse(text: [u8]) -> Table { json.decode_saved<Table>(text) }
 
 pub fn Table.file_text(self) -> Text { json.pretty(json.encode(self)) + "\n" }

@@ -4,14 +4,13 @@ import cores
 import io
 import random
 import ./answer
-import ./dispatch { Table }
+import ./dispatch { Choice, Table }
 import ./failure { Cause, Failure }
 import ./generate { LongSize }
 import ./index { Index }
 import ./intersection { Method }
 import ./named_lists
 import ./pieces { Pieces }
-import ./plan { Choice }
 import ./query
 import ./shape { Positive }
 import ./table_file
@@ -77,6 +76,11 @@ SearchOptions is cli.Cli { table_file as "--table", method as "--method" }
 fn load_table(file: cli.File) -> Table {
   text = io.read(file.path()) catch e { fail failure.unreadable(e) }
   dispatch.parse(text) catch e { fail failure.bad_input("{file.text()}: {e}") }
+}
+
+fn load_choice(table_option: cli.File?, method_option: Method?) -> Choice {
+  if table_option is some(file) { return :by_table(load_table(file)) }
+  :named(method_option else panic("a command with no table names a method"))
 }
 
 fn print(text: [u8]) {
@@ -186,12 +190,8 @@ fn run_query(first_file: cli.File, second_file: cli.File, options: QueryOptions)
   (lists, positions) = named_lists.load([first_file, second_file])
   first = lists[positions[0]]
   second = lists[positions[1]]
-  method = if options.table_file is some(file) {
-    load_table(file).choose(first.extent(), second.extent())
-  } else {
-    options.method else panic("a query with no table names a method")
-  }
-
+  choice = load_choice(options.table_file, options.method)
+  method = choice.method_for(first.extent(), second.extent())
   if options.explain { io.print_error("method: {method.name}") }
   print_common_ids(method, first, second)
 }
@@ -214,12 +214,7 @@ fn answer_line(edit index: Index, choice: Choice, line: [u8], options: SearchOpt
 // Returns the exit code. An answer that's an error counts as bad input.
 fn run_search(folder: cli.File, options: SearchOptions) -> u8 {
   var index = Index.open(folder.path()) catch e { fail failure.unreadable(e) }
-  choice: Choice = if options.table_file is some(file) {
-    :by_table(load_table(file))
-  } else {
-    :named(options.method else panic("a search with no table names a method"))
-  }
-
+  choice = load_choice(options.table_file, options.method)
   var exit_code: u8 = 0
   io.each_stdin_line(line => {
     if not answer_line(edit index, choice, line, options) { exit_code = Cause.bad_input.exit_code }

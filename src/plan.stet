@@ -1,13 +1,9 @@
 // Works out one query of many words, from lists that are already loaded.
 import system
-import ./dispatch { Table }
+import ./dispatch { Choice, Table }
 import ./intersection { Method }
 import ./matches { Matches }
 import ./postings { Postings }
-import ./shape { Extent }
-
-// How each step gets its method.
-pub type Choice = named(Method) | by_table(Table)
 
 pub data Word { text: List<u8>, list: Frozen<Postings> }
 
@@ -37,13 +33,6 @@ spec fn is_in_any(words: [Word], id: u32) -> Bool {
 
 pub spec fn is_match(wanted: [Word], left_out: [Word], id: u32) -> Bool {
   is_in_all(wanted, id) and not is_in_any(left_out, id)
-}
-
-fn Choice.method_for(self, first: Extent, second: Extent) -> Method {
-  match self {
-    :named(method) => method
-    :by_table(dispatch) => dispatch.choose(first, second)
-  }
 }
 
 // Returns the ids that are in every wanted list and in no left-out one, and how they were found.
