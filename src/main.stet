@@ -22,12 +22,12 @@ import ./tuning { Disagreement }
 // anything is timed.
 claim never uses files except [files.read, io.save]
 
-claim before io.save(path, _, _) inside save_and_report {
-  any check_out(out) returned _ { out.path() == path }
+claim before io.save(path, _, _) inside table_file.save {
+  any table_file.check_out(out) returned _ { out.path() == path }
 }
 
-claim before tuning.measure(_, _) { check_out returned _ }
-claim before tuning.measure_pieces(_, _, _) { check_out returned _ }
+claim before tuning.measure(_, _) { table_file.check_out returned _ }
+claim before tuning.measure_pieces(_, _, _) { table_file.check_out returned _ }
 
 // An answer that can't have more ids than this is printed all at once.
 const max_held_ids = 250_000
@@ -73,13 +73,8 @@ Command is cli.Cli
 QueryOptions is cli.Cli { table_file as "--table", method as "--method" }
 SearchOptions is cli.Cli { table_file as "--table", method as "--method" }
 
-fn load_table(file: cli.File) -> Table {
-  text = io.read(file.path()) catch e { fail failure.unreadable(e) }
-  dispatch.parse(text) catch e { fail failure.bad_input("{file.text()}: {e}") }
-}
-
 fn load_choice(table_option: cli.File?, method_option: Method?) -> Choice {
-  if table_option is some(file) { return :by_table(load_table(file)) }
+  if table_option is some(file) { return :by_table(table_file.load(file)) }
   :named(method_option else panic("a command with no table names a method"))
 }
 
@@ -108,43 +103,19 @@ fn print_common_ids(method: Method, first: Pieces, second: Pieces) {
 }
 
 fn disagreement(e: Disagreement) -> Failure {
-  Failure {
-    cause: :methods_disagree,
-    message: "{e.method.name} and merge disagree on lists of {e.first_size} and {e.second_size} ids",
-  }
-}
-
-// Fails if `out` is an ordinary file that may hold anything but a table.
-fn check_out(out: cli.File) {
-  claim if succeeds {
-    any io.stat(path) returned stat {
-      path == out.path() and (stat?.kind != :file or table_file.is_replaceable returned true)
-    }
-  }
-
-  stat = io.stat(out.path()) catch e { fail failure.unwritable(e) }
-  if stat?.kind != :file { return }
-  is_replaceable = table_file.is_replaceable(io.open(out.path())) catch e {
-    fail failure.unreadable(e)
-  }
-
-  if not is_replaceable {
-    fail failure.bad_input("{out.text()}: --out can only replace a table or an empty file")
-  }
+  message = "{e.method.name} and merge disagree on lists of {e.first_size} and {e.second_size} ids"
+  Failure { cause: :methods_disagree, message }
 }
 
 // Saves the table first, so that it isn't lost if nobody reads the report.
 fn save_and_report(measured: Timings, out: cli.File) {
-  // Something else may have been put there during the timing.
-  check_out(out)
-  io.save(out.path(), measured.dispatch_table().file_text()) catch e { fail failure.unwritable(e) }
-
+  table_file.save(out, measured.dispatch_table())
   io.write_stdout(measured.report()) catch e { fail failure.incomplete_output(e) }
 }
 
 // Only one density's lists are in memory at a time.
 fn tune(options: TuneOptions) {
-  check_out(options.out)
+  table_file.check_out(options.out)
   var rng = random.new(options.seed), rows = List<Row>()
   for spacing in generate.powers_of_two(options.max_spacing) {
     pairs = generate.pairs(edit rng, options.size, spacing)
@@ -156,16 +127,8 @@ fn tune(options: TuneOptions) {
 
 fn tune_on(files: [cli.File], options: TuneOnOptions) {
   (lists, positions) = named_lists.load(files)
-  for file in files {
-    // The list has just been read, so it's --out that can't be looked at.
-    is_out = io.is_same_file(file.path(), options.out.path()) catch e { fail failure.unwritable(e) }
-
-    if is_out {
-      fail failure.bad_input("{options.out.text()}: --out is one of the lists")
-    }
-  }
-
-  check_out(options.out)
+  table_file.check_apart_from_lists(options.out, files)
+  table_file.check_out(options.out)
   pairs = positions.chunks(2).map(two => (two[0], two[1]))
   rows = tuning.measure_pieces(lists, pairs, options.time) catch e { fail disagreement(e) }
   if rows.is_empty() {

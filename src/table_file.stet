@@ -1,6 +1,8 @@
-// Tells whether a table may be saved in a file's place, without holding a large file in memory.
+// Loads the table that --table names, and saves one to --out. The rules for --out are all here.
+import cli
 import io
-import ./dispatch
+import ./dispatch { Table }
+import ./failure
 
 // What JSON counts as whitespace.
 const blanks = ascii_set(" \t\r\n")
@@ -21,8 +23,48 @@ const endings: List<Text> = [
 
 type NotATable {}
 
-// Whether the file is empty, or has a table that `dispatch.parse` accepts.
-pub fn is_replaceable(file: io.File) -> Bool {
+pub fn load(file: cli.File) -> Table {
+  text = io.read(file.path()) catch e { fail failure.unreadable(e) }
+  dispatch.parse(text) catch e { fail failure.bad_input("{file.text()}: {e}") }
+}
+
+pub fn save(out: cli.File, tuned: Table) {
+  // Something else may have been put there during the timing.
+  check_out(out)
+  io.save(out.path(), tuned.file_text()) catch e { fail failure.unwritable(e) }
+}
+
+// Fails if `out` is one of the lists that are to be timed. An empty one would pass `check_out`.
+pub fn check_apart_from_lists(out: cli.File, lists: [cli.File]) {
+  for list in lists {
+    // The list has just been read, so it's --out that can't be looked at.
+    is_out = io.is_same_file(list.path(), out.path()) catch e { fail failure.unwritable(e) }
+    if is_out {
+      fail failure.bad_input("{out.text()}: --out is one of the lists")
+    }
+  }
+}
+
+// Fails if `out` is an ordinary file that may hold anything but a table.
+pub fn check_out(out: cli.File) {
+  claim if succeeds {
+    any io.stat(path) returned stat {
+      path == out.path() and (stat?.kind != :file or is_replaceable returned true)
+    }
+  }
+
+  stat = io.stat(out.path()) catch e { fail failure.unwritable(e) }
+  if stat?.kind != :file { return }
+  may_replace = is_replaceable(io.open(out.path())) catch e { fail failure.unreadable(e) }
+
+  if not may_replace {
+    fail failure.bad_input("{out.text()}: --out can only replace a table or an empty file")
+  }
+}
+
+// Whether the file is empty, or has a table that `dispatch.parse` accepts. Any other file is
+// refused without being held in memory, however large it is.
+fn is_replaceable(file: io.File) -> Bool {
   var text = List<u8>(), next_look = first_look
   file.read_with(chunk => {
     add_squeezed(edit text, chunk)
