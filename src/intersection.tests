@@ -1,6 +1,6 @@
 import random
 import ./pieces
-import ./samples { list_of, random_pair, spaced }
+import ./samples { lines_of, list_of, random_pair, spaced }
 
 // Compares each method, on both orders of the pair, with the slow and obvious answer. So they also
 // agree with each other.
@@ -87,8 +87,8 @@ test "a few ids, at any distance apart, in a list of many windows" {
 test "the overlapping pieces of two lists give the lists' common ids" (seed: u32) {
   var rng = random.new(seed)
   (first_ids, second_ids) = random_pair(edit rng, 600)
-  first = pieces.parse(first_ids.map(id => "{id}\n").join(""), rng.between(1, 2000))
-  second = pieces.parse(second_ids.map(id => "{id}\n").join(""), rng.between(1, 2000))
+  first = pieces.parse(lines_of(first_ids), rng.between(1, 2000))
+  second = pieces.parse(lines_of(second_ids), rng.between(1, 2000))
   expect first.extent() == Postings.of(first_ids).extent()
 
   in_second = Set.of(second_ids)

@@ -1,6 +1,6 @@
 import random
 import system { FakeDisk }
-import ./list_parser { InvalidList }
+import ./list_parser { InvalidList, mistake_of }
 import ./postings { Postings }
 import ./samples { random_text }
 
@@ -82,15 +82,10 @@ test "a bad list is refused on its line, and little is read past its mistake" (s
   text.extend(rest.repeat(200_000))
   Fs.files["list"] = text
 
-  mistake = mistake_of(() => { _ = list_parser.plain_parse(text) })
+  mistake = mistake_of(() => list_parser.plain_parse(text))
   expect mistake is not none
-  expect mistake_of(() => { _ = read(io.open("list"), piece_size) }) == mistake
+  expect mistake_of(() => read(io.open("list"), piece_size)) == mistake
   expect reads().all(((at, size)) => at + size <= 2 * mistake_end + 100 * piece_size)
-}
-
-fn mistake_of(reading: fn() fails InvalidList | io.Error) -> InvalidList? {
-  reading() catch InvalidList(e) { return e }
-  none
 }
 
 test "a valid list is never refused, however it's padded and cut" (seed: u32) {

@@ -1,3 +1,4 @@
+import io
 import random
 import ./samples { random_text }
 
@@ -59,8 +60,9 @@ test "a long list with one byte changed is read or refused as the plain way does
   _ = parse(text) catch _ { return }
 }
 
-fn mistake_in(text: [u8]) -> InvalidList? {
-  _ = parse(text) catch e { return e }
+// Returns the mistake that a way of reading a list finds, if any.
+pub fn mistake_of<R>(reading: fn() -> R fails InvalidList | io.Error) -> InvalidList? {
+  _ = reading() catch InvalidList(e) { return e }
   none
 }
 
@@ -68,10 +70,11 @@ test "the first mistake is the one that's reported" (seed: u32) {
   var rng = random.new(seed)
   (ids, valid) = random_text(edit rng, 100)
   line_number = valid.count(byte => byte == '\n') + 1
-  expect mistake_in(concat([valid, " x\n0 y"])) == InvalidList { line_number, problem: :not_an_id }
+  expect mistake_of(() => parse(concat([valid, " x\n0 y"])))
+    == InvalidList { line_number, problem: :not_an_id }
 
   if ids.last() != 0 {
-    expect mistake_in(concat([valid, "\n0\nx"]))
+    expect mistake_of(() => parse(concat([valid, "\n0\nx"])))
       == InvalidList { line_number: line_number + 1, problem: :out_of_order }
   }
 }
@@ -106,8 +109,9 @@ test "just six bytes separate ids, and only a line feed starts a line" {
   text = ids.flat_map(id => concat(["{id}", [byte]]))
   if byte is 9 | 10 | 11 | 12 | 13 | 32 {
     expect parse(text) == ids
-    expect mistake_in(concat([text, "7"]))?.line_number == if byte == 10 { 101 } else { 1 }
+    expect mistake_of(() => parse(concat([text, "7"])))?.line_number
+      == if byte == 10 { 101 } else { 1 }
   } else {
-    expect mistake_in(text) == InvalidList { line_number: 1, problem: :not_an_id }
+    expect mistake_of(() => parse(text)) == InvalidList { line_number: 1, problem: :not_an_id }
   }
 }

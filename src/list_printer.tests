@@ -1,8 +1,10 @@
+import ./samples { lines_of }
+
 test "ids are written as they'd be printed" (others: List<u32>) {
   edges = List.filled_by(20, at => u32(10.pow(at / 2) - at % 2))
   for chosen in [others, others + edges + [4_294_967_295]] {
     ids = Set.of(chosen).keys().sorted()
-    expect lines(ids) == ids.map(id => "{id}\n").join("").bytes
+    expect lines(ids) == lines_of(ids).bytes
   }
 }
 

@@ -6,7 +6,7 @@ import server/scenarios {
   CommandResult, becomes_true, check_all_or_nothing, main_host, read_file, read_file_bytes,
   run_command, start_command, write_file,
 }
-import ./samples { random_ids, random_pair, random_table }
+import ./samples { lines_of, random_ids, random_pair, random_table }
 
 const table_text = `
   {"bands": [{"from_spacing": 1, "ranges": [
@@ -79,8 +79,6 @@ fn method_for_pair(first: [u32], second: [u32]) -> Method {
 
   method_in(starts.count(start => start <= spacing) - 1, starts.count(start => start <= ratio) - 1)
 }
-
-fn lines_of(ids: [u32]) -> Text { ids.map(id => "{id}\n").join("") }
 
 test "a query of any two files gives a plain model's ids and method" (seed: u32) with scenarios {
   var rng = random.new(seed)
@@ -211,7 +209,7 @@ test "an --out that can't be looked at isn't blamed on the lists" with scenarios
   })
 }
 
-test "whatever is wrong with --out, both ways of tuning name it and exit with 3" with scenarios {
+test "if --out can't be written, both ways of tuning name it and exit with 3" with scenarios {
   with_tool(() => {
     write_file("folder/inside", "")
     main_host().edit_disk(disk => { disk.denied = ["denied"] })
@@ -297,7 +295,7 @@ test "a search explains the steps that it took" with scenarios {
   })
 }
 
-test "a word only names a file that's directly in the folder" with scenarios {
+test "a word with no colon only names a file that's directly in the folder" with scenarios {
   with_index(() => {
     write_file("index/.net", "5\n6\n")
     write_file("index/sub/cat", "2\n4\n6\n8\n10\n12\n")
@@ -457,14 +455,14 @@ test "a field's bad list is named by its whole word, and its file by the subfold
   })
 }
 
-// A word's ids, by the ticket's words. `lists` has each file's, by its path in the folder.
+// A word's ids, as README.md gives them. `lists` has each file's, by its path in the folder.
 fn model_list(lists: Map<Text, List<u32>>, word: Str) -> List<u32> {
   if lists.get(word) is some(ids) { return ids }
   colon = word.find(':') else return []
   lists.get("{word[..colon]}/{word[colon + 1..]}") else []
 }
 
-// A line's answer and what goes to standard error, by the ticket's words. It shares no code with
+// A line's answer and what goes to standard error, as README.md gives them. It shares no code with
 // the program. The list of `bad` is damaged.
 fn model_answer(lists: Map<Text, List<u32>>, line: Str, limit: Int) -> (Text, Text) {
   words = line.words().filter(word => word != "-")
@@ -621,13 +619,13 @@ test "however files are replaced, each name gets a list that it had" (seed: u32)
   named = List.filled_by(rng.between(2, 5), _ => rng.below(3))
   operation = rng.between(1, 30)
   with_tool(() => {
-    for name, size in before { write_file("list{name}", first_ids(size)) }
+    for name, size in before { write_file("list{name}", lines_below(size)) }
     pairs = named.map(name => "list{name} seven").join(" ")
     report = run_with_change("tune-on {pairs} --out new", operation, () => {
       for (name, linked, size) in changes {
         match linked {
           some(other) => file_details.make_hard_link("list{other}", "draft")
-          none => io.save("draft", first_ids(size))
+          none => io.save("draft", lines_below(size))
         }
 
         io.rename("draft", "list{name}")
@@ -642,7 +640,8 @@ test "however files are replaced, each name gets a list that it had" (seed: u32)
   })
 }
 
-fn first_ids(size: Int) -> Text { lines_of(List.filled_by(size, id => u32(id))) }
+// The text of the list that has every id below `end`.
+fn lines_below(end: Int) -> Text { lines_of(List.filled_by(end, id => u32(id))) }
 
 fn not_a_table(name: Str) -> CommandResult {
   refusal("{name}: --out can only replace a table or an empty file")
@@ -674,7 +673,7 @@ fn random_out(edit rng: random.Rng) -> List<u8> {
     2 => text[at] = others[rng.below(others.size)]
     3 => text.extend(random_table(edit rng))
     4 => text = concat([" ".repeat(rng.below(2))])
-    5 => text = concat([first_ids(at)])
+    5 => text = concat([lines_below(at)])
     else => {}
   }
 
