@@ -6,15 +6,15 @@ import server/scenarios {
   CommandResult, becomes_true, check_all_or_nothing, main_host, read_file, read_file_bytes,
   run_command, start_command, write_file,
 }
-import ./samples { lines_of, random_ids, random_pair, random_table }
+import ./samples { lines_below, lines_of, random_ids, random_pair, random_table }
 
-const table_text = `
+pub const table_text = `
   {"bands": [{"from_spacing": 1, "ranges": [
     {"from_ratio": 1, "method": "bitset"}, {"from_ratio": 5, "method": "gallop"}]}]}
   `
 
 // Runs a test's commands on a machine that starts with these files.
-fn with_tool(scene: fn()) {
+pub fn with_tool(scene: fn()) {
   scenarios.run(
     main,
     autostart: false,
@@ -29,103 +29,8 @@ fn with_tool(scene: fn()) {
   )
 }
 
-fn refusal(message: Str) -> CommandResult {
+pub fn refusal(message: Str) -> CommandResult {
   CommandResult { exit_code: 2, stderr: "postings: {message}\n" }
-}
-
-test "a query prints the common ids" with scenarios {
-  with_tool(() => {
-    expect run_command("query odd primes --table table") == CommandResult { stdout: "3\n5\n7\n" }
-    expect run_command("query odd empty --table table") == CommandResult {}
-  })
-}
-
-test "a query uses the method that the table gives" with scenarios {
-  with_tool(() => {
-    expect run_command("query odd primes --table table --explain").stderr == "method: bitset\n"
-    expect run_command("query odd seven --table table --explain")
-      == CommandResult { stdout: "7\n", stderr: "method: gallop\n" }
-  })
-}
-
-// Every band has the same starts, and no two neighbors have the same method.
-const starts: List<Int> = [1, 2, 3, 8, 100, 5000]
-
-fn method_in(band: Int, range: Int) -> Method { Method.all[(band + range) % 3] }
-
-fn checkered_table() -> Text {
-  bands = List.filled_by(starts.size, band => dispatch.Band {
-    from_spacing: starts[band],
-    ranges: List.filled_by(starts.size, range => dispatch.Range {
-      from_ratio: starts[range],
-      method: method_in(band, range),
-    }),
-  })
-
-  Table { bands }.file_text()
-}
-
-// Follows README.md and NOTES.md, and shares no code with the program.
-fn method_for_pair(first: [u32], second: [u32]) -> Method {
-  if first.is_empty() or second.is_empty() { return :merge }
-  longest = max(first.size, second.size)
-  ratio = longest / min(first.size, second.size)
-  var spacing = 0
-  for ids in [first, second] {
-    if ids.size == longest {
-      spacing = max(spacing, (Int(ids[longest - 1]) - ids[0] + 1) / longest)
-    }
-  }
-
-  method_in(starts.count(start => start <= spacing) - 1, starts.count(start => start <= ratio) - 1)
-}
-
-test "a query of any two files gives a plain model's ids and method" (seed: u32) with scenarios {
-  var rng = random.new(seed)
-  (first, second) = random_pair(edit rng, 200)
-  with_tool(() => {
-    write_file("first", lines_of(first))
-    write_file("second", lines_of(second))
-    write_file("checkered", checkered_table())
-    for files in ["first second", "second first"] {
-      expect run_command("query {files} --table checkered --explain") == CommandResult {
-        stdout: lines_of(first.filter(id => second.has(id))),
-        stderr: "method: {method_for_pair(first, second).name}\n",
-      }
-    }
-  })
-}
-
-test "a query needs a table or a method, but not both" with scenarios {
-  with_tool(
-    () => for options in ["", " --table table --method merge"] {
-      result = run_command("query odd primes{options}")
-      expect result.exit_code == 2 and result.stderr.contains("give either --table or --method")
-    }
-  )
-}
-
-test "a table with a gap is refused" with scenarios {
-  with_tool(() => {
-    write_file("gap", table_text.replace(`"from_ratio": 1`, `"from_ratio": 2`))
-    expect run_command("query odd primes --table gap")
-      == refusal(`gap: "bands[0]": the first from_ratio must be 1`)
-  })
-}
-
-test "a table that's missing is refused" with scenarios {
-  with_tool(() => {
-    expect run_command("query odd primes --table x") == refusal("x: no such file or folder")
-  })
-}
-
-test "a query can name its method" with scenarios {
-  with_tool(
-    () => for method in Method.all {
-      expect run_command("query odd primes --method {method.name}")
-        == CommandResult { stdout: "3\n5\n7\n" }
-    }
-  )
 }
 
 test "a list that's missing or damaged is refused" with scenarios {
@@ -230,7 +135,7 @@ test "whatever fails, the table is the old one or the new one" with scenarios {
 }
 
 // Runs a test's commands on a machine that starts with a folder of lists.
-fn with_index(scene: fn()) {
+pub fn with_index(scene: fn()) {
   scenarios.run(
     main,
     autostart: false,
@@ -246,131 +151,8 @@ fn with_index(scene: fn()) {
   )
 }
 
-test "a search answers each line with the ids that all of its words have" with scenarios {
-  with_index(() => {
-    input = "cat dog\nthe cat dog fox\ndog\n cat  cat\tthe\r\nfox owl\nfox cat"
-    expect run_command("search index --method merge", input)
-      == CommandResult { stdout: "2: 6 12\n1: 12\n4: 3 6 9 12\n6: 2 4 6 8 10 12\n0:\n2: 4 12\n" }
-    expect run_command("search index --method merge", "") == CommandResult {}
-  })
-}
-
-test "a minus leaves a word's ids out" with scenarios {
-  with_index(() => {
-    write_file("index/ends", "0 6 6 4294967295\n")
-    write_file("index/-x", "4\n8\n")
-    input = "the -cat -dog\n-dog cat\ncat -cat\ndog -owl -\ncat --x\nends -dog\ncat\n"
-    expect run_command("search index --method bitset", input) == CommandResult {
-      stdout: "4: 1 5 7 11\n4: 2 4 8 10\n0:\n4: 3 6 9 12\n4: 2 6 10 12\n2: 0 4294967295\n"
-        + "6: 2 4 6 8 10 12\n",
-    }
-  })
-}
-
-test "a limit cuts the ids, and not the count" with scenarios {
-  with_index(() => {
-    expect run_command("search index --method gallop --limit 2", "the\nthe cat -fox\ndog fox\n")
-      == CommandResult { stdout: "12: 1 2\n4: 2 6\n1: 12\n" }
-    expect run_command("search index --method gallop --limit 9223372036854775807", "fox\n")
-      == CommandResult { stdout: "3: 4 7 12\n" }
-  })
-}
-
-test "a search explains the steps that it took" with scenarios {
-  with_index(() => {
-    write_file(
-      "table",
-      `
-        {"bands": [{"from_spacing": 1, "ranges": [{"from_ratio": 1, "method": "merge"},
-          {"from_ratio": 3, "method": "bitset"}, {"from_ratio": 4, "method": "gallop"}]}]}
-        `,
-    )
-    expect run_command("search index --table table --explain --limit 0", "the cat -fox dog\n")
-      == CommandResult { stdout: "1:\n", stderr: "plan: dog merge cat gallop the\n" }
-
-    write_file("index/ant", "1 1 1 3\n")
-    write_file("index/bee", "2\n4\n")
-    expect run_command("search index --method gallop --explain", "the bee ant\n")
-      == CommandResult { stdout: "0:\n", stderr: "plan: ant gallop bee\n" }
-  })
-}
-
-test "a word with no colon only names a file that's directly in the folder" with scenarios {
-  with_index(() => {
-    write_file("index/.net", "5\n6\n")
-    write_file("index/sub/cat", "2\n4\n6\n8\n10\n12\n")
-    write_file("secret", "3\n6\n")
-    input = "../secret\ndog -../secret\nsub\nsub/cat\n./dog\n..\nDog\n.net dog\n"
-    expect run_command("search index --method merge", input)
-      == CommandResult { stdout: "0:\n4: 3 6 9 12\n0:\n0:\n0:\n0:\n0:\n1: 6\n" }
-  })
-}
-
-test "a search goes on after an error, and then exits with 2" with scenarios {
-  with_index(() => {
-    unsorted = "postings: index/bad: line 2: the ids aren't in ascending order\n"
-    not_an_id = "postings: index/worse: line 2: expected an id from 0 to 4294967295\n"
-    input = "\n-bad\nowl bad\ndog -worse bad\nbad\ndog\n"
-    expect run_command("search index --method merge --explain", input) == CommandResult {
-      exit_code: 2,
-      stdout: "error: no word to look for\nerror: no word to look for\nerror: bad list for bad\n"
-        + "error: bad list for worse\nerror: bad list for bad\n4: 3 6 9 12\n",
-      stderr: unsorted + not_an_id + unsorted + "plan: dog\n",
-    }
-
-    expect run_command("search index --method merge", "- -bad\ndog\n")
-      == CommandResult { exit_code: 2, stdout: "error: no word to look for\n4: 3 6 9 12\n" }
-  })
-}
-
-test "a bad folder, table or option is refused before any answer" with scenarios {
-  with_index(() => {
-    expect run_command("search nowhere --method merge", "dog\n")
-      == refusal("nowhere: no such file or folder")
-    expect run_command("search index --table x", "dog\n") == refusal("x: no such file or folder")
-    for arguments in [
-      "index/dog --method merge",
-      "index",
-      "index --table index/dog",
-      "index --method quick",
-      "index --table x --method merge",
-      "index --method merge --limit -1",
-    ] {
-      result = run_command("search {arguments}", "dog\n")
-      expect result.exit_code == 2 and result.stdout == "" and result.stderr != ""
-    }
-  })
-}
-
-test "an answer is written before more input is waited for" with scenarios {
-  with_index(() => {
-    search = start_command("search index --method merge")
-    search.type_text("cat dog\nfo")
-    expect becomes_true(1s, () => search.stdout() == "2: 6 12\n")
-
-    // A list that's been named is kept, and one that hasn't is yet to be read.
-    write_file("index/cat", "1")
-    write_file("index/fox", "2 3")
-    search.type_text("x cat\n")
-    expect becomes_true(1s, () => search.stdout() == "2: 6 12\n1: 2\n")
-    search.close_input()
-    expect search.wait_for_exit(1s) == 0
-  })
-}
-
-test "a search whose reader has gone exits with 3, even after an error" with scenarios {
-  with_index(() => {
-    search = start_command("search index --method merge")
-    search.type_text("bad\n")
-    expect becomes_true(1s, () => search.stdout() == "error: bad list for bad\n")
-    search.close_output()
-    search.type_text("cat\n")
-    expect search.wait_for_exit(1s) == 3 and search.stderr().contains("the output is incomplete")
-  })
-}
-
 // The same folder, with two fields.
-fn with_fields(scene: fn()) {
+pub fn with_fields(scene: fn()) {
   with_index(() => {
     write_file("index/title/cat", "4\n6\n12\n")
     write_file("index/title/dog", "3\n12\n")
@@ -452,79 +234,6 @@ test "a field's bad list is named by its whole word, and its file by the subfold
         + "error: bad list for title:cat\nerror: bad list for title:dog\n2: 6 12\n",
       stderr: unsorted + unsorted + not_an_id,
     }
-  })
-}
-
-// A word's ids, as README.md gives them. `lists` has each file's, by its path in the folder.
-fn model_list(lists: Map<Text, List<u32>>, word: Str) -> List<u32> {
-  if lists.get(word) is some(ids) { return ids }
-  colon = word.find(':') else return []
-  lists.get("{word[..colon]}/{word[colon + 1..]}") else []
-}
-
-// A line's answer and what goes to standard error, as README.md gives them. It shares no code with
-// the program. The list of `bad` is damaged.
-fn model_answer(lists: Map<Text, List<u32>>, line: Str, limit: Int) -> (Text, Text) {
-  words = line.words().filter(word => word != "-")
-  wanted = Set.of(words.filter(word => not word.starts_with("-")).map(word => "{word}")).keys()
-  if wanted.is_empty() { return ("error: no word to look for\n", "") }
-  if words.has("bad") or words.has("-bad") {
-    return (
-      "error: bad list for bad\n",
-      "postings: index/bad: line 2: the ids aren't in ascending order\n",
-    )
-  }
-
-  order = wanted.map(word => (model_list(lists, word).size, word)).sorted()
-  var ids = model_list(lists, order[0].1), steps = "plan: {order[0].1}"
-  for (_, word) in order[1..] {
-    if ids.is_empty() { break }
-    other = model_list(lists, word)
-    steps.add(" {method_for_pair(ids, other).name} {word}")
-    ids.retain(id => other.has(id))
-  }
-
-  for word in words.filter(word => word.starts_with("-")) {
-    other = model_list(lists, word[1..])
-    ids.retain(id => not other.has(id))
-  }
-
-  shown = ids.first_items(limit).map(id => " {id}").join("")
-  ("{ids.size}:{shown}\n", "{steps}\n")
-}
-
-test "any stream of queries gets a plain model's answers and plans" (seed: u32) with scenarios {
-  var rng = random.new(seed), lists = Map<Text, List<u32>>()
-  all_ids = random_ids(edit rng, 200)
-  for path in ["a", "b", "c", "d", "-a", "f/a", "f/b", "f:b", "f/-a", "f/a:b", "-f/a", "g/a"] {
-    odds = 1 << rng.below(4)
-    lists[path] = all_ids.filter(_ => rng.below(odds) == 0)
-  }
-
-  plain_words = "a b c d a b c d a b c d -a -b -c -d --a - owl -owl bad -bad"
-  field_words = "f:a f:b f:-a f:a:b g:a -f:a -f:b --f:a -g:a g:b -a:a -f: -:a -f"
-  words = plain_words.words().list() + field_words.words().list()
-  lines = List.filled_by(
-    12,
-    _ => List.filled_by(rng.below(6), _ => words[rng.below(words.size)]).join(" "),
-  )
-  limit = rng.below(1 << rng.below(10))
-  answers = lines.map(line => model_answer(lists, line, limit))
-  expected = CommandResult {
-    exit_code: if answers.any(answer => answer.0.starts_with("error")) { 2 } else { 0 },
-    stdout: answers.map(answer => answer.0).join(""),
-    stderr: answers.map(answer => answer.1).join(""),
-  }
-
-  with_index(() => {
-    for path, ids in lists { write_file("index/{path}", lines_of(ids)) }
-    write_file("checkered", checkered_table())
-    input = lines.join("\n") + "\n"
-    expect run_command("search index --table checkered --explain --limit {limit}", input)
-      == expected
-    method = Method.all[Int(seed % 3)]
-    expect run_command("search index --method {method.name} --limit {limit}", input).stdout
-      == expected.stdout
   })
 }
 
@@ -639,9 +348,6 @@ test "however files are replaced, each name gets a list that it had" (seed: u32)
     expect loaded.all(size => named.any(name => had[name].has(size)))
   })
 }
-
-// The text of the list that has every id below `end`.
-fn lines_below(end: Int) -> Text { lines_of(List.filled_by(end, id => u32(id))) }
 
 fn not_a_table(name: Str) -> CommandResult {
   refusal("{name}: --out can only replace a table or an empty file")

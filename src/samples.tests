@@ -14,6 +14,9 @@ pub fn spaced(size: Size, step: Int, first: Int = 0) -> Postings {
 // The ids as text, one on each line.
 pub fn lines_of(ids: [u32]) -> Text { ids.map(id => "{id}\n").join("") }
 
+// The text of the list that has every id below `end`.
+pub fn lines_below(end: Int) -> Text { lines_of(List.filled_by(end, id => u32(id))) }
+
 // Up to `max_size` ascending ids, and at least one. They come in stretches of different densities,
 // and often pass a power of ten or end at the highest id.
 pub fn random_ids(edit rng: Rng, max_size: Size) -> List<u32> {
