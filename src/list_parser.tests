@@ -15,9 +15,37 @@ fn parse(text: [u8]) -> List<u32> {
   ids
 }
 
+// Returns the mistake that a way of reading a list finds, if any.
+pub fn mistake_of<R>(reading: fn() -> R fails InvalidList | io.Error) -> InvalidList? {
+  _ = reading() catch InvalidList(e) { return e }
+  none
+}
+
 test "ids may be separated by any whitespace" {
   expect parse("0 1\t2\r\n\n  007\n4294967295") == [0, 1, 2, 7, 4_294_967_295]
   expect parse(each("", " \n")).is_empty()
+}
+
+test "a vertical tab separates ids, and starts no new line" {
+  expect parse("1\u{b}2") == [1, 2] and parse("\u{b}").is_empty()
+  expect parse("1\u{b}2\u{b}3\n5\u{b}4") fails InvalidList {
+    line_number: 2,
+    problem: :out_of_order,
+  }
+}
+
+test "just six bytes separate ids, and only a line feed starts a line" {
+  byte = u8(each(0..256))
+  if byte.is_digit() { return }
+  ids = List.filled_by(100, at => u32(1000 + at))
+  text = ids.flat_map(id => concat(["{id}", [byte]]))
+  if byte is 9 | 10 | 11 | 12 | 13 | 32 {
+    expect parse(text) == ids
+    expect mistake_of(() => parse(concat([text, "7"])))?.line_number
+      == if byte == 10 { 101 } else { 1 }
+  } else {
+    expect mistake_of(() => parse(text)) == InvalidList { line_number: 1, problem: :not_an_id }
+  }
 }
 
 test "a repeated id counts once" { expect parse("1 1 2\n2") == [1, 2] }
@@ -60,12 +88,6 @@ test "a long list with one byte changed is read or refused as the plain way does
   _ = parse(text) catch _ { return }
 }
 
-// Returns the mistake that a way of reading a list finds, if any.
-pub fn mistake_of<R>(reading: fn() -> R fails InvalidList | io.Error) -> InvalidList? {
-  _ = reading() catch InvalidList(e) { return e }
-  none
-}
-
 test "the first mistake is the one that's reported" (seed: u32) {
   var rng = random.new(seed)
   (ids, valid) = random_text(edit rng, 100)
@@ -92,26 +114,4 @@ test "a mistake at any place in a run is noticed" {
 test "a run that passes the highest id is refused" {
   text = List.filled_by(200, at => "{4_294_967_200 + at}\n").join("")
   expect parse(text) fails InvalidList { line_number: 97, problem: :not_an_id }
-}
-
-test "a vertical tab separates ids, and starts no new line" {
-  expect parse("1\u{b}2") == [1, 2] and parse("\u{b}").is_empty()
-  expect parse("1\u{b}2\u{b}3\n5\u{b}4") fails InvalidList {
-    line_number: 2,
-    problem: :out_of_order,
-  }
-}
-
-test "just six bytes separate ids, and only a line feed starts a line" {
-  byte = u8(each(0..256))
-  if byte.is_digit() { return }
-  ids = List.filled_by(100, at => u32(1000 + at))
-  text = ids.flat_map(id => concat(["{id}", [byte]]))
-  if byte is 9 | 10 | 11 | 12 | 13 | 32 {
-    expect parse(text) == ids
-    expect mistake_of(() => parse(concat([text, "7"])))?.line_number
-      == if byte == 10 { 101 } else { 1 }
-  } else {
-    expect mistake_of(() => parse(text)) == InvalidList { line_number: 1, problem: :not_an_id }
-  }
 }
