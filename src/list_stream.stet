@@ -2,7 +2,6 @@
 // and finds the first mistake in one that's bad.
 import cores
 import io
-import ./bitset { Bitset }
 import ./list_parser { InvalidList }
 import ./model { is_ascending }
 import ./pieces { Pieces, can_follow, followed }

@@ -1,7 +1,7 @@
 // A list in the form that it's loaded in: a bitset for each piece of its text. The pieces can be
 // read side by side, and a dense list takes a small fraction of the memory that its ids would.
 import ./bitset { Bitset, members_of }
-import ./list_parser { InvalidList }
+import ./list_parser
 import ./model { common_ids, id_before, is_ascending }
 import ./shape { Extent }
 import ./text_model { is_cut, is_list, is_list_of }
