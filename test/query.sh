@@ -1,6 +1,7 @@
 #!/bin/sh
 # Runs the built program, $PROGRAM, on lists of a few million ids. It starts in an empty folder.
 set -eu
+. "$(dirname "$0")/helpers.sh"
 
 seq 0 2 6000000 > twos
 seq 0 3 6000000 > threes
@@ -42,18 +43,14 @@ tr '\n' '\v' < twos > tabbed
 
 # A mistake far into a long file is reported on its line, and nothing is printed.
 sed '2000000s/.*/5/' twos > unsorted
-status=0
-"$PROGRAM" query threes unsorted --method merge > found 2> message || status=$?
-test $status -eq 2
+expect_exit 2 "$PROGRAM" query threes unsorted --method merge > found 2> message
 test ! -s found
 echo "postings: unsorted: line 2000000: the ids aren't in ascending order" | diff - message
 
 # So is one that has a terabyte after it, nearly all of it a hole, and by tuning too.
 truncate -s 1T unsorted
 for command in "query threes unsorted --method merge" "tune-on threes unsorted --out table"; do
-  status=0
-  timeout 30 "$PROGRAM" $command > found 2> message || status=$?
-  test $status -eq 2
+  expect_exit 2 timeout 30 "$PROGRAM" $command > found 2> message
   test ! -s found
   echo "postings: unsorted: line 2000000: the ids aren't in ascending order" | diff - message
 done
@@ -64,17 +61,13 @@ seq 30000000 > long
 "$PROGRAM" query long threes --method merge > found
 tail -n +2 threes | cmp - found
 truncate -s -2 long
-status=0
-"$PROGRAM" query long threes --method merge 2> message || status=$?
-test $status -eq 2
+expect_exit 2 "$PROGRAM" query long threes --method merge 2> message
 echo "postings: long: line 30000000: the ids aren't in ascending order" | diff - message
 rm long
 
 # Output that can't be written is reported, and a reader that stops early ends the query quietly.
 if [ -w /dev/full ]; then
-  status=0
-  "$PROGRAM" query twos threes --method bitset > /dev/full 2> message || status=$?
-  test $status -eq 3
+  expect_exit 3 "$PROGRAM" query twos threes --method bitset > /dev/full 2> message
   grep -q "the output is incomplete" message
 fi
 "$PROGRAM" query twos threes --method bitset 2> message | head -n 1 > found

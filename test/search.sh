@@ -1,6 +1,7 @@
 #!/bin/sh
 # Searches a few million ids with the built program, $PROGRAM. It starts in an empty folder.
 set -eu
+. "$(dirname "$0")/helpers.sh"
 
 mkdir index index/sub
 for step in 2 3 5 7; do seq 0 $step 6000000 > index/by$step; done
@@ -87,9 +88,7 @@ search_across() {
   exec 3>&-
   cat <&4 > found
   exec 4<&-
-  status=0
-  wait $! || status=$?
-  test $status -eq 2
+  expect_exit 2 wait $!
   test "$(sort -u message)" = "postings: $2: the index was replaced or removed"
 }
 
@@ -125,9 +124,7 @@ yes "$(cat round)" | head -n 2000000 | cmp - found
 
 # Output that can't be written gives exit code 3, whether the disk is full or the reader has gone.
 if [ -w /dev/full ]; then
-  status=0
-  echo rare | "$PROGRAM" search index --method merge > /dev/full 2> message || status=$?
-  test $status -eq 3
+  echo rare | expect_exit 3 "$PROGRAM" search index --method merge > /dev/full 2> message
   grep -q "the output is incomplete" message
 fi
 echo by2 | { "$PROGRAM" search index --method merge 2> message || echo $? > status; } |
@@ -138,10 +135,8 @@ echo 3 | cmp - status
 echo 1 2 3 > index/cat
 echo '{"text": "the cat"}' > index/corpus
 truncate -s 1T index/corpus
-status=0
 printf 'cat\ncorpus\ncat\n' |
-  timeout 30 "$PROGRAM" search index --method merge > found 2> message || status=$?
+  expect_exit 2 timeout 30 "$PROGRAM" search index --method merge > found 2> message
 rm index/corpus
 printf '3: 1 2 3\nerror: bad list for corpus\n3: 1 2 3\n' | diff - found
 echo 'postings: index/corpus: line 1: expected an id from 0 to 4294967295' | diff - message
-test $status -eq 2

@@ -1,6 +1,7 @@
 #!/bin/sh
 # Tunes the built program, $PROGRAM, by the real clock, and queries with the tables that it writes.
 set -eu
+. "$(dirname "$0")/helpers.sh"
 
 seq 0 2 2000000 > even
 seq 1 2 2000000 > odd
@@ -27,9 +28,7 @@ expect_method gallop last sparse
 cmp last found
 
 expect_refusal() {
-  status=0
-  timeout 30 "$PROGRAM" tune --out "$@" > report 2> message || status=$?
-  test $status -eq 2
+  expect_exit 2 timeout 30 "$PROGRAM" tune --out "$@" > report 2> message
   test ! -s report
   echo "postings: $1: --out can only replace a table or an empty file" | diff - message
 }
