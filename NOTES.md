@@ -18,23 +18,31 @@
 9. Tuning never replaces a file that holds anything but a table.
 
 ## Other rules
-- An id is from 0 to 4,294,967,295. A repeated id counts once, and an unsorted list is refused.
-- Times are for lists that are already in memory, with both their ids and their bitsets, as `search`
-  keeps them. `query` unpacks its lists each time that it merges or gallops, and that isn't timed.
-- `tune-on` times its pairs as they're given.
+
+### Lists and `query`
+- `query` and `tune-on` read a file or a pipe once, and it's the same list however often it's named,
+  by any names. A terminal is read each time that it's named. If files are replaced during the run,
+  each name's list is one that it had, though not always at the same moment as the others.
+- `query` prints nothing unless both lists are valid.
+- A loaded list takes 8 bytes for each 64-id word of its range, or if most of those are empty, 12
+  for each that isn't and up to 4 for each id. While its group is timed, it takes that again, and a
+  little over 4 bytes for each id.
+
+### Tuning and the table
 - If two lists have the same size, the sparser one gives the pair's density.
+- A pair with an empty list has no ratio, so tuning checks it and doesn't time it. If every pair is
+  like that, `tune-on` writes no table.
 - Pairs are timed together if their ratios and their spacings round down to the same powers of two.
   So the report's line for 1/8 and 64 stands for spacings 8 to 15 and ratios 64 to 127.
-- A time is the mean for one pair, in the median round. The lists are used again and again, so those
-  that fit in the processor's cache are timed from there.
+- A time is the mean for one pair, in the median round, with its ids and bitsets already in memory.
+  The lists are used again and again, so those that fit in the processor's cache are timed from
+  there. `query` unpacks its lists each time that it merges or gallops, and that isn't timed.
 - The lowest time wins, however narrowly, so two runs may differ where methods are close. An exact
   tie goes to the merge, and then to galloping.
 - A ratio or a spacing that wasn't timed gets the method of the nearest one below it that was. The
   lowest that was timed also stands for all those down to 1.
-- A pair with an empty list has no ratio. Tuning checks it and doesn't time it, and a query with a
-  table uses the merge. If every pair is like that, `tune-on` writes no table.
 - Generated ids are spread evenly at random, and about a quarter of a short list is drawn from the
-  long one. To tune for ids that cluster, use `tune-on`.
+  long one.
 - `tune` refuses a `--size` and `--max-spacing` whose product is above two thirds of 2^32.
 - `--out` is judged by the file that it leads to, even by a link or as `/dev/stdout`, and that file
   is replaced whole or not at all. It can't be one of the lists or a named pipe, though
@@ -42,30 +50,22 @@
   read is refused even if it is. It's judged again after the timing, so only a file that's put there
   during the save itself can be lost. If it can't be written, that's usually only found after the
   timing, and no report is printed.
-- `query` and `tune-on` read a file or a pipe once, and it's the same list however often it's named,
-  by any names. A terminal is read each time that it's named. If files are replaced during the run,
-  each name's list is one that it had, though not always at the same moment as the others.
-- `query` prints nothing unless both lists are valid.
-- A loaded list takes 8 bytes for each 64-id word of its range, or if most of those are empty, 12
-  for each that isn't and up to 4 for each id. While its group is timed, it takes that again, and a
-  little over 4 bytes for each id. A list from a pipe is first read whole, and so is a valid one
-  whose file changes while it's read.
-- A symbolic link is neither a list nor a field's subfolder, wherever it leads, so a synonym needs a
-  hard link or a copy. A pipe or a device isn't a list either. So if FOLDER has one of those, or a
-  folder, under the name `title:cat`, that word's list is still the file `cat` in `title`.
-- Fields don't nest. A word with a slash has an empty list, as has one whose field is `.` or `..`.
-- If a subfolder can't be read, a word of that field has a bad list even if its file isn't there.
-- There's no step if the first wanted list is empty. So if `owl` has no list, `fox owl` is explained
-  as `plan: owl`.
-- `search` keeps what it first finds for a word, even if that's no list or a bad one. So a file
-  that's added, mended or changed after a query has named it isn't seen until the next run.
-- If FOLDER can no longer be looked at, a new word with no list is a bad one. If the folder that was
-  opened is put back, new words can be empty again.
-- A query with bad lists gets one message on standard error, for the word that its answer names.
+
+### `search`
 - A word is any bytes but spaces, tabs and the line's ending, and needn't be UTF-8. The last line
   needs no ending, and a byte-order mark at the start of the input is dropped. `--explain` escapes
   bytes that aren't text.
+- A symbolic link is neither a list nor a field's subfolder, so a synonym needs a hard link or a
+  copy. A pipe or a device isn't a list either. So if FOLDER has one of those, or a folder, under
+  the name `title:cat`, that word's list is still the file `cat` in `title`.
+- Fields don't nest. A word with a slash has an empty list, as has one whose field is `.` or `..`.
+- If a subfolder can't be read, a word of that field has a bad list even if its file isn't there.
+- `search` keeps what it first finds for a word, even if that's no list or a bad one. So a file
+  that's added or mended after a query has named it isn't seen until the next run.
+- If FOLDER can no longer be looked at, a new word with no list is a bad one. If the folder that was
+  opened is put back, new words can be empty again.
+- There's no step if the first wanted list is empty. So if `owl` has no list, `fox owl` is explained
+  as `plan: owl`.
+- A query with bad lists gets one message on standard error, for the word that its answer names.
 - `search` exits with 3 if its reader stops early, where `query` ends quietly. It exits with 2 if
   its input can't be read.
-- `search` keeps both the bitset and the ids of every list that's been named, and about 80 bytes for
-  each word that has none. Nothing is dropped until the run ends.
