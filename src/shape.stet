@@ -9,6 +9,8 @@ pub fn Extent.empty() -> Extent { Extent { size: 0, span: 0 } }
 
 // The extent of a list that has `size` ids, from `first` to `last`.
 pub fn Extent.between(first: u32, last: u32, size: Size) -> Extent {
+  require size <= Int(last) - first + 1
+
   Extent { size, span: Int(last) - first + 1 }
 }
 
