@@ -31,6 +31,19 @@ test "a list that's missing or damaged is refused" with scenarios {
   })
 }
 
+test "a bad list is reported before a bad --table or --out" with scenarios {
+  with_tool(() => {
+    write_file("high", "1\n4294967296\n")
+    expect run_command("query odd high --table missing")
+      == refusal("high: line 2: expected an id from 0 to 4294967295")
+
+    write_file("unsorted", "5\n\n4\n")
+    write_file("notes", "keep this\n")
+    expect run_command("tune-on odd unsorted --out notes")
+      == refusal("unsorted: line 3: the ids aren't in ascending order")
+  })
+}
+
 test "a search goes on after a file of documents, or a list that's cut in an id" with scenarios {
   with_index(() => {
     write_file("index/cat", "1 2 3\n")

@@ -27,6 +27,14 @@ test "tuning doesn't replace a list, other JSON or a table with a gap" with scen
   })
 }
 
+test "tuning doesn't replace one of its lists, even if that's empty" with scenarios {
+  with_tool(() => {
+    expect run_command("tune-on odd primes empty odd --out ./empty")
+      == refusal("./empty: --out is one of the lists")
+    expect read_file("empty") == ""
+  })
+}
+
 test "tuning doesn't replace a file that it can't read" with scenarios {
   with_tool(() => {
     main_host().run_function(() => file_details.chmod("table", 0o200))

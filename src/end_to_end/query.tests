@@ -22,11 +22,39 @@ test "a query can name its method" with scenarios {
   )
 }
 
+test "a query may name one file twice" with scenarios {
+  with_tool(() => {
+    write_file("a", "007 7 8\n4294967295")
+    expect run_command("query a ./a --method bitset")
+      == CommandResult { stdout: "7\n8\n4294967295\n" }
+  })
+}
+
 test "a query uses the method that the table gives" with scenarios {
   with_tool(() => {
     expect run_command("query odd primes --table table --explain").stderr == "method: bitset\n"
     expect run_command("query odd seven --table table --explain")
       == CommandResult { stdout: "7\n", stderr: "method: gallop\n" }
+  })
+}
+
+test "at equal sizes the sparser list picks the band, and an empty list merges" with scenarios {
+  with_tool(() => {
+    write_file("a", "0 1 2 3\n")
+    write_file("b", "0 3 20 31\n")
+    write_file(
+      "bands",
+      `
+        {"bands": [{"from_spacing": 1, "ranges": [{"from_ratio": 1, "method": "bitset"}]},
+          {"from_spacing": 8, "ranges": [{"from_ratio": 1, "method": "gallop"},
+            {"from_ratio": 2, "method": "bitset"}]},
+          {"from_spacing": 9, "ranges": [{"from_ratio": 1, "method": "bitset"}]}]}
+        `,
+    )
+    expect run_command("query a b --table bands --explain")
+      == CommandResult { stdout: "0\n3\n", stderr: "method: gallop\n" }
+    expect run_command("query b empty --table bands --explain")
+      == CommandResult { stderr: "method: merge\n" }
   })
 }
 
@@ -66,5 +94,13 @@ test "a table with a gap is refused" with scenarios {
     write_file("gap", table_text.replace(`"from_ratio": 1`, `"from_ratio": 2`))
     expect run_command("query odd primes --table gap")
       == refusal(`gap: "bands[0]": the first from_ratio must be 1`)
+  })
+}
+
+test "a table with an overlap is refused" with scenarios {
+  with_tool(() => {
+    write_file("overlap", table_text.replace("]}]}", `, {"from_ratio": 5, "method": "merge"}]}]}`))
+    expect run_command("query odd primes --table overlap")
+      == refusal(`overlap: "bands[0]": each from_ratio must be above the one before`)
   })
 }
